@@ -22,6 +22,15 @@ pub inline fn Ring.rotate(self, pattern: Pattern, places: Int) -> Pattern {
   ((pattern <<% places) | ((pattern >> 1) >> (@lamps - 1 - places))) & @all_lit()
 }
 
+// Returns how many different patterns the rotations of this one make, counting itself.
+pub fn Ring.rotation_count(self, pattern: Pattern) -> Lamps {
+  for places in 1..@lamps {
+    if @rotate(pattern, places) == pattern { return places }
+  }
+
+  @lamps
+}
+
 pub inline fn Ring.step(self, pattern: Pattern) -> Pattern {
   claim result <= @all_lit()
   claim if pattern <= @all_lit() {

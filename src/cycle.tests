@@ -1,0 +1,21 @@
+import ./plain
+
+type SmallRing = Int where 1 <= it <= 8
+
+test "it measures every cycle as the plain version does" (rule: u8, lamps: SmallRing) {
+  fates = plain.fates(rule, lamps)
+  for pattern, fate in fates {
+    if fate.lead_in > 0 { continue }
+    copies = Set.of(plain.rotations(lamps, pattern).map(rotated => fates[rotated].cycle)).size
+    expect Cycle.through(Ring { rule, lamps }, u32(pattern))
+      == Cycle { pattern: u32(pattern), period: fate.period, copies }
+  }
+}
+
+// Rule 170 only rotates the ring, and rule 204 changes nothing.
+test "a pattern that repeats around the ring has a shorter period, or fewer copies" {
+  expect Cycle.through(Ring { rule: 170, lamps: 32 }, 1).period == 32
+  expect Cycle.through(Ring { rule: 170, lamps: 32 }, 0x0101_0101).period == 8
+  expect Cycle.through(Ring { rule: 170, lamps: 32 }, 0x0101_0101).copies == 1
+  expect Cycle.through(Ring { rule: 204, lamps: 32 }, 0x0101_0101).copies == 8
+}

@@ -1,0 +1,43 @@
+// The plain version, for tests. It goes a lamp and a start at a time, knows nothing about rotations
+// that would save it work, and calls none of the program's code.
+
+// Where one start ends. A cycle is named by its smallest pattern.
+pub data Fate { cycle: Int, period: Int, lead_in: Int }
+
+pub fn step(rule: Int, lamps: Int, pattern: Int) -> Int {
+  var next = 0
+  for lamp in 0..lamps {
+    left = (pattern >> ((lamp + 1) % lamps)) & 1
+    middle = (pattern >> lamp) & 1
+    right = (pattern >> ((lamp + lamps - 1) % lamps)) & 1
+    next += ((rule >> (4 * left + 2 * middle + right)) & 1) << lamp
+  }
+
+  next
+}
+
+// Returns every rotation of the pattern, with repeats.
+pub fn rotations(lamps: Int, pattern: Int) -> List<Int> {
+  List.filled_by(lamps, places => {
+    doubled = pattern << places
+    doubled % (1 << lamps) + doubled / (1 << lamps)
+  })
+}
+
+// Returns the fate of every start, by running each until it repeats a pattern.
+pub fn fates(rule: Int, lamps: Int) -> List<Fate> {
+  next = List.filled_by(1 << lamps, pattern => step(rule, lamps, pattern))
+  List.filled_by(next.size, start => fate(start, pattern => next[pattern]))
+}
+
+pub fn fate(start: Int, next: fn(Int) -> Int) -> Fate {
+  var seen_at = Map<Int, Int>(), now = start
+  while not seen_at.has(now) {
+    seen_at[now] = seen_at.size
+    now = next(now)
+  }
+
+  lead_in = seen_at.get(now) else panic("the loop ends on a pattern that was seen")
+  cycle = seen_at.keys()[lead_in..].min() else panic("a cycle has a pattern")
+  Fate { cycle, period: seen_at.size - lead_in, lead_in }
+}
