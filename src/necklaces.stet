@@ -41,6 +41,16 @@ pub inline fn Necklaces.weight(self, id: Size) -> Lamps {
   if @symmetric.has(id) { @ring.rotation_count(@name(id)) } else { @ring.lamps }
 }
 
+// Returns how many patterns these necklaces hold together.
+pub fn Necklaces.total_weight(self, ids: BitSet) -> Int {
+  var total = ids.count() * @ring.lamps
+  for id in @symmetric.iter() {
+    if ids.has(id) { total -= @ring.lamps - @weight(id) }
+  }
+
+  total
+}
+
 pub fn Necklaces.name(self, id: Size) -> Pattern {
   require id < @count
 

@@ -4,6 +4,9 @@
 // Where one start ends. A cycle is named by its smallest pattern.
 pub data Fate { cycle: Int, period: Int, lead_in: Int }
 
+// A cycle, with the count of the starts that reach it and the longest of their lead-ins.
+pub data Ending { cycle: Int, period: Int, starts: Int, lead_in: Int }
+
 pub fn step(rule: Int, lamps: Int, pattern: Int) -> Int {
   var next = 0
   for lamp in 0..lamps {
@@ -40,4 +43,23 @@ pub fn fate(start: Int, next: fn(Int) -> Int) -> Fate {
   lead_in = seen_at.get(now) else panic("the loop ends on a pattern that was seen")
   cycle = seen_at.keys()[lead_in..].min() else panic("a cycle has a pattern")
   Fate { cycle, period: seen_at.size - lead_in, lead_in }
+}
+
+// Returns every cycle, in the order of their names.
+pub fn endings(all_fates: [Fate]) -> List<Ending> {
+  var by_cycle = Map<Int, Ending>()
+  for each_fate in all_fates {
+    Fate { cycle, period, lead_in } = each_fate
+    edit ending = by_cycle.get_or_insert(cycle, Ending { cycle, period, starts: 0, lead_in: 0 })
+    ending.starts += 1
+    ending.lead_in = max(ending.lead_in, lead_in)
+  }
+
+  by_cycle.values().sorted_by(ending => ending.cycle)
+}
+
+// Returns the patterns that no pattern steps to, in order.
+pub fn unreachable(rule: Int, lamps: Int) -> List<Int> {
+  reached = Set.of(List.filled_by(1 << lamps, pattern => step(rule, lamps, pattern)))
+  List.filled_by(1 << lamps, pattern => pattern).filter(pattern => not reached.has(pattern))
 }

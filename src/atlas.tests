@@ -1,0 +1,38 @@
+import ./plain
+
+fn expect_plain_answers(rule: u8, lamps: Int) {
+  atlas = Atlas.new(Ring { rule, lamps })
+  unreachable = plain.unreachable(rule, lamps)
+  expect atlas.unreachable
+    == Unreachable { count: unreachable.size, smallest: unreachable.first().map(it => u32(it)) }
+
+  // Undoing the grouping has to give each of the plain version's cycles once.
+  fates = plain.fates(rule, lamps)
+  var endings = List<plain.Ending>()
+  atlas.each_group(group => {
+    Group { cycle, starts_each, lead_in, slowest } = group
+    copies = Set.of(plain.rotations(lamps, cycle.pattern).map(rotated => fates[rotated].cycle))
+    expect copies.size == cycle.copies and copies.keys().min() == Int(cycle.pattern)
+    expect copies.has(fates[slowest].cycle) and fates[slowest].lead_in == lead_in
+    for name in copies {
+      endings.push(plain.Ending { cycle: name, period: cycle.period, starts: starts_each, lead_in })
+    }
+  })
+
+  expect endings.sorted_by(ending => ending.cycle) == plain.endings(fates)
+  expect endings.sum(ending => ending.starts) == 1 << lamps
+}
+
+test "every rule on the smallest rings agrees with the plain version" {
+  set_time_limit(120s)
+  for rule in 0..256 {
+    for lamps in 1..=8 { expect_plain_answers(u8(rule), lamps) }
+  }
+}
+
+type LargerRing = Int where 9 <= it <= 12
+
+test "any rule on a larger ring agrees with the plain version" (rule: u8, lamps: LargerRing) {
+  set_time_limit(120s)
+  expect_plain_answers(rule, lamps)
+}
