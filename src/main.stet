@@ -1,5 +1,7 @@
 // fates RULE LAMPS
 import cli
+import io
+import ./report
 import ./ring { Lamps, Ring }
 
 // Maps where every pattern on a ring of lamps ends up.
@@ -13,6 +15,9 @@ Options is cli.Cli { rule as "RULE", lamps as "LAMPS" }
 fn main() -> u8 {
   options = cli.read<Options>("fates") catch e { return cli.report(e) }
   ring = Ring { rule: options.rule, lamps: options.lamps }
-  Console.print("{ring.pattern_count().with_commas()} patterns")
+  io.with_stdout(add => report.write(ring, add)) catch e {
+    return io.report(3, "fates: the report is incomplete: {e}")
+  }
+
   0
 }

@@ -2,4 +2,4 @@
 # Tests the built program, $PROGRAM.
 set -eu
 
-"$PROGRAM" 30 30 | grep -q 1,073,741,824
+"$PROGRAM" 30 30 | grep -q "Longest period   374,265 steps"
