@@ -10,7 +10,7 @@ pub data Cycle {
   copies: Int,  // how many different cycles its rotations make, counting itself
 }
 
-// After `steps` steps, a pattern is back for the first time, rotated by `places`.
+// A pattern is first met after `steps` steps, rotated by `places`.
 data Lap { steps: Int, places: Int }
 
 // The pattern has to be on a cycle, or this never returns.
@@ -20,6 +20,12 @@ pub fn Cycle.through(ring: Ring, pattern: Pattern) -> Cycle {
   lap = lap_to(ring, pattern, pattern)
   laps = laps_to_close(ring, pattern, lap.places)
   Cycle { pattern, period: laps * lap.steps, copies: ring.rotation_count(pattern) / laps }
+}
+
+// Given a start that reaches one of this cycle's copies, returns a rotation that reaches this one.
+pub fn Cycle.aim(self, ring: Ring, start: Pattern) -> Pattern {
+  lap = lap_to(ring, start, @pattern)
+  ring.rotate(start, (ring.lamps - lap.places) % ring.lamps)
 }
 
 // Takes one step or more from `start`, until it meets a rotation of `target`.

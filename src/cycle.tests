@@ -19,3 +19,14 @@ test "a pattern that repeats around the ring has a shorter period, or fewer copi
   expect Cycle.through(Ring { rule: 170, lamps: 32 }, 0x0101_0101).copies == 1
   expect Cycle.through(Ring { rule: 204, lamps: 32 }, 0x0101_0101).copies == 8
 }
+
+test "a start can be aimed at any copy of its cycle" (rule: u8, lamps: SmallRing) {
+  ring = Ring { rule, lamps }
+  fates = plain.fates(rule, lamps)
+  for start, fate in fates {
+    for on_copy in plain.rotations(lamps, fate.cycle) {
+      aimed = Cycle.through(ring, u32(on_copy)).aim(ring, u32(start))
+      expect fates[aimed] == plain.Fate { ..fate, cycle: fates[on_copy].cycle }
+    }
+  }
+}
