@@ -17,6 +17,16 @@ pub data Group {
 
 pub fn Group.starts(self) -> Int { @starts_each * @cycle.copies }
 
+// Returns one of the copies, as a group of its own. Copy 0 has the smallest pattern.
+pub fn Group.single(self, ring: Ring, copy_number: Int) -> Group {
+  require 0 <= copy_number < @cycle.copies
+
+  // Rotating by the number of copies leads back to the same cycle, so each smaller number gives
+  // another one.
+  pattern = ring.rotate(@cycle.pattern, copy_number)
+  Group { ..self, cycle: Cycle { pattern, period: @cycle.period, copies: 1 } }
+}
+
 // The patterns that have no predecessor.
 pub data Unreachable { count: Int, smallest: Pattern? }
 

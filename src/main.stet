@@ -2,24 +2,32 @@
 import cli
 import io
 import ./ranking { Order, Top }
-import ./report { Listing }
+import ./report { Listing, Rows }
 import ./ring { Lamps, Ring }
+
+const default_top = 10
 
 // Maps where every pattern on a ring of lamps ends up.
 data Options {
-  rule: u8,               // the elementary rule, by Wolfram's number
-  lamps: Lamps,           // how many lamps the ring has
-  top: Top = 10,          // how many rows to list
-  sort: Order = :starts,  // list those with the most of this
-}
+  rule: u8,         // the elementary rule, by Wolfram's number from 0 to 255
+  lamps: Lamps,     // how many lamps the ring has, from 1 to 32
+  top: Top?,        // list this many rows in place of 10
+  sort: Order?,     // rank the rows by this in place of starts
+  all: Bool,        // list every row, unranked
+  ungrouped: Bool,  // give each rotated copy of a cycle its own row
+} where not all or (top is none and sort is none), "--all can't be used with --top or --sort"
 
 Options is cli.Cli { rule as "RULE", lamps as "LAMPS", sort as "--sort" }
+
+fn Options.listing(self) -> Listing {
+  rows: Rows = if @all { :all } else { :leading(@top else default_top, @sort else :starts) }
+  Listing { rows, is_grouped: not @ungrouped }
+}
 
 fn main() -> u8 {
   options = cli.read<Options>("fates") catch e { return cli.report(e) }
   ring = Ring { rule: options.rule, lamps: options.lamps }
-  listing = Listing { top: options.top, order: options.sort }
-  io.with_stdout(add => report.write(ring, listing, add)) catch e {
+  io.with_stdout(add => report.write(ring, options.listing(), add)) catch e {
     return io.report(3, "fates: the report is incomplete: {e}")
   }
 

@@ -11,11 +11,16 @@ pub type Ranking { top: Top, order: Order, kept: Heap<Group> }
 
 pub fn Ranking.new(top: Top, order: Order) -> Ranking { Ranking { top, order, kept: Heap() } }
 
+pub fn Ranking.would_keep(self, group: Group) -> Bool {
+  @kept.size < @top or (@kept.peek() is some(lowest) and is_below(@order, lowest, group))
+}
+
 pub fn Ranking.offer(edit self, group: Group) {
+  if not @would_keep(group) { return }
   order = @order
   if @kept.size < @top {
     @kept.push(group, (a, b) => is_below(order, a, b))
-  } else if @kept.peek() is some(lowest) and is_below(order, lowest, group) {
+  } else {
     @kept.replace_first(group, (a, b) => is_below(order, a, b))
   }
 }

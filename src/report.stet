@@ -5,24 +5,52 @@ import ./ranking { Order, Ranking, Top }
 import ./ring { Ring }
 import ./totals { Totals }
 
-// Which cycles the table lists.
-pub data Listing { top: Top, order: Order }
+// Which rows the table has, and whether each is a group or a single cycle.
+pub data Listing { rows: Rows, is_grouped: Bool }
+
+// Sorting all the rows would take too much memory, so they come in the atlas's order.
+pub type Rows = leading(Top, Order) | all
 
 pub fn write(ring: Ring, listing: Listing, add: fn([u8]) fails io.Error) {
   atlas = Atlas.new(ring)
-  var totals = Totals {}, ranking = Ranking.new(listing.top, listing.order)
+  var totals = Totals {}
+  var ranking: Ranking? = if listing.rows is :leading(top, order) {
+    Ranking.new(top, order)
+  } else {
+    none
+  }
+
   atlas.each_group(group => {
     totals.add(group)
-    ranking.offer(group)
+    if edit ranking is some(leaders) { offer_rows(edit leaders, ring, listing, group) }
   })
 
   if totals.starts != ring.pattern_count() { panic("every pattern reaches exactly one cycle") }
 
-  add(summary(ring, totals, atlas.unreachable))
   var table = Table.new(ring, totals)
-  add("\n{table.heading()}")
-  for group in ranking.best() { add(table.row(group)) }
+  add("{summary(ring, totals, atlas.unreachable)}\n{table.heading()}")
+  if ranking is some(leaders) {
+    for row in leaders.best() { add(table.row(row)) }
+  } else {
+    atlas.each_group(group => each_row(ring, listing, group, row => add(table.row(row))))
+  }
+
   add(table.ending(totals))
+}
+
+fn offer_rows(edit ranking: Ranking, ring: Ring, listing: Listing, group: Group) {
+  // No copy ranks above the first, so most groups needn't be taken apart.
+  if listing.is_grouped or ranking.would_keep(group.single(ring, 0)) {
+    each_row(ring, listing, group, row => ranking.offer(row))
+  }
+}
+
+inline fn each_row<E>(ring: Ring, listing: Listing, group: Group, visit: fn(Group) fails E) {
+  if listing.is_grouped {
+    visit(group)
+  } else {
+    for number in 0..group.cycle.copies { visit(group.single(ring, number)) }
+  }
 }
 
 fn summary(ring: Ring, totals: Totals, unreachable: Unreachable) -> Text {
