@@ -8,6 +8,9 @@ import ./necklaces { Id, Necklaces }
 import ./peel { Peeled, lookahead }
 import ./ring { Pattern, Ring }
 
+// How many links of a long cycle are fetched at once.
+const stretch = 1024
+
 pub data Group {
   cycle: Cycle,      // the copy that has the group's smallest pattern, given by that pattern
   starts_each: Int,  // how many starts reach each copy, counting its own patterns
@@ -54,7 +57,7 @@ pub fn Atlas.new(ring: Ring) -> Atlas {
     smallest: peeled.unreachable.first_from(0).map(id => necklaces.name(id)),
   }
 
-  firsts = number_cycles(edit links, peeled.on_cycle)
+  firsts = number_cycles(necklaces, edit links, peeled.on_cycle)
 
   // With nothing to peel there can be a group for every necklace, and no room for their basins.
   if unreachable.count == 0 { return Atlas { unreachable, necklaces, firsts, basins: [] } }
@@ -93,12 +96,19 @@ fn Atlas.group(self, number: Size, smallest: Pattern) -> Group {
 
 // Replaces the link of each necklace on a cycle with the number of its group, and returns the
 // smallest necklace of each group.
-fn number_cycles(edit links: [u32], on_cycle: BitSet) -> BitSet {
+fn number_cycles(necklaces: Necklaces, edit links: [u32], on_cycle: BitSet) -> BitSet {
   var firsts = copy on_cycle, group: u32 = 0
   on_cycle.each_in(0, links.size, first => {
     if firsts.has(first) {
-      var id = replace(edit links[first], group)
+      var id = replace(edit links[first], group), length = 1
       while id != first {
+        // Each link of a long cycle would miss the cache in turn, but the rule can say where they
+        // lead without reading them.
+        if length % stretch == 0 {
+          for later in necklaces.path_after(id, stretch) { links.prefetch(later) }
+        }
+
+        length += 1
         firsts.remove(id)
         id = replace(edit links[id], group)
       }

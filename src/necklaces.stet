@@ -85,6 +85,18 @@ pub fn Necklaces.successors(self) -> List<Id> {
   next
 }
 
+// Returns the ids of the necklaces that follow this one, step by step.
+pub fn Necklaces.path_after(self, id: Size, steps: Size) -> List<Id> {
+  var path = List.filled(steps, u32(0)), now = @name(id)
+  for edit pattern in path {
+    pattern = now
+    now = @ring.step(now)
+  }
+
+  @step_to_ids(edit path)
+  path
+}
+
 // Replaces each pattern with the id of the necklace that it steps to.
 simd fn Necklaces.step_to_ids(self, edit patterns: [u32]) {
   ring = @ring

@@ -24,3 +24,10 @@ test "each necklace leads to the one that its step is in" {
     expect necklaces.name(next[id]) == plain_name(lamps, stepped)
   }
 }
+
+test "a path goes from successor to successor" (rule: u8, start: u8) {
+  necklaces = Necklaces.new(Ring { rule, lamps: 12 })
+  next = necklaces.successors()
+  path = necklaces.path_after(start, 100)
+  expect path == ([Id(start)] + copy path[..99]).map(id => next[id])
+}
