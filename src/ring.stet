@@ -17,6 +17,7 @@ pub inline fn Ring.all_lit(self) -> Pattern { u32.max_value() >> (max_lamps - @l
 // Moves every lamp to the left, and those that fall off come back on the right.
 pub inline fn Ring.rotate(self, pattern: Pattern, places: Int) -> Pattern {
   require 0 <= places < @lamps
+  claim result <= @all_lit()
 
   // The right shift is in two parts, since it may be by the whole word.
   ((pattern <<% places) | ((pattern >> 1) >> (@lamps - 1 - places))) & @all_lit()
@@ -71,12 +72,12 @@ pub fn Ring.draw(self, pattern: Pattern) -> Text {
 }
 
 // The rule, a lamp at a time.
-spec fn is_lit_next(ring: Ring, pattern: Pattern, lamp: Int) -> Bool {
+pub spec fn is_lit_next(ring: Ring, pattern: Pattern, lamp: Int) -> Bool {
   left = is_lit(pattern, if lamp == ring.lamps - 1 { 0 } else { lamp + 1 })
   right = is_lit(pattern, if lamp == 0 { ring.lamps - 1 } else { lamp - 1 })
   is_lit(u32(ring.rule), 4 * Int(left) + 2 * Int(is_lit(pattern, lamp)) + Int(right))
 }
 
-spec fn is_lit(pattern: Pattern, lamp: Int) -> Bool {
+pub spec fn is_lit(pattern: Pattern, lamp: Int) -> Bool {
   0 <= lamp < max_lamps and (pattern >> lamp) & 1 == 1
 }

@@ -1,0 +1,97 @@
+// Proofs that a rule can't tell how the ring is turned. None of this runs.
+import ./ring { Pattern, Ring, is_lit, is_lit_next, max_lamps }
+
+// Where a start is after some steps.
+pub spec fn after(ring: Ring, start: Pattern, steps: Int) -> Pattern {
+  claim if start <= ring.all_lit() { result <= ring.all_lit() }
+
+  if steps <= 0 { start } else { ring.step(after(ring, start, steps - 1)) }
+}
+
+// Brings a place that's less than a turn outside the ring back into it.
+pub spec fn wrap(ring: Ring, place: Int) -> Int {
+  if place < 0 {
+    place + ring.lamps
+  } else if place < ring.lamps {
+    place
+  } else {
+    place - ring.lamps
+  }
+}
+
+// A rotated start goes through the same patterns, rotated. All the grouping rests on this.
+pub proof fn rotation_keeps_fate(ring: Ring, start: Pattern, places: Int, steps: Int) {
+  require start <= ring.all_lit(), 0 <= places < ring.lamps
+  claim after(ring, ring.rotate(start, places), steps)
+    == ring.rotate(after(ring, start, steps), places)
+
+  if steps > 0 {
+    rotation_keeps_fate(ring, start, places, steps - 1)
+    rotation_keeps_step(ring, after(ring, start, steps - 1), places)
+  }
+}
+
+pub proof fn steps_add(ring: Ring, start: Pattern, first: Int, second: Int) {
+  require first >= 0, second >= 0
+  claim after(ring, after(ring, start, first), second) == after(ring, start, first + second)
+
+  if second > 0 { steps_add(ring, start, first, second - 1) }
+}
+
+pub proof fn rotations_add(ring: Ring, pattern: Pattern, first: Int, second: Int) {
+  require pattern <= ring.all_lit(), 0 <= first < ring.lamps, 0 <= second < ring.lamps
+  claim ring.rotate(ring.rotate(pattern, first), second)
+    == ring.rotate(pattern, wrap(ring, first + second))
+
+  once = ring.rotate(pattern, first)
+  twice = ring.rotate(once, second)
+  together = ring.rotate(pattern, wrap(ring, first + second))
+  prove every lamp in 0..ring.lamps { is_lit(twice, lamp) == is_lit(together, lamp) } by {
+    rotation_moves_lamp(ring, once, second, lamp)
+    rotation_moves_lamp(ring, pattern, first, wrap(ring, lamp - second))
+    rotation_moves_lamp(ring, pattern, wrap(ring, first + second), lamp)
+  }
+
+  same_lamps_are_equal(ring, twice, together)
+}
+
+proof fn rotation_keeps_step(ring: Ring, pattern: Pattern, places: Int) {
+  require pattern <= ring.all_lit(), 0 <= places < ring.lamps
+  claim ring.step(ring.rotate(pattern, places)) == ring.rotate(ring.step(pattern), places)
+
+  rotated_first = ring.step(ring.rotate(pattern, places))
+  stepped_first = ring.rotate(ring.step(pattern), places)
+  prove every lamp in 0..ring.lamps {
+    is_lit(rotated_first, lamp) == is_lit(stepped_first, lamp)
+  } by {
+    rotation_keeps_rule(ring, pattern, places, lamp)
+    rotation_moves_lamp(ring, ring.step(pattern), places, lamp)
+  }
+
+  same_lamps_are_equal(ring, rotated_first, stepped_first)
+}
+
+proof fn rotation_keeps_rule(ring: Ring, pattern: Pattern, places: Int, lamp: Int) {
+  require pattern <= ring.all_lit(), 0 <= places < ring.lamps, 0 <= lamp < ring.lamps
+  claim is_lit_next(ring, ring.rotate(pattern, places), lamp)
+    == is_lit_next(ring, pattern, wrap(ring, lamp - places))
+
+  rotation_moves_lamp(ring, pattern, places, wrap(ring, lamp + 1))
+  rotation_moves_lamp(ring, pattern, places, lamp)
+  rotation_moves_lamp(ring, pattern, places, wrap(ring, lamp - 1))
+}
+
+proof fn rotation_moves_lamp(ring: Ring, pattern: Pattern, places: Int, lamp: Int) {
+  require pattern <= ring.all_lit(), 0 <= places < ring.lamps, 0 <= lamp < ring.lamps
+  claim is_lit(ring.rotate(pattern, places), lamp)
+    == is_lit(pattern, wrap(ring, lamp - places)) by bits
+}
+
+proof fn same_lamps_are_equal(ring: Ring, a: Pattern, b: Pattern) {
+  require a <= ring.all_lit(), b <= ring.all_lit()
+  require every lamp in 0..max_lamps {
+    if lamp < ring.lamps { is_lit(a, lamp) == is_lit(b, lamp) }
+  }
+
+  claim a == b by bits
+}
