@@ -2,7 +2,9 @@
 //
 // A rule treats every lamp alike. So once a pattern has come back rotated, which we call a lap, the
 // same lap repeats from there, and the rotations add up until they come full circle.
-import ./ring { Lamps, Pattern, Ring, max_lamps }
+import masks
+import ./ring { Pattern, Ring, max_lamps }
+import ./symmetry { after, rotation_keeps_fate, rotations_add, steps_add, wrap }
 
 pub data Cycle {
   pattern: Pattern,  // one of the patterns on it
@@ -17,9 +19,28 @@ data Lap { steps: Int, places: Int }
 pub fn Cycle.through(ring: Ring, pattern: Pattern) -> Cycle {
   require pattern <= ring.all_lit()
 
+  // The pattern is back after the period, and no sooner.
+  claim result.pattern == pattern and result.period >= 1
+  claim after(ring, pattern, result.period) == pattern
+  claim every steps in 1..result.period { after(ring, pattern, steps) != pattern }
+
   lap = lap_to(ring, pattern, pattern)
-  laps = laps_to_close(ring, pattern, lap.places)
-  Cycle { pattern, period: laps * lap.steps, copies: ring.rotation_count(pattern) / laps }
+  var laps = 1, period = lap.steps, now = ring.rotate(pattern, lap.places)
+  spec var places = lap.places
+  prove ring.rotate(pattern, 0) == pattern
+  while now != pattern {
+    invariant period >= 1 and 0 <= places < ring.lamps
+    invariant now == after(ring, pattern, period) and now == ring.rotate(pattern, places)
+    invariant every steps in 1..period { after(ring, pattern, steps) != pattern }
+
+    proof next_lap(ring, pattern, lap, period, places)
+    spec places = wrap(ring, places + lap.places)
+    now = ring.rotate(now, lap.places)
+    period += lap.steps
+    laps += 1
+  }
+
+  Cycle { pattern, period, copies: ring.rotation_count(pattern) / laps }
 }
 
 // Given a start that reaches one of this cycle's copies, returns a rotation that reaches this one.
@@ -30,32 +51,72 @@ pub fn Cycle.aim(self, ring: Ring, start: Pattern) -> Pattern {
 
 // Takes one step or more from `start`, until it meets a rotation of `target`.
 simd fn lap_to(ring: Ring, start: Pattern, target: Pattern) -> Lap {
+  require target <= ring.all_lit()
+  claim is_lap(ring, start, target, result)
+
+  // The spare lanes repeat the first, so they're never the first to match.
   var rotations = [target; max_lamps]
-  for places in 0..ring.lamps { rotations[places] = ring.rotate(target, places) }
-
-  var now = start, steps = 0
-  loop {
-    now = ring.step(now)
-    steps += 1
-
-    var matches: u32 = 0
-    for places in 0..max_lamps {
-      matches |= if rotations[places] == now { u32(1) << places } else { 0 }
+  for places in 0..ring.lamps {
+    invariant every k in 0..max_lamps {
+      rotations[k] == if k < places { ring.rotate(target, k) } else { target }
     }
 
-    if matches != 0 { return Lap { steps, places: matches.trailing_zeros() } }
+    rotations[places] = ring.rotate(target, places)
+  }
+
+  prove ring.rotate(target, 0) == target
+  var now = start, steps = 0
+  loop {
+    invariant steps >= 0 and now == after(ring, start, steps)
+    invariant every earlier in 1..steps + 1 {
+      not is_rotation(ring, after(ring, start, earlier), target)
+    }
+
+    now = ring.step(now)
+    steps += 1
+    matches = masks.bitmask_x32(k => rotations[k] == now)
+    if matches != 0 { return Lap { steps, places: masks.first_set_bit(matches) } }
   }
 }
 
-// Returns how many times the pattern has to be rotated by `places` to be itself again.
-fn laps_to_close(ring: Ring, pattern: Pattern, places: Int) -> Int {
-  require 0 <= places < ring.lamps
+spec fn is_rotation(ring: Ring, pattern: Pattern, of: Pattern) -> Bool {
+  any places in 0..ring.lamps { pattern == ring.rotate(of, places) }
+}
 
-  var laps = 1, rotated = ring.rotate(pattern, places)
-  while rotated != pattern {
-    rotated = ring.rotate(rotated, places)
-    laps += 1
+spec fn is_lap(ring: Ring, start: Pattern, target: Pattern, lap: Lap) -> Bool {
+  lap.steps >= 1
+    and 0 <= lap.places < ring.lamps
+    and after(ring, start, lap.steps) == ring.rotate(target, lap.places)
+    and every steps in 1..lap.steps { not is_rotation(ring, after(ring, start, steps), target) }
+}
+
+// From a rotation of the pattern, a lap rotates it further, and doesn't pass it on the way.
+proof fn next_lap(ring: Ring, pattern: Pattern, lap: Lap, done: Int, places: Int) {
+  require pattern <= ring.all_lit(), is_lap(ring, pattern, pattern, lap)
+  require done >= 0,
+    0 <= places < ring.lamps,
+    after(ring, pattern, done) == ring.rotate(pattern, places)
+  claim after(ring, pattern, done + lap.steps)
+    == ring.rotate(after(ring, pattern, done), lap.places)
+  claim after(ring, pattern, done + lap.steps)
+    == ring.rotate(pattern, wrap(ring, places + lap.places))
+  claim every steps in done + 1..done + lap.steps { after(ring, pattern, steps) != pattern }
+
+  steps_add(ring, pattern, done, lap.steps)
+  rotation_keeps_fate(ring, pattern, places, lap.steps)
+  rotations_add(ring, pattern, places, lap.places)
+  rotations_add(ring, pattern, lap.places, places)
+  prove every steps in done + 1..done + lap.steps { after(ring, pattern, steps) != pattern } by {
+    steps_add(ring, pattern, done, steps - done)
+    rotation_keeps_fate(ring, pattern, places, steps - done)
+    rotation_goes_both_ways(ring, after(ring, pattern, steps - done), places)
   }
+}
 
-  laps
+proof fn rotation_goes_both_ways(ring: Ring, pattern: Pattern, places: Int) {
+  require pattern <= ring.all_lit(), 0 <= places < ring.lamps
+  claim is_rotation(ring, pattern, ring.rotate(pattern, places))
+
+  rotations_add(ring, pattern, places, wrap(ring, -places))
+  prove pattern == ring.rotate(ring.rotate(pattern, places), wrap(ring, -places))
 }
