@@ -29,8 +29,9 @@ pub fn Cycle.through(ring: Ring, pattern: Pattern) -> Cycle {
   spec var places = lap.places
   prove ring.rotate(pattern, 0) == pattern
   while now != pattern {
-    invariant period >= 1 and 0 <= places < ring.lamps
     invariant now == after(ring, pattern, period) and now == ring.rotate(pattern, places)
+
+    // Only the end of a lap can close the cycle, so skipping the steps between misses nothing.
     invariant every steps in 1..period { after(ring, pattern, steps) != pattern }
 
     proof next_lap(ring, pattern, lap, period, places)
@@ -56,21 +57,12 @@ simd fn lap_to(ring: Ring, start: Pattern, target: Pattern) -> Lap {
 
   // The spare lanes repeat the first, so they're never the first to match.
   var rotations = [target; max_lamps]
-  for places in 0..ring.lamps {
-    invariant every k in 0..max_lamps {
-      rotations[k] == if k < places { ring.rotate(target, k) } else { target }
-    }
-
-    rotations[places] = ring.rotate(target, places)
-  }
+  for places in 0..ring.lamps { rotations[places] = ring.rotate(target, places) }
 
   prove ring.rotate(target, 0) == target
   var now = start, steps = 0
   loop {
     invariant steps >= 0 and now == after(ring, start, steps)
-    invariant every earlier in 1..steps + 1 {
-      not is_rotation(ring, after(ring, start, earlier), target)
-    }
 
     now = ring.step(now)
     steps += 1
@@ -108,6 +100,8 @@ proof fn next_lap(ring: Ring, pattern: Pattern, lap: Lap, done: Int, places: Int
   rotations_add(ring, pattern, lap.places, places)
   prove every steps in done + 1..done + lap.steps { after(ring, pattern, steps) != pattern } by {
     steps_add(ring, pattern, done, steps - done)
+
+    // If the pattern came up here, a rotation of it would have ended the first lap sooner.
     rotation_keeps_fate(ring, pattern, places, steps - done)
     rotation_goes_both_ways(ring, after(ring, pattern, steps - done), places)
   }

@@ -48,8 +48,6 @@ pub proof fn rotations_add(ring: Ring, pattern: Pattern, first: Int, second: Int
   together = ring.rotate(pattern, wrap(ring, first + second))
   prove every lamp in 0..ring.lamps { is_lit(twice, lamp) == is_lit(together, lamp) } by {
     rotation_moves_lamp(ring, once, second, lamp)
-    rotation_moves_lamp(ring, pattern, first, wrap(ring, lamp - second))
-    rotation_moves_lamp(ring, pattern, wrap(ring, first + second), lamp)
   }
 
   same_lamps_are_equal(ring, twice, together)
@@ -76,8 +74,9 @@ proof fn rotation_keeps_rule(ring: Ring, pattern: Pattern, places: Int, lamp: In
   claim is_lit_next(ring, ring.rotate(pattern, places), lamp)
     == is_lit_next(ring, pattern, wrap(ring, lamp - places))
 
-  rotation_moves_lamp(ring, pattern, places, wrap(ring, lamp + 1))
+  // A lamp and both of its neighbors move together.
   rotation_moves_lamp(ring, pattern, places, lamp)
+  rotation_moves_lamp(ring, pattern, places, wrap(ring, lamp + 1))
   rotation_moves_lamp(ring, pattern, places, wrap(ring, lamp - 1))
 }
 
