@@ -16,3 +16,17 @@
 6. The start that's shown for a longest lead-in takes just that long to reach that cycle, and no
    start takes longer.
 7. Memory stays at a few bits per pattern, whatever the rule.
+
+## Other rules
+- A pattern on a cycle counts as a start that reaches it, with a lead-in of 0. A cycle that nothing
+  leads into shows `-` for its slowest start.
+- A period ends when the very same lamps are lit again. A pattern that only travels around the ring
+  isn't frozen, and its period is the whole trip.
+- Only rotations are grouped. Mirror images are not.
+- On a ring of one or two lamps, a lamp's two neighbors are the same lamp.
+- Patterns are ordered as binary numbers, with a lit lamp as 1. A group is drawn by its smallest
+  pattern, and the unreachable pattern that's shown is the smallest one.
+- Rows that tie are ranked by more starts, and then by the smaller pattern. With `--all`, groups come
+  in the order of their smallest patterns, and with `--ungrouped` too, a group's copies stay together.
+- `--top` is at most 100,000, and `--all` can't be ranked, since either could break rule 7.
+- Shares are rounded down, so only every pattern is 100.00%. A tiny share is `<0.01%`, not 0.00%.
