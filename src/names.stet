@@ -1,0 +1,125 @@
+// Lists the necklaces of a ring, many at a time. A necklace is a pattern together with all of its
+// rotations, and is named by the smallest of them.
+//
+// A name is a head followed by a short tail, and a block is the names that share a head. A pattern
+// is smaller than its other rotations just if each of its endings is larger than the beginning of
+// the same length. The head settles that for the endings that begin in it, by a least tail, and
+// its first few lamps settle it for the rest. So a block's names are the bits of a ready-made
+// bitmap, from some point on.
+import ./ring { Lamps, Pattern, Ring }
+import ./vector { Mask, Vector, lanes }
+
+const max_tail = 12
+
+// A part is what one core takes on at a time. It has at most 32,768 names.
+const blocks_in_part = 16
+
+pub type Names {
+  pub readonly ring: Ring,
+  pub readonly symmetric: List<Pattern>,  // the few names that repeat around the ring, in order
+  tail: Int where 0 <= it <= max_tail,    // how many lamps a tail has
+  blocks: List<Block>,
+  // the tails that may follow each beginning. They're odd, and t is bit t / 2.
+  bitmaps: List<Mask>,
+}
+
+data Block {
+  floor: Pattern,  // the head, repeated to fill the ring. The block's names are larger.
+  bitmap: u32,     // where its bitmap begins
+}
+
+pub fn Names.new(ring: Ring) -> Names {
+  tail = min(ring.lamps / 2, max_tail)
+  var names = Names { ring, symmetric: [], tail, blocks: [], bitmaps: [] }
+  var last_beginning: Pattern? = none, bitmap: u32 = 0
+  each_head(ring, tail, (floor, unit) => {
+    if ring.lamps % unit == 0 { names.symmetric.push(floor) }
+
+    beginning = u32(Int(floor) >> (ring.lamps - tail))
+    if last_beginning != beginning {
+      (last_beginning, bitmap) = (beginning, u32(names.bitmaps.size))
+      names.bitmaps.append(tails_after(beginning, tail))
+    }
+
+    names.blocks.push(Block { floor, bitmap })
+  })
+
+  names
+}
+
+pub fn Names.part_count(self) -> Size { @blocks.size.ceil_div(blocks_in_part) }
+
+// Returns the names of a part that `choose` picks, in order, apart from the symmetric ones.
+// `choose` is given the first of a vector of consecutive odd patterns, which share a head.
+pub inline fn Names.select(self, part: Size, choose: fn(Pattern) -> Mask) -> List<Pattern> {
+  var found = List.filled((blocks_in_part << @tail) / 2 + lanes, Pattern(0)), end = 0
+  @each_vector(part, (first, are_names) => {
+    var patterns: Vector = [0; lanes]
+    for k in 0..lanes { patterns[k] = first | u32(2 * k) }
+    end = vector.pack(patterns, are_names & choose(first), edit found, end)
+  })
+
+  found.truncate(end)
+  found
+}
+
+// Visits the vectors that `select` chooses from, each with the lanes that hold names.
+pub inline fn Names.each_vector(self, part: Size, visit: fn(Pattern, Mask)) {
+  tail_count = 1 << @tail
+  for block in @blocks.chunk_up_to(part, blocks_in_part) {
+    head = block.floor >> @tail << @tail
+    lowest = (Int(block.floor - head) + 1) / 2
+    var in_range = u32.max_value() <<% (lowest % lanes)
+    for at in lowest / lanes..(tail_count / 2).ceil_div(lanes) {
+      visit(head | u32(2 * lanes * at + 1), @bitmaps[block.bitmap + at] & in_range)
+      in_range = u32.max_value()
+    }
+  }
+}
+
+// Returns the symmetric names that come among those of a part.
+pub fn Names.symmetric_in(self, part: Size) -> [Pattern] {
+  blocks = @blocks.chunk_up_to(part, blocks_in_part)
+  from = @symmetric.partition_point(name => name < blocks[0].floor)
+  @symmetric[from..@symmetric.partition_point(name => name <= blocks[blocks.size - 1].floor)]
+}
+
+// Returns a bitmap of the odd tails whose endings are all larger than this beginning's beginnings.
+fn tails_after(beginning: Pattern, tail: Int) -> List<Mask> {
+  require 0 <= tail <= max_tail
+
+  // Each lamp that's added in front doubles the tails, and then the smallest are ruled out.
+  var bitmap: List<Mask> = [u32(tail > 0)]
+  for length in 1..=tail {
+    before = (1 << length) / 4
+    if before < lanes { bitmap[0] |= bitmap[0] << before } else { bitmap.append(copy bitmap) }
+
+    ruled_out = (Int(beginning >> (tail - length)) + 1) / 2
+    bitmap[..ruled_out / lanes].fill(0)
+    if edit bitmap.get(ruled_out / lanes) is some(word) {
+      word &= u32.max_value() <<% (ruled_out % lanes)
+    }
+  }
+
+  bitmap
+}
+
+// Visits the heads in order, by the algorithm of Fredricksen, Kessler and Maiorana. To get the next
+// one, light the last dark lamp, and repeat the unit that ends there to fill the ring.
+inline fn each_head(ring: Ring, tail: Int, visit: fn(Pattern, Lamps)) {
+  require 0 <= tail < ring.lamps
+
+  var floor: Pattern = 0
+  visit(floor, 1)
+  while floor != ring.all_lit() {
+    floor = ((floor >> tail) + 1) << tail
+    unit = ring.lamps - floor.trailing_zeros()
+    var filled = unit
+    while filled < ring.lamps {
+      floor |= floor >> filled
+      filled *= 2
+    }
+
+    visit(floor, unit)
+  }
+}

@@ -1,0 +1,97 @@
+// Patterns side by side, one in each lane of a vector. These are for use inside a `simd fn`.
+import masks
+import cpu/filters
+import ./ring { Pattern, Ring, max_lamps }
+
+pub const lanes = 32
+
+pub type Vector = [Pattern; lanes]
+
+// A bit for each lane.
+pub type Mask = u32
+
+// Returns the items from `at` on. Lanes past the end of the list are 0.
+pub inline fn load(items: [u32], at: Size) -> Vector {
+  var vector: Vector = [0; lanes]
+  if at + lanes <= items.size {
+    for k in 0..lanes { vector[k] = items[at + k] }
+  } else {
+    var last: Vector = [0; lanes]
+    last[..items.size - at].copy_from(items[at..])
+    vector = last
+  }
+
+  vector
+}
+
+// Leaves out the lanes that are past the end of the list.
+pub inline fn store(vector: Vector, edit items: [u32], at: Size) {
+  if at + lanes <= items.size {
+    for k in 0..lanes { items[at + k] = vector[k] }
+  } else {
+    var last: Vector = [0; lanes]
+    for k in 0..lanes { last[k] = vector[k] }
+    items[at..].copy_from(last[..items.size - at])
+  }
+}
+
+// Returns the first `count` lanes, or all of them if there are fewer.
+pub inline fn first_lanes(count: Int) -> Mask {
+  require count > 0
+
+  u32.max_value() >> (lanes - min(count, lanes))
+}
+
+pub inline fn lanes_where(is_wanted: fn(masks.Lane32) -> Bool) -> Mask {
+  masks.bitmask_x32(is_wanted)
+}
+
+pub inline fn each_lane<E>(mask: Mask, visit: fn(masks.Lane32) fails E) {
+  var rest = mask
+  while rest != 0 {
+    visit(rest.trailing_zeros())
+    rest &= rest - 1
+  }
+}
+
+// Writes the chosen lanes at `end`, and returns the new end. It needs room for a whole vector.
+pub inline fn pack(vector: Vector, chosen: Mask, edit items: [u32], end: Size) -> Size {
+  var low = [u32(0); lanes / 2], high = [u32(0); lanes / 2]
+  for k in 0..lanes / 2 { low[k] = vector[k] }
+  for k in 0..lanes / 2 { high[k] = vector[k + lanes / 2] }
+  middle = filters.append_selected_u32(low, chosen & 0xffff, edit items, end)
+  filters.append_selected_u32(high, chosen >> (lanes / 2), edit items, middle)
+}
+
+pub inline fn stepped(ring: Ring, patterns: Vector, steps: Size) -> Vector {
+  var now = patterns
+  for _ in 0..steps {
+    for k in 0..lanes { now[k] = ring.step(now[k]) }
+  }
+
+  now
+}
+
+// Returns the smallest rotation of each pattern, which is the name of its necklace.
+pub inline fn named(ring: Ring, patterns: Vector) -> Vector {
+  // Each pattern is written twice, from the top of a pair of words, and slides up through them.
+  spare = max_lamps - ring.lamps
+  var high: Vector = [0; lanes], low: Vector = [0; lanes], smallest: Vector = [0; lanes]
+  for k in 0..lanes {
+    once = patterns[k] <<% spare
+    high[k] = once | ((once >> 1) >> (ring.lamps - 1))
+    low[k] = once <<% spare
+    smallest[k] = high[k]
+  }
+
+  for _ in 1..ring.lamps {
+    for k in 0..lanes {
+      high[k] = (high[k] <<% 1) | (low[k] >> (max_lamps - 1))
+      low[k] = low[k] +% low[k]
+      smallest[k] = min(smallest[k], high[k])
+    }
+  }
+
+  for k in 0..lanes { smallest[k] >>= spare }
+  smallest
+}
