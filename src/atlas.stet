@@ -1,9 +1,9 @@
-// The fate of every pattern on a ring, gathered by groups. A group is a cycle together with its
-// rotated copies, which all have the same period, count of starts and lead-ins.
+// The fate of every pattern on a ring, gathered by groups.
 //
 // Memory peaks at three u32s for each necklace, in `peel` and again in `trace_fates`.
 import bitset { BitSet }
 import ./cycle { Cycle }
+import ./group { Group, Unreachable }
 import ./necklaces { Id, Necklaces }
 import ./peel { Peeled, lookahead }
 import ./ring { Pattern, Ring }
@@ -11,27 +11,7 @@ import ./ring { Pattern, Ring }
 // How many links of a long cycle are fetched at once.
 const stretch = 1024
 
-pub data Group {
-  cycle: Cycle,      // the copy that has the group's smallest pattern, given by that pattern
-  starts_each: Int,  // how many starts reach each copy, counting its own patterns
-  lead_in: Int,      // the most steps that one of them takes to get there
-  slowest: Pattern,  // a rotation of a start that takes that long
-}
-
-pub fn Group.starts(self) -> Int { @starts_each * @cycle.copies }
-
-// Returns one of the copies, as a group of its own. Copy 0 has the smallest pattern.
-pub fn Group.single(self, ring: Ring, copy_number: Int) -> Group {
-  require 0 <= copy_number < @cycle.copies
-
-  // Rotating by the number of copies leads back to the same cycle, so each smaller number gives
-  // another one.
-  pattern = ring.rotate(@cycle.pattern, copy_number)
-  Group { ..self, cycle: Cycle { pattern, period: @cycle.period, copies: 1 } }
-}
-
-// The patterns that have no predecessor.
-pub data Unreachable { count: Int, smallest: Pattern? }
+const necklaces_in_part = 1 << 18
 
 // Groups are numbered from 0, in the order of their smallest necklaces.
 pub type Atlas {
@@ -67,10 +47,13 @@ pub fn Atlas.new(ring: Ring) -> Atlas {
   Atlas { unreachable, necklaces, firsts, basins }
 }
 
-// Visits every group, in the order of their smallest patterns.
-pub fn Atlas.each_group<E>(self, visit: fn(Group) fails E) {
-  var number = 0
-  @necklaces.each_in(0, @necklaces.count, (id, name) => {
+// The groups are divided into parts, so that several cores can go through them.
+pub fn Atlas.part_count(self) -> Size { @necklaces.count.ceil_div(necklaces_in_part) }
+
+pub inline fn Atlas.each_group_in<E>(self, part: Size, visit: fn(Group) fails E) {
+  from = part * necklaces_in_part
+  var number = @firsts.count_in(0, from)
+  @necklaces.each_in(from, min(from + necklaces_in_part, @necklaces.count), (id, name) => {
     if @firsts.has(id) {
       visit(@group(number, name))
       number += 1
@@ -78,19 +61,37 @@ pub fn Atlas.each_group<E>(self, visit: fn(Group) fails E) {
   })
 }
 
+// Visits every group with its slowest start, in the order of their smallest patterns.
+pub fn Atlas.each_group<E>(self, visit: fn(Group, Pattern) fails E) {
+  var number = 0
+  for part in 0..@part_count() {
+    @each_group_in(part, group => {
+      visit(group, @slowest_start(number, group))
+      number += 1
+    })
+  }
+}
+
+// Returns for each group the smallest start that has its lead-in, to whichever copy it leads.
+pub fn Atlas.slowest_starts(self, groups: [Group]) -> List<Pattern> {
+  groups.map(group => {
+    id = @necklaces.id_of(@necklaces.ring.smallest_rotation(group.cycle.pattern))
+    @slowest_start(@firsts.count_in(0, id), group)
+  })
+}
+
+fn Atlas.slowest_start(self, number: Size, group: Group) -> Pattern {
+  if group.lead_in == 0 { group.cycle.pattern } else { @necklaces.name(@basins[number].slowest) }
+}
+
 fn Atlas.group(self, number: Size, smallest: Pattern) -> Group {
   cycle = Cycle.through(@necklaces.ring, smallest)
   basin = if @basins.is_empty() { Basin {} } else { @basins[number] }
-  if basin.starts == 0 {
-    return Group { cycle, starts_each: cycle.period, lead_in: 0, slowest: smallest }
-  }
-
   if Int(basin.starts) % cycle.copies != 0 { panic("rotated cycles have equally many starts") }
   Group {
     cycle,
     starts_each: cycle.period + Int(basin.starts) / cycle.copies,
     lead_in: basin.lead_in,
-    slowest: @necklaces.name(basin.slowest),
   }
 }
 

@@ -9,8 +9,9 @@ fn expect_plain_answers(rule: u8, lamps: Int) {
   // Undoing the grouping has to give each of the plain version's cycles once.
   fates = plain.fates(rule, lamps)
   var endings = List<plain.Ending>()
-  atlas.each_group(group => {
-    Group { cycle, starts_each, lead_in, slowest } = group
+  atlas.each_group((group, slowest) => {
+    Group { cycle, starts_each, lead_in } = group
+    expect atlas.slowest_starts([group]) == [slowest]
     copies = Set.of(plain.rotations(lamps, cycle.pattern).map(rotated => fates[rotated].cycle))
     expect copies.size == cycle.copies and copies.keys().min() == Int(cycle.pattern)
     expect copies.has(fates[slowest].cycle) and fates[slowest].lead_in == lead_in

@@ -120,7 +120,7 @@ simd fn Necklaces.step_to_ids(self, edit patterns: [u32]) {
   for edit name in patterns { name = @id_of(name) }
 }
 
-inline fn Necklaces.id_of(self, name: Pattern) -> Id {
+pub inline fn Necklaces.id_of(self, name: Pattern) -> Id {
   slot = slot_of(@ring, name)
   earlier = @names[slot >> 6] & ((u64(1) << (slot & 63)) - 1)
   @names_before[slot >> 6] + u32(earlier.count_ones())

@@ -1,19 +1,32 @@
 // Picks the leading groups out of a stream of them. There can be millions, so it keeps no others.
-import ./atlas { Group }
+import ./group { Group }
 
 // The limit keeps a ranking to a few megabytes.
 pub type Top = Int where 0 <= it <= 100_000
 
 pub type Order = starts | period | lead_in
 
-// The heap's first group is the lowest that's kept.
-pub type Ranking { top: Top, order: Order, kept: Heap<Group> }
+// A smaller place is higher in the ranking.
+type Place = (Int, Int, u32)
 
-pub fn Ranking.new(top: Top, order: Order) -> Ranking { Ranking { top, order, kept: Heap() } }
-
-pub fn Ranking.would_keep(self, group: Group) -> Bool {
-  @kept.size < @top or (@kept.peek() is some(lowest) and is_below(@order, lowest, group))
+pub type Ranking {
+  top: Top,
+  order: Order,
+  kept: Heap<Group>,  // Its first group is the lowest.
+  cutoff: Place,      // A group has to come before this to be kept.
 }
+
+pub fn Ranking.new(top: Top, order: Order) -> Ranking {
+  // Every group has a start, so each comes before a place with no score and no starts.
+  Ranking { top, order, kept: Heap(), cutoff: (if top == 0 { Int.min_value() } else { 0 }, 0, 0) }
+}
+
+// Returns an empty ranking that takes only groups which this one would keep, to be joined to it.
+pub fn Ranking.challengers(self) -> Ranking {
+  Ranking { top: @top, order: @order, kept: Heap(), cutoff: @cutoff }
+}
+
+pub inline fn Ranking.would_keep(self, group: Group) -> Bool { place(@order, group) < @cutoff }
 
 pub fn Ranking.offer(edit self, group: Group) {
   if not @would_keep(group) { return }
@@ -23,6 +36,12 @@ pub fn Ranking.offer(edit self, group: Group) {
   } else {
     @kept.replace_first(group, (a, b) => is_below(order, a, b))
   }
+
+  if @kept.size == @top and @kept.peek() is some(lowest) { @cutoff = place(order, lowest) }
+}
+
+pub fn Ranking.join(edit self, other: Ranking) {
+  for group in other.kept.unordered() { @offer(group) }
 }
 
 // Returns the groups that were kept, highest first.
@@ -32,8 +51,8 @@ pub fn Ranking.best(self) -> List<Group> {
 
 fn is_below(order: Order, a: Group, b: Group) -> Bool { place(order, a) > place(order, b) }
 
-// A smaller place is higher in the ranking. Ties go to more starts, and then the smaller pattern.
-fn place(order: Order, group: Group) -> (Int, Int, u32) {
+// Ties go to more starts, and then the smaller pattern.
+inline fn place(order: Order, group: Group) -> Place {
   score = match order {
     :starts => group.starts()
     :period => group.cycle.period

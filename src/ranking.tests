@@ -13,7 +13,7 @@ test "it keeps what sorting all the groups would put first" (
   for at, figures in all_figures {
     Figures { period, copies, starts_each, lead_in } = figures
     cycle = Cycle { pattern: u32(at), period, copies }
-    groups.push(Group { cycle, starts_each, lead_in, slowest: 0 })
+    groups.push(Group { cycle, starts_each, lead_in })
     ranking.offer(groups[at])
   }
 
@@ -22,4 +22,15 @@ test "it keeps what sorting all the groups would put first" (
   if order == :period { groups.sort_by(group => -group.cycle.period) }
   if order == :lead_in { groups.sort_by(group => -group.lead_in) }
   expect ranking.best() == groups.first_items(top % 8)
+
+  // It's the same if the later groups are ranked apart, and then joined.
+  in_order = groups.sorted_by(group => group.cycle.pattern)
+  var joined = Ranking.new(top % 8, order)
+  for batch in in_order.chunks(5) {
+    var challengers = joined.challengers()
+    for group in batch { challengers.offer(group) }
+    joined.join(challengers)
+  }
+
+  expect joined.best() == ranking.best()
 }

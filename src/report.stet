@@ -1,8 +1,11 @@
 // Maps a ring, and puts what was found into words.
 import io
-import ./atlas { Atlas, Group, Unreachable }
-import ./ranking { Order, Ranking, Top }
-import ./ring { Ring }
+import parallel
+import ./atlas { Atlas }
+import ./group { Group, Unreachable }
+import ./ranking { Order, Top }
+import ./ring { Pattern, Ring }
+import ./survey { Survey }
 import ./totals { Totals }
 
 // Which rows the table has, and whether each is a group or a single cycle.
@@ -13,49 +16,42 @@ pub type Rows = leading(Top, Order) | all
 
 pub fn write(ring: Ring, listing: Listing, add: fn([u8]) fails io.Error) {
   atlas = Atlas.new(ring)
-  var totals = Totals {}
-  var ranking: Ranking? = if listing.rows is :leading(top, order) {
-    Ranking.new(top, order)
-  } else {
-    none
-  }
+  (top, order) = if listing.rows is :leading(count, by) { (count, by) } else { (0, Order.starts) }
+  Survey { totals, leaders } = Survey.of(ring, atlas, top, order, listing.is_grouped)
 
-  atlas.each_group(group => {
-    totals.add(group)
-    if edit ranking is some(leaders) { offer_rows(edit leaders, ring, listing, group) }
-  })
-
-  if totals.starts != ring.pattern_count() { panic("every pattern reaches exactly one cycle") }
+  // Slowest starts take a search, so they're all asked for at once. The last is the summary's.
+  rows = leaders.best()
+  var wanted = copy rows
+  if totals.slowest is some(group) { wanted.push(group) }
+  slowest = atlas.slowest_starts(wanted)
 
   var table = Table.new(ring, totals)
-  add("{summary(ring, totals, atlas.unreachable)}\n{table.heading()}")
-  if ranking is some(leaders) {
-    for row in leaders.best() { add(table.row(row)) }
+  add("{summary(ring, totals, atlas.unreachable, slowest.get(rows.size))}\n{table.heading()}")
+  if listing.rows is :all {
+    atlas.each_group((group, start) => {
+      survey.each_row(
+        ring,
+        listing.is_grouped,
+        group,
+        row => add(table.row(row, aimed(ring, row, start))),
+      )
+    })
   } else {
-    atlas.each_group(group => each_row(ring, listing, group, row => add(table.row(row))))
+    starts = parallel.filled_by(rows.size, at => aimed(ring, rows[at], slowest[at]))
+    for at, row in rows { add(table.row(row, starts[at])) }
   }
 
   add(table.ending(totals))
 }
 
-fn offer_rows(edit ranking: Ranking, ring: Ring, listing: Listing, group: Group) {
-  // No copy ranks above the first, so most groups needn't be taken apart.
-  if listing.is_grouped or ranking.would_keep(group.single(ring, 0)) {
-    each_row(ring, listing, group, row => ranking.offer(row))
-  }
+// Rotates a group's slowest start so that it reaches this row's cycle.
+fn aimed(ring: Ring, row: Group, slowest: Pattern) -> Pattern? {
+  if row.lead_in == 0 { none } else { row.cycle.aim(ring, slowest) }
 }
 
-inline fn each_row<E>(ring: Ring, listing: Listing, group: Group, visit: fn(Group) fails E) {
-  if listing.is_grouped {
-    visit(group)
-  } else {
-    for number in 0..group.cycle.copies { visit(group.single(ring, number)) }
-  }
-}
-
-fn summary(ring: Ring, totals: Totals, unreachable: Unreachable) -> Text {
+fn summary(ring: Ring, totals: Totals, unreachable: Unreachable, slowest: Pattern?) -> Text {
   example = unreachable.smallest.map(pattern => ", such as {ring.draw(pattern)}") else ""
-  slowest = totals.slowest.map(pattern => ", from {ring.draw(pattern)}") else ""
+  from = slowest.map(pattern => ", from {ring.draw(pattern)}") else ""
   """
     Rule {ring.rule} on a ring of {ring.lamps.with_noun("lamp", "lamps")}
 
@@ -65,7 +61,7 @@ fn summary(ring: Ring, totals: Totals, unreachable: Unreachable) -> Text {
     End up frozen    {count_and_share(ring, totals.freezing)}
     Cycles           {totals.cycles.with_commas()}, or {totals.groups.with_commas()} with rotations grouped
     Longest period   {steps(totals.longest_period)}
-    Longest lead-in  {steps(totals.longest_lead_in)}{slowest}
+    Longest lead-in  {steps(totals.longest_lead_in())}{from}
 
     """
 }
@@ -83,7 +79,7 @@ fn Table.new(ring: Ring, totals: Totals) -> Table {
     ("cycles", totals.cycles.with_commas()),
     ("starts each", totals.starts.with_commas()),
     ("period", totals.longest_period.with_commas()),
-    ("lead-in", totals.longest_lead_in.with_commas()),
+    ("lead-in", totals.longest_lead_in().with_commas()),
     ("on the cycle", ring.draw(0)),
     ("slowest start", ring.draw(0)),
   ].map(((title, widest)) => Column { title, width: max(title.size, widest.size) })
@@ -92,7 +88,7 @@ fn Table.new(ring: Ring, totals: Totals) -> Table {
 
 fn Table.heading(self) -> Text { "{@line(@columns.map(column => column.title))}\n" }
 
-fn Table.row(edit self, group: Group) -> Text {
+fn Table.row(edit self, group: Group, slowest: Pattern?) -> Text {
   @listed.add(group)
   cycle = group.cycle
   cells = [
@@ -103,7 +99,7 @@ fn Table.row(edit self, group: Group) -> Text {
     cycle.period.with_commas(),
     group.lead_in.with_commas(),
     @ring.draw(cycle.pattern),
-    if group.lead_in == 0 { "-" } else { @ring.draw(cycle.aim(@ring, group.slowest)) },
+    slowest.map(start => @ring.draw(start)) else "-",
   ]
   "{@line(cells)}\n"
 }

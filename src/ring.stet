@@ -32,6 +32,12 @@ pub fn Ring.rotation_count(self, pattern: Pattern) -> Lamps {
   @lamps
 }
 
+pub fn Ring.smallest_rotation(self, pattern: Pattern) -> Pattern {
+  var smallest = pattern
+  for places in 1..@lamps { smallest = min(smallest, @rotate(pattern, places)) }
+  smallest
+}
+
 pub inline fn Ring.step(self, pattern: Pattern) -> Pattern {
   claim result <= @all_lit()
   claim if pattern <= @all_lit() {

@@ -1,6 +1,5 @@
-// Figures for the whole ring, added up from its groups.
-import ./atlas { Group }
-import ./ring { Pattern }
+// Figures for the whole ring, added up from its groups in any order.
+import ./group { Group }
 
 pub data Totals {
   starts: Int = 0,
@@ -9,19 +8,37 @@ pub data Totals {
   cycles: Int = 0,
   groups: Int = 0,
   longest_period: Int = 0,
-  longest_lead_in: Int = 0,
-  slowest: Pattern? = none,  // a start with that lead-in, unless it's 0
+  slowest: Group? = none,  // the one with the longest lead-in, unless that's 0
 }
 
-pub fn Totals.add(edit self, group: Group) {
+pub fn Totals.longest_lead_in(self) -> Int { @slowest?.lead_in else 0 }
+
+pub inline fn Totals.add(edit self, group: Group) {
   @starts += group.starts()
   @on_cycles += group.cycle.period * group.cycle.copies
   if group.cycle.period == 1 { @freezing += group.starts() }
   @cycles += group.cycle.copies
   @groups += 1
   @longest_period = max(@longest_period, group.cycle.period)
-  if group.lead_in > @longest_lead_in {
-    @longest_lead_in = group.lead_in
-    @slowest = group.slowest
+  if group.lead_in > 0 { @offer_slowest(group) }
+}
+
+pub fn Totals.join(edit self, other: Totals) {
+  @starts += other.starts
+  @on_cycles += other.on_cycles
+  @freezing += other.freezing
+  @cycles += other.cycles
+  @groups += other.groups
+  @longest_period = max(@longest_period, other.longest_period)
+  if other.slowest is some(group) { @offer_slowest(group) }
+}
+
+// A tie goes to the smaller pattern.
+inline fn Totals.offer_slowest(edit self, group: Group) {
+  if @slowest is some(held)
+      and (-held.lead_in, held.cycle.pattern) < (-group.lead_in, group.cycle.pattern) {
+    return
   }
+
+  @slowest = group
 }
