@@ -2,7 +2,7 @@
 // are the ones on cycles.
 import bitset { BitSet }
 import parallel
-import ./necklaces { Id }
+import ./name_set { Id }
 
 // The lists are too large for the cache, so loops ask for what they'll need this many ids later.
 pub const lookahead = 32

@@ -1,0 +1,25 @@
+type MiddlingRing = Int where 1 <= it <= 24
+
+test "a set has just the names that were added, and numbers them in order" (
+  lamps: MiddlingRing,
+  words: [u32; lanes],
+  is_added: [Bool; lanes],
+) {
+  ring = Ring { rule: 0, lamps }
+  var names = words, added = List<Pattern>()
+  for k, edit name in names {
+    name = if k == 0 { ring.all_lit() } else { ring.smallest_rotation(name & ring.all_lit()) }
+    if is_added[k] { added.push(name) }
+  }
+
+  var set = NameSet.new(ring)
+  set.add_all(added)
+  numbered = Numbered.of(set)
+  expect numbered.names == Set.of(added).keys().sorted()
+  lacking = numbered.set.lacks(names)
+  ids = numbered.ids(names)
+  for k, name in names {
+    expect lacking[k] == Int(not added.has(name))
+    if added.has(name) { expect numbered.names[ids[k]] == name }
+  }
+}
