@@ -9,7 +9,13 @@ pub data Group {
   lead_in: Int,      // the most steps that one of them takes to get there
 }
 
-pub fn Group.starts(self) -> Int { @starts_each * @cycle.copies }
+// `starts` is how many reach any of the copies.
+pub fn Group.of(cycle: Cycle, starts: Int, lead_in: Int) -> Group {
+  if starts % cycle.copies != 0 { panic("rotated cycles have equally many starts") }
+  Group { cycle, starts_each: starts / cycle.copies, lead_in }
+}
+
+pub inline fn Group.starts(self) -> Int { @starts_each * @cycle.copies }
 
 // Returns one of the copies, as a group of its own. Copy 0 has the smallest pattern.
 pub fn Group.single(self, ring: Ring, copy_number: Int) -> Group {

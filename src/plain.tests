@@ -63,3 +63,20 @@ pub fn unreachable(rule: Int, lamps: Int) -> List<Int> {
   reached = Set.of(List.filled_by(1 << lamps, pattern => step(rule, lamps, pattern)))
   List.filled_by(1 << lamps, pattern => pattern).filter(pattern => not reached.has(pattern))
 }
+
+// A cycle that's the smallest of its rotated copies, and the smallest of the starts that take the
+// longest to reach any of them.
+pub data Group { ending: Ending, copies: Int, slowest: Int }
+
+pub fn groups(lamps: Int, all_fates: [Fate]) -> List<Group> {
+  var found = List<Group>()
+  for ending in endings(all_fates) {
+    copies = Set.of(rotations(lamps, ending.cycle).map(rotated => all_fates[rotated].cycle))
+    if copies.any(cycle => cycle < ending.cycle) { continue }
+    slowest = all_fates.find_where(it => it.lead_in == ending.lead_in and copies.has(it.cycle))
+      else panic("some start has the longest lead-in")
+    found.push(Group { ending, copies: copies.size, slowest })
+  }
+
+  found
+}

@@ -5,21 +5,16 @@ import ./group { Group }
 import ./ranking { Order, Ranking, Top }
 import ./ring { Ring }
 import ./totals { Totals }
-
-// The parts of a round are surveyed at once, and know only the leaders of the rounds before.
-const parts_in_round = 64
+import ./rounds
 
 pub data Survey { totals: Totals, leaders: Ranking }
 
 pub fn Survey.of(ring: Ring, atlas: Atlas, top: Top, order: Order, is_grouped: Bool) -> Survey {
   var whole = Survey { totals: Totals {}, leaders: Ranking.new(top, order) }
-  var done = 0
-  while done < atlas.part_count() {
-    // Each part keeps its own leaders, so the rounds are small until there are some to beat.
-    round = min(done.clamp(4, parts_in_round), atlas.part_count() - done)
-    parts = parallel.filled_by(round, k => {
+  rounds.each_while(atlas.part_count(), round => {
+    parts = parallel.map(round, part => {
       var totals = Totals {}, leaders = whole.leaders.challengers()
-      atlas.each_group_in(done + k, group => {
+      atlas.each_group_in(part, group => {
         totals.add(group)
         offer_rows(edit leaders, ring, is_grouped, group)
       })
@@ -32,8 +27,8 @@ pub fn Survey.of(ring: Ring, atlas: Atlas, top: Top, order: Order, is_grouped: B
       whole.leaders.join(part.leaders)
     }
 
-    done += round
-  }
+    true
+  })
 
   if whole.totals.starts != ring.pattern_count() {
     panic("every pattern reaches exactly one cycle")

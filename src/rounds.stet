@@ -1,0 +1,15 @@
+// Deals out parts in rounds. Those of a round are done side by side, and can use what the rounds
+// before have found. So the rounds start small.
+
+const smallest = 4
+const largest = 64
+
+// Visits rounds of the numbers below `count`, in order, for as long as `visit` returns true.
+pub inline fn each_while(count: Size, visit: fn([Size]) -> Bool) {
+  var done = 0
+  while done < count {
+    size = min(done.clamp(smallest, largest), count - done)
+    if not visit(List.filled_by(size, k => done + k)) { return }
+    done += size
+  }
+}
