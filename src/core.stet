@@ -36,7 +36,7 @@ pub inline fn depth_of(tag: Tag) -> u32 { tag & deepest }
 
 // Groups are numbered from 0, in the order of their smallest patterns.
 pub type Core {
-  ring: Ring,
+  pub readonly ring: Ring,
   leap: Leap,
   members: Numbered,
   tags: List<Tag>,  // by member

@@ -50,6 +50,17 @@ pub fn Cycle.aim(self, ring: Ring, start: Pattern) -> Pattern {
   ring.rotate(start, (ring.lamps - lap.places) % ring.lamps)
 }
 
+// Visits the name of each necklace on the cycle through this name, ending with that one.
+pub inline fn each_on_lap(ring: Ring, name: Pattern, visit: fn(Pattern)) {
+  var now = name
+  loop {
+    now = ring.step(now)
+    reached = ring.smallest_rotation(now)
+    visit(reached)
+    if reached == name { return }
+  }
+}
+
 // Takes one step or more from `start`, until it meets a rotation of `target`.
 simd fn lap_to(ring: Ring, start: Pattern, target: Pattern) -> Lap {
   require target <= ring.all_lit()
