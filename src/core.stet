@@ -63,8 +63,7 @@ data Share { tallies: List<Tally>, outliers: List<Outlier> }
 pub fn Core.new(census: Census, leap: Leap) -> Core {
   ring = census.ring
   members = Numbered.of(mark_landings(census, leap))
-  var links = List.filled(members.names.size, u32(0))
-  links.parallel_chunks(1 << 14, (first, edit part) => link(ring, members, first, edit part))
+  links = members.ids_of(id => ring.step(members.names[id]))
   Fates { cycles, lead_ins, firsts } = take Fates.of(links, _ => 1)
 
   var basins =
@@ -179,15 +178,6 @@ simd fn new_landings(
 
   found.truncate(end)
   found
-}
-
-// Fills in the ids that the members step to, from the one with id `first` on.
-simd fn link(ring: Ring, members: Numbered, first: Size, edit links: [u32]) {
-  simd.enable_gathers()
-  for at in 0..links.size by lanes {
-    next = vector.stepped(ring, vector.load(members.names, first + at), 1)
-    vector.store(members.ids(vector.named(ring, next)), edit links, at)
-  }
 }
 
 fn Core.count_starts(edit self, census: Census) {

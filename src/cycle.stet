@@ -3,7 +3,7 @@
 // A rule treats every lamp alike. So once a pattern has come back rotated, which we call a lap, the
 // same lap repeats from there, and the rotations add up until they come full circle.
 import masks
-import ./ring { Pattern, Ring, max_lamps }
+import ./ring { Lamps, Pattern, Ring, max_lamps }
 import ./symmetry { after, rotation_keeps_fate, rotations_add, steps_add, wrap }
 
 pub data Cycle {
@@ -13,7 +13,7 @@ pub data Cycle {
 }
 
 // A pattern is first met after `steps` steps, rotated by `places`.
-data Lap { steps: Int, places: Int }
+pub data Lap { steps: Int, places: Int }
 
 // The pattern has to be on a cycle, or this never returns.
 pub fn Cycle.through(ring: Ring, pattern: Pattern) -> Cycle {
@@ -42,6 +42,33 @@ pub fn Cycle.through(ring: Ring, pattern: Pattern) -> Cycle {
   }
 
   Cycle { pattern, period, copies: ring.rotation_count(pattern) / laps }
+}
+
+// Measures the cycle through a pattern whose lap is known, and which has this many rotations.
+pub inline fn Cycle.of_lap(pattern: Pattern, rotations: Lamps, lap: Lap) -> Cycle {
+  require 0 <= lap.places < max_lamps
+
+  (copies, laps) = circuits[rotations - 1][lap.places]
+  Cycle { pattern, period: lap.steps * laps, copies }
+}
+
+// By a pattern's count of rotations, less one, and the places that a lap turns it: how many cycles
+// those rotations fall into, and how many are on each.
+const circuits: List<List<(u8, u8)>> = List.filled_by(max_lamps, less_one => {
+  List.filled_by(max_lamps, places => {
+    copies = (less_one + 1).gcd(places)
+    (u8(copies), u8((less_one + 1) / copies))
+  })
+})
+
+// Returns how far a pattern is rotated from its name.
+pub fn places_from_name(ring: Ring, pattern: Pattern) -> Int {
+  name = ring.smallest_rotation(pattern)
+  for places in 1..ring.lamps {
+    if ring.rotate(name, places) == pattern { return places }
+  }
+
+  0
 }
 
 // Given a start that reaches one of this cycle's copies, returns a rotation that reaches this one.

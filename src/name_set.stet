@@ -1,5 +1,6 @@
 // Sets of necklaces, as bitmaps that have a slot for each name. Names are crowded into a few
 // stretches of the patterns, so a bitmap has pages only where it has members.
+import cpu/simd
 import ./ring { Pattern, Ring }
 import ./vector { Vector, lanes }
 
@@ -75,6 +76,24 @@ pub inline fn Numbered.ids(self, names: Vector) -> Vector {
   }
 
   ids
+}
+
+// Returns for each member the id of the member that `target` leads to, in whatever rotation.
+pub inline fn Numbered.ids_of(self, target: pure fn(Size) -> Pattern) -> List<Id> {
+  var ids = List.filled(@names.size, Id(0))
+  ids.parallel_chunks(1 << 14, (first, edit part) => {
+    for at, edit id in part { id = target(first + at) }
+    @replace_with_ids(edit part)
+  })
+
+  ids
+}
+
+simd fn Numbered.replace_with_ids(self, edit patterns: [u32]) {
+  simd.enable_gathers()
+  for at in 0..patterns.size by lanes {
+    vector.store(@ids(vector.named(@set.ring, vector.load(patterns, at))), edit patterns, at)
+  }
 }
 
 inline fn NameSet.word_at(self, slot: u32) -> u32 {

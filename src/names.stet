@@ -49,6 +49,9 @@ pub fn Names.new(ring: Ring) -> Names {
 
 pub fn Names.part_count(self) -> Size { @blocks.size.ceil_div(blocks_in_part) }
 
+// No name in the part is smaller than this, and every name in the parts before is.
+pub fn Names.floor(self, part: Size) -> Pattern { @blocks[part * blocks_in_part].floor }
+
 // Returns the names of a part that `choose` picks, in order, apart from the symmetric ones.
 // `choose` is given the first of a vector of consecutive odd patterns, which share a head.
 pub inline fn Names.select(self, part: Size, choose: fn(Pattern) -> Mask) -> List<Pattern> {
