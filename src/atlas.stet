@@ -1,76 +1,128 @@
 // The fate of every pattern on a ring, gathered by groups.
 //
-// Rotated starts have rotated fates, so it's enough to follow the necklaces. How that's done
-// depends on how many patterns the rule loses in a step.
+// Rotated starts have rotated fates, so it's enough to follow the necklaces. Those are peeled in
+// one of two ways, by how many patterns the rule loses in a step. Either is right for any rule.
+import parallel
 import ./census { Census }
+import ./chains { Found, Stations }
 import ./core { Core }
 import ./group { Group, Unreachable }
 import ./ring { Pattern, Ring }
+import ./rounds
 import ./slowest
-import ./whole { Whole }
+import ./strays
 
 // A longer leap takes more steps, but leaves a smaller core.
 const leap = 12
 
+// On a full ring, this makes one necklace in about 250 a waypoint.
+const waypoint_run = 12
+
 const groups_in_part = 1024
 
-pub type Atlas { pub readonly unreachable: Unreachable, census: Census, map: Method }
+pub type Atlas { pub readonly unreachable: Unreachable, census: Census, method: Method }
 
-type Method = core(Core) | whole(Whole)
+type Method = core(Core) | chains(Chained)
+
+data Chained { stations: Stations, found: List<Found>, has_few_strays: Bool }
 
 pub fn Atlas.new(ring: Ring) -> Atlas {
   census = Census.new(ring)
   unreachable = census.unreachable()
-  loses_many = unreachable.count > ring.pattern_count() / 16
-  Atlas {
-    unreachable,
-    map: if loses_many { :core(Core.new(census, leap)) } else { :whole(Whole.new(ring)) },
-    census,
+  if unreachable.count > ring.pattern_count() / 16 {
+    return Atlas { unreachable, method: :core(Core.new(census, leap)), census }
   }
+
+  // There's a junction just if some pattern is unreachable, since there's one step from each.
+  stations = Stations {
+    waypoint_run: min(waypoint_run, ring.lamps.ceil_div(2)),
+    has_junctions: unreachable.count > 0,
+  }
+
+  found = chains.groups(census, stations)
+  has_few_strays = found.sum(each => each.group.starts()) > ring.pattern_count() / 2
+  Atlas { unreachable, census, method: :chains(Chained { stations, found, has_few_strays }) }
 }
 
-// The groups are divided into parts, so that several cores can go through them.
+// The groups are divided into parts, so that several cores can go through them. Once some parts
+// account for every pattern the rest are empty, and are best skipped, since each takes a search.
 pub fn Atlas.part_count(self) -> Size {
-  match @map {
+  match @method {
     :core(core) => core.basins.size.ceil_div(groups_in_part)
-    :whole(whole) => whole.part_count()
+    :chains(_) => 1 + @census.names.part_count()
   }
 }
 
 pub inline fn Atlas.each_group_in<E>(self, part: Size, visit: fn(Group) fails E) {
-  match @map {
-    :core(core) => for number in part * groups_in_part
-        ..min((part + 1) * groups_in_part, core.basins.size) {
-      visit(core.group(number))
+  match @method {
+    :core(core) => {
+      first = part * groups_in_part
+      for number in first..min(first + groups_in_part, core.basins.size) {
+        visit(core.group(number))
+      }
     }
-    :whole(whole) => whole.each_group_in(part, visit)
+    :chains(chained) if part == 0 => for each in chained.found { visit(each.group) }
+    :chains(chained) => {
+      // Rare strays tend to have large names, which are also the quickest to search.
+      searched = if chained.has_few_strays { @part_count() - 1 - part } else { part - 1 }
+      for cycle in strays.cycles_in(@census, chained.stations, searched) {
+        visit(Group.alone(cycle))
+      }
+    }
   }
 }
 
 // Visits every group with its slowest start, in the order of their smallest patterns.
 pub fn Atlas.each_group<E>(self, visit: fn(Group, Pattern) fails E) {
-  match @map {
+  match @method {
     :core(core) => {
       numbers = List.filled_by(core.basins.size, number => number)
       for number, start in slowest.starts(@census, core, numbers, slowest.listing_budget(@census)) {
         visit(core.group(number), start)
       }
     }
-    :whole(whole) => whole.each_group(visit)
+    :chains(chained) => chained.each_group(@census, visit)
   }
 }
 
 // Returns for each group the smallest start that has its lead-in, to whichever copy it leads.
 pub fn Atlas.slowest_starts(self, groups: [Group]) -> List<Pattern> {
-  match @map {
+  names = groups.map(group => @census.ring.smallest_rotation(group.cycle.pattern))
+  match @method {
     :core(core) => {
-      numbers = groups.map(group => {
-        name = @census.ring.smallest_rotation(group.cycle.pattern)
-        core.basins.partition_point(basin => basin.smallest < name)
-      })
-
+      numbers = names.map(name => core.basins.partition_point(basin => basin.smallest < name))
       slowest.starts(@census, core, numbers, slowest.listing_budget(@census))
     }
-    :whole(whole) => whole.slowest_starts(groups)
+    :chains(chained) => List.filled_by(names.size, at => {
+      if groups[at].lead_in == 0 { return names[at] }
+      chained.found[
+        chained.found.partition_point(each => each.group.cycle.pattern < names[at])
+      ].slowest
+    })
   }
+}
+
+// Merges the strays in among the groups that have a station.
+fn Chained.each_group<E>(self, census: Census, visit: fn(Group, Pattern) fails E) {
+  var rest = @found[..]
+  rounds.each_while(census.names.part_count(), parts => {
+    sorted = parallel.map(
+      parts,
+      part => strays.cycles_in(census, @stations, part).sorted_by(cycle => cycle.pattern),
+    )
+    for cycles in sorted {
+      for cycle in cycles {
+        while rest.first() is some(each) and each.group.cycle.pattern < cycle.pattern {
+          visit(each.group, each.slowest)
+          rest = rest[1..]
+        }
+
+        visit(Group.alone(cycle), cycle.pattern)
+      }
+    }
+
+    true
+  })
+
+  for each in rest { visit(each.group, each.slowest) }
 }

@@ -15,6 +15,11 @@ pub fn Group.of(cycle: Cycle, starts: Int, lead_in: Int) -> Group {
   Group { cycle, starts_each: starts / cycle.copies, lead_in }
 }
 
+// Returns the group of a cycle that nothing leads into.
+pub inline fn Group.alone(cycle: Cycle) -> Group {
+  Group { cycle, starts_each: cycle.period, lead_in: 0 }
+}
+
 pub inline fn Group.starts(self) -> Int { @starts_each * @cycle.copies }
 
 // Returns one of the copies, as a group of its own. Copy 0 has the smallest pattern.

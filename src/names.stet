@@ -6,6 +6,7 @@
 // the same length. The head settles that for the endings that begin in it, by a least tail, and
 // its first few lamps settle it for the rest. So a block's names are the bits of a ready-made
 // bitmap, from some point on.
+import cpu/simd512
 import ./ring { Lamps, Pattern, Ring }
 import ./vector { Mask, Vector, lanes }
 
@@ -64,6 +65,11 @@ pub inline fn Names.select(self, part: Size, choose: fn(Pattern) -> Mask) -> Lis
 
   found.truncate(end)
   found
+}
+
+pub simd fn Names.select_all(self, part: Size) -> List<Pattern> {
+  simd512.enable()
+  @select(part, _ => u32.max_value())
 }
 
 // Visits the vectors that `select` chooses from, each with the lanes that hold names.

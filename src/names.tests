@@ -9,7 +9,7 @@ fn is_symmetric(lamps: Int, pattern: Int) -> Bool {
 }
 
 fn Names.all_in(self, part: Size) -> List<Int> {
-  (@select(part, _ => u32.max_value()) + copy @symmetric_in(part)).map(name => Int(name)).sorted()
+  (@select_all(part) + copy @symmetric_in(part)).map(name => Int(name)).sorted()
 }
 
 test "the parts hold the smallest rotations, in order" {

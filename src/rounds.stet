@@ -5,7 +5,7 @@ const smallest = 4
 const largest = 64
 
 // Visits rounds of the numbers below `count`, in order, for as long as `visit` returns true.
-pub inline fn each_while(count: Size, visit: fn([Size]) -> Bool) {
+pub inline fn each_while<E>(count: Size, visit: fn([Size]) -> Bool fails E) {
   var done = 0
   while done < count {
     size = min(done.clamp(smallest, largest), count - done)

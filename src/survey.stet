@@ -27,7 +27,7 @@ pub fn Survey.of(ring: Ring, atlas: Atlas, top: Top, order: Order, is_grouped: B
       whole.leaders.join(part.leaders)
     }
 
-    true
+    whole.totals.starts < ring.pattern_count()
   })
 
   if whole.totals.starts != ring.pattern_count() {

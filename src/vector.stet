@@ -74,24 +74,44 @@ pub inline fn stepped(ring: Ring, patterns: Vector, steps: Size) -> Vector {
 
 // Returns the smallest rotation of each pattern, which is the name of its necklace.
 pub inline fn named(ring: Ring, patterns: Vector) -> Vector {
+  var smallest: Vector = [u32.max_value(); lanes]
+  each_rotation(ring, patterns, (_, rotated) => {
+    for k in 0..lanes { smallest[k] = min(smallest[k], rotated[k]) }
+  })
+
+  for k in 0..lanes { smallest[k] >>= max_lamps - ring.lamps }
+  smallest
+}
+
+// Returns how many places each pattern has to be rotated to give the target in its lane.
+pub inline fn places_between(ring: Ring, patterns: Vector, targets: Vector) -> Vector {
+  spare = max_lamps - ring.lamps
+  var found: Vector = [0; lanes]
+  each_rotation(ring, patterns, (places, rotated) => {
+    for k in 0..lanes {
+      found[k] = if rotated[k] >> spare == targets[k] { places } else { found[k] }
+    }
+  })
+
+  found
+}
+
+// Visits the rotations, each at the top of its word, with bits below it that mean nothing.
+inline fn each_rotation(ring: Ring, patterns: Vector, visit: fn(u32, Vector)) {
   // Each pattern is written twice, from the top of a pair of words, and slides up through them.
   spare = max_lamps - ring.lamps
-  var high: Vector = [0; lanes], low: Vector = [0; lanes], smallest: Vector = [0; lanes]
+  var high: Vector = [0; lanes], low: Vector = [0; lanes]
   for k in 0..lanes {
     once = patterns[k] <<% spare
     high[k] = once | ((once >> 1) >> (ring.lamps - 1))
     low[k] = once <<% spare
-    smallest[k] = high[k]
   }
 
-  for _ in 1..ring.lamps {
+  for places in 0..ring.lamps {
+    visit(u32(places), high)
     for k in 0..lanes {
       high[k] = (high[k] <<% 1) | (low[k] >> (max_lamps - 1))
       low[k] = low[k] +% low[k]
-      smallest[k] = min(smallest[k], high[k])
     }
   }
-
-  for k in 0..lanes { smallest[k] >>= spare }
-  smallest
 }

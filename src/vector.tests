@@ -12,7 +12,9 @@ test "each lane is stepped and named as the plain version does it" (
 
   later = stepped(ring, patterns, 2)
   names = named(ring, patterns)
+  places = places_between(ring, patterns, names)
   for k, pattern in patterns {
+    expect names[k] == plain.rotations(lamps, pattern)[places[k]]
     expect later[k] == plain.step(rule, lamps, plain.step(rule, lamps, pattern))
     expect Int(names[k]) == plain.rotations(lamps, pattern).min()
   }

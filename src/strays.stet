@@ -1,0 +1,121 @@
+// Finds the strays, which are the cycles that have no station, without marking anything.
+//
+// A cycle is counted at its smallest necklace. So each necklace is followed until it comes back, or
+// else meets a smaller one or a junction, which for most is within a few steps.
+import cpu/simd
+import ./census { Census }
+import ./chains { Stations }
+import ./cycle { Cycle, Lap }
+import ./dark_run { DarkRun }
+import ./ring { Pattern, Ring }
+import ./vector { Mask, Vector, lanes }
+
+// Necklaces that are being followed, and where each has got to. The lists have a vector to spare.
+type Walkers { count: Size, names: List<Pattern>, patterns: List<Pattern> }
+
+// Returns the strays whose smallest patterns are in this part, in no particular order.
+pub fn cycles_in(census: Census, stations: Stations, part: Size) -> List<Cycle> {
+  ring = census.ring
+  var names = census.names.select_all(part), cycles = List<Cycle>()
+  names.remove_range(0, names.partition_point(name => name < stations.waypoint_limit(ring)))
+  follow(census, stations, sift(ring, names), edit cycles)
+
+  // That took every necklace to have as many rotations as there are lamps.
+  symmetric = census.names.symmetric_in(part).filter(name => name >= stations.waypoint_limit(ring))
+  var others = List<Cycle>()
+  follow(census, stations, symmetric, edit others)
+  for other in others { cycles.push(Cycle.through(ring, other.pattern)) }
+  cycles
+}
+
+// Drops most of the names that lead to a smaller one, by looking only for a longer run of dark
+// lamps than any of them has. The names are in order, and none is a waypoint.
+simd fn sift(ring: Ring, take names: List<Pattern>) -> List<Pattern> {
+  smallest = names.first() else return names
+  length = ring.lamps - smallest.bit_width() + 1
+  longer_run = DarkRun.new(ring, length)
+  var walkers = Walkers.new(names), steps = 2, total = 0
+  loop {
+    before = walkers.count
+    walkers.retain((_, edit now, in_use) => {
+      var runs: Vector = [0; lanes]
+      for _ in 0..steps {
+        now = vector.stepped(ring, now, 1)
+        found = longer_run.find(now)
+        for k in 0..lanes { runs[k] |= found[k] }
+      }
+
+      in_use & vector.lanes_where(k => runs[k] == 0)
+    })
+
+    // Among random patterns, such a run would turn up about ten times as often as this. If it
+    // doesn't, those that are left are going around short cycles.
+    if (before - walkers.count) << length <= before * steps { return walkers.into_names() }
+    total += steps
+    steps = max(steps, total / 4)
+  }
+}
+
+// Adds the cycles on which these names are the smallest, and which have no junction.
+simd fn follow(
+  census: Census,
+  stations: Stations,
+  take names: List<Pattern>,
+  edit cycles: List<Cycle>,
+) {
+  simd.enable_gathers()
+  ring = census.ring
+  var home = Walkers.new(names), walkers = Walkers.new(names), steps = 0
+  while walkers.count > 0 {
+    steps += 1
+    home.count = 0
+    walkers.retain((starts, edit now, in_use) => {
+      now = vector.stepped(ring, now, 1)
+      reached = vector.named(ring, now)
+      clear: Mask = if stations.has_junctions {
+        in_use & ~census.ancestry.marks(now).junctions
+      } else {
+        in_use
+      }
+
+      home.add(starts, now, clear & vector.lanes_where(k => reached[k] == starts[k]))
+      clear & vector.lanes_where(k => reached[k] > starts[k])
+    })
+
+    for at in 0..home.count by lanes {
+      starts = vector.load(home.names, at)
+      places = vector.places_between(ring, starts, vector.load(home.patterns, at))
+      for k in 0..min(lanes, home.count - at) {
+        cycles.push(Cycle.of_lap(starts[k], ring.lamps, Lap { steps, places: places[k] }))
+      }
+    }
+  }
+}
+
+fn Walkers.new(take names: List<Pattern>) -> Walkers {
+  count = names.size
+  names.grow_by(lanes, 0)
+  Walkers { count, patterns: copy names, names }
+}
+
+inline fn Walkers.add(edit self, names: Vector, patterns: Vector, chosen: Mask) {
+  _ = vector.pack(names, chosen, edit @names, @count)
+  @count = vector.pack(patterns, chosen, edit @patterns, @count)
+}
+
+// Keeps the lanes that `advance` returns. It's given their names, patterns and the lanes in use.
+inline fn Walkers.retain(edit self, advance: fn(Vector, edit Vector, Mask) -> Mask) {
+  count = replace(edit @count, 0)
+  for at in 0..count by lanes {
+    names = vector.load(@names, at)
+    var patterns = vector.load(@patterns, at)
+    kept = advance(names, edit patterns, vector.first_lanes(count - at))
+    @add(names, patterns, kept)
+  }
+}
+
+fn Walkers.into_names(take self) -> List<Pattern> {
+  var names = take @names
+  names.truncate(@count)
+  names
+}
