@@ -1,60 +1,51 @@
-// Says how many predecessors a pattern has, without stepping any.
+// Marks which patterns have a predecessor, and which have several, by two lookups each.
 //
-// A predecessor can be read off a lamp at a time, where each lamp of the pattern allows only some
-// ways to go on from the last two lamps read. So each is a path through the four pairs of lamps
-// that ends with the pair it began with. Tables give the paths through each half of a pattern, by
-// the pairs at both ends, and the halves are then matched up.
-import masks
-import parallel
+// A predecessor is a closed path, as in src/predecessors.stet. Tables sketch the paths through each
+// half of a pattern, and a path through one half closes if the other has one between the same
+// pairs.
 import ./ring { Pattern, Ring, max_lamps }
 import ./vector { Mask, Vector, lanes }
 
-// How many paths there are through half a pattern, by the pair in the middle of the ring, and then
-// by the pair where the ring closes.
-type Paths = [u16; 16]
+// Bit 4 * middle + end says that there's a path between those pairs, in the middle of the ring and
+// where it closes. The bit that's 16 higher says that there's more than one.
+type Sketch = u32
 
-pub type Ancestry { ring: Ring, upper: Half, lower: Half }
-
-data Half {
-  paths: List<Paths>,   // by the half's lamps
-  sketches: List<u32>,  // Bit k says that count k is at least 1, and bit 16 + k at least 2.
-}
+// Each table has a vector to spare.
+pub type Ancestry { ring: Ring, upper: List<Sketch>, lower: List<Sketch> }
 
 // The lanes that have some predecessor, and those that have more than one.
 pub data Marks { reached: Mask, junctions: Mask }
 
-type Side = upper | lower
+// The halves of the odd patterns that share a head, which is at least half of the ring.
+pub type Family { upper: Sketch, lowers: [Sketch] }
 
 pub fn Ancestry.new(ring: Ring) -> Ancestry {
-  (upper, lower) = parallel.both_complete(
-    () => Half.new(ring.rule, ring.lamps - ring.lamps / 2, :upper),
-    () => Half.new(ring.rule, ring.lamps / 2, :lower),
-  )
-
-  Ancestry { ring, upper, lower }
-}
-
-pub inline fn Ancestry.count(self, pattern: Pattern) -> Int {
-  (above, below) = @halves(@ring.rotate(pattern, @ring.lamps - 1))
-  upper = @upper.paths[above]
-  lower = @lower.paths[below]
-  var count = 0
-  for k in 0..16 { count += Int(u32(upper[k]) * u32(lower[k])) }
-  count
-}
-
-// Marks a vector of consecutive odd patterns that differ only in their lower halves.
-pub inline fn Ancestry.marks_from(self, first: Pattern) -> Marks {
-  // With the last lamp moved to the front, they're neighbors in the table.
-  (above, below) = @halves(@ring.rotate(first, @ring.lamps - 1))
-  matched([@upper.sketches[above]; lanes], vector.load(@lower.sketches, below))
+  Ancestry {
+    ring,
+    upper: sketches(ring.rule, ring.lamps - ring.lamps / 2, 1, 0x1111_1111),
+    lower: sketches(ring.rule, ring.lamps / 2, 4, 0x000f_000f),
+  }
 }
 
 pub inline fn Ancestry.marks(self, patterns: Vector) -> Marks {
   var upper: Vector = [0; lanes], lower: Vector = [0; lanes]
-  for k in 0..lanes { upper[k] = @upper.sketches[@halves(patterns[k]).0] }
-  for k in 0..lanes { lower[k] = @lower.sketches[@halves(patterns[k]).1] }
+  for k in 0..lanes { upper[k] = @upper[@halves(patterns[k]).0] }
+  for k in 0..lanes { lower[k] = @lower[@halves(patterns[k]).1] }
   matched(upper, lower)
+}
+
+pub inline fn Ancestry.family(self, head: Pattern) -> Family {
+  // With their last lamps moved to the front, the patterns are neighbors in the table.
+  (above, below) = @halves(@ring.rotate(head | 1, @ring.lamps - 1))
+  Family { upper: @upper[above], lowers: @lower[below..] }
+}
+
+// Returns true if the head alone shows that no pattern in the family has a predecessor.
+pub inline fn Family.is_unreachable(self) -> Bool { @upper == 0 }
+
+// Marks a vector of the family, from the pattern at this place in it.
+pub inline fn Family.marks(self, place: Size) -> Marks {
+  matched([@upper; lanes], vector.load(@lowers, place))
 }
 
 inline fn Ancestry.halves(self, pattern: Pattern) -> (u32, u32) {
@@ -74,80 +65,36 @@ inline fn matched(upper: Vector, lower: Vector) -> Marks {
   }
 }
 
-// Grows the half a lamp at a time, from where the ring closes toward its middle.
-simd fn Half.new(rule: u8, lamps: Int, side: Side) -> Half {
-  require 0 <= lamps <= max_lamps / 2
+// Grows the half a lamp at a time, at its front. The bits for a front pair are those of
+// `first_pair`, shifted by `stride` for each pair before it.
+simd fn sketches(rule: u8, lamps: Int, stride: Int, first_pair: u32) -> List<Sketch> {
+  require 0 <= lamps <= max_lamps / 2, 1 <= stride <= 4
 
-  var paths = List.filled(1 << lamps, [u16(0); 16])
-  for pair in 0..4 { paths[0][5 * pair] = 1 }
+  var table = List.filled((1 << lamps) + lanes, Sketch(0))
+  table[0] = 0x8421
   for length in 0..lamps {
-    for half in reverse 0..1 << length {
-      shorter = copy paths[half]
-      if side is :upper {
-        for lamp in 0..2 {
-          paths[2 * half + lamp] = extended(shorter, rule, lamp, :upper)
-        }
-      } else {
-        for lamp in 0..2 {
-          paths[(lamp << length) + half] = extended(shorter, rule, lamp, :lower)
-        }
-      }
+    size = 1 << length
+    for at in 0..size {
+      table[size + at] = extended(table[at], rule, stride, first_pair)
     }
+
+    for at in 0..size { table[at] = extended(table[at], ~rule, stride, first_pair) }
   }
 
-  sketches = paths.map(counts => {
-    u32(masks.bitmask_x16(k => counts[k] >= 1))
-      | (u32(masks.bitmask_x16(k => counts[k] >= 2)) << 16)
-  })
-
-  Half { paths, sketches }
+  table
 }
 
-// Three lamps in a row lead from their left pair to their right one, if the rule turns them into
-// this lamp.
-inline fn extended(paths: Paths, rule: u8, lamp: Int, side: Side) -> Paths {
-  var longer = [u16(0); 16]
-  for three in 0..8 {
-    (from, to) = if side is :upper { (three / 2, three % 4) } else { (three % 4, three / 2) }
-    if Int(rule >> three) & 1 == lamp {
-      for k in 0..4 { longer[4 * to + k] += paths[4 * from + k] }
-    }
+// `fits` has a bit for each three lamps in a row that the rule turns into the new lamp.
+inline fn extended(sketch: Sketch, fits: u8, stride: Int, first_pair: u32) -> Sketch {
+  require 1 <= stride <= 4
+
+  var longer: Sketch = 0
+  for pair in 0..4 {
+    onward = sketch >> (stride * (2 * pair % 4))
+    by_dark = onward & if (fits >> (2 * pair)) & 1 == 1 { first_pair } else { 0 }
+    by_lit = (onward >> stride) & if (fits >> (2 * pair)) & 2 == 2 { first_pair } else { 0 }
+    longer |= (by_dark | by_lit | ((by_dark & by_lit) <<% 16)) <<% (stride * pair)
   }
 
   longer
-}
-
-// Visits each pattern that steps to this one.
-pub fn each_predecessor(ring: Ring, pattern: Pattern, visit: fn(Pattern)) {
-  for first_pair in 0..4 {
-    // The pairs from which a path can still close, by how many lamps it has left to read.
-    var viable = [u8(0); max_lamps + 1]
-    viable[0] = u8(1) << first_pair
-    for lamp in 0..ring.lamps {
-      for three in 0..8 {
-        leads_on = (fitting(ring, pattern, lamp) >> three) & (viable[lamp] >> (three % 4)) & 1
-        viable[lamp + 1] |= leads_on << (three / 2)
-      }
-    }
-
-    var pending: List<(Int, Int)> = [(first_pair, ring.lamps)]
-    while pending.pop() is some((read, left)) {
-      if (viable[left] >> (read % 4)) & 1 == 0 { continue }
-      if left == 0 {
-        visit(u32((read >> 1) & Int(ring.all_lit())))
-        continue
-      }
-
-      for longer in 2 * read..=2 * read + 1 {
-        if (fitting(ring, pattern, left - 1) >> (longer % 8)) & 1 == 1 {
-          pending.push((longer, left - 1))
-        }
-      }
-    }
-  }
-}
-
-// Returns a bit for each three lamps in a row that the rule turns into this lamp of the pattern.
-inline fn fitting(ring: Ring, pattern: Pattern, lamp: Int) -> u8 {
-  if (pattern >> lamp) & 1 == 1 { ring.rule } else { ~ring.rule }
 }

@@ -17,8 +17,17 @@ test "it sorts the necklaces as counting predecessors does" (
       and census.ring.smallest_rotation(pattern) == pattern
   })
 
-  found = List.filled_by(census.names.part_count(), part => census.all_in(part, kind).sorted())
+  found =
+    List.filled_by(census.names.part_count(), part => census.names_in(part, kind).items().sorted())
   expect found.flatten() == expected
+  counter = Counter.new(census.ring, census.names.tail)
+  for part in 0..census.names.part_count() {
+    (names, counted) = census.counted_in(part, counter)
+    expect names.items()
+      == census.names.asymmetric_in(part, 0).items().filter(name => counts[name] > 0)
+    expect counted.items() == names.items().map(name => u32(counts[name]))
+  }
+
   expect census.unreachable() == Unreachable {
     count: counts.count(it => it == 0),
     smallest: counts.find(0).map(it => u32(it)),

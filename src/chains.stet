@@ -89,17 +89,13 @@ pub fn groups(census: Census, stations: Stations) -> List<Found> {
 fn mark(census: Census, stations: Stations) -> NameSet {
   limit = stations.waypoint_limit(census.ring)
   found = parallel.filled_by(census.names.part_count(), part => {
-    var names: List<Pattern> = if stations.has_junctions {
-      census.all_in(part, :chain_end)
-    } else {
-      []
-    }
-
+    var names = List<Pattern>()
+    if stations.has_junctions { names.extend(census.names_in(part, :chain_end).items()) }
     if census.names.floor(part) < limit {
-      names.append(census.all_in(part, :any_kind).filter(name => name < limit))
+      names.append(census.names.asymmetric_in(part, 0).items().filter(name => name < limit))
+      names.append(census.names.symmetric_in(part).filter(name => name < limit))
     }
 
-    names.shrink_to_fit()
     names
   })
 
@@ -115,8 +111,8 @@ simd fn walk(census: Census, stations: Stations, starts: [Pattern], edit legs: [
   simd.enable_gathers()
   ring = census.ring
   waypoint = DarkRun.new(ring, stations.waypoint_run)
-  var patterns = vector.load(starts, 0), owners = [0; lanes], departures = [0; lanes]
-  for k in 0..lanes { owners[k] = k }
+  var patterns: Vector = [0; lanes], owners = [0; lanes], departures = [0; lanes]
+  for k, start in starts.first_items(lanes) { (patterns[k], owners[k]) = (start, k) }
 
   var busy = vector.first_lanes(starts.size), next = lanes, clock = 0
   while busy != 0 {

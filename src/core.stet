@@ -6,11 +6,13 @@
 // unreachable necklaces, which are most of them, are never stepped.
 import parallel
 import cpu/simd
+import ./batch { Batch }
 import ./census { Census }
 import ./cycle { Cycle }
 import ./fates { Fates }
 import ./group { Group }
 import ./name_set { NameSet, Numbered }
+import ./predecessors { Counter }
 import ./ring { Pattern, Ring }
 import ./vector { Vector, lanes }
 import ./rounds
@@ -91,6 +93,8 @@ pub fn Core.new(census: Census, leap: Leap) -> Core {
     }
   })
 
+  // Spare lanes may look up one past the last member.
+  tags.push(0)
   var core = Core { ring, leap, members, tags, basins }
   core.count_starts(census)
   core
@@ -109,38 +113,51 @@ pub fn Core.group(self, number: Size) -> Group {
   )
 }
 
-// Returns the tags of these reachable patterns.
-pub simd fn Core.tags_of(self, patterns: [Pattern]) -> List<Tag> {
+// Returns the tags of these reachable necklaces.
+pub simd fn Core.tags_of(self, names: Batch) -> Batch {
   simd.enable_gathers()
-  ring = @ring
-  var found = List.filled(patterns.size, Tag(0))
-  for at in 0..patterns.size by lanes {
-    var now = vector.load(patterns, at), tags: Vector = [0; lanes], is_outside: Vector = [0; lanes]
-    for k in 0..lanes {
-      now[k] = if at + k < patterns.size { now[k] } else { patterns[at] }
-    }
-
-    ids = @members.ids(vector.named(ring, vector.stepped(ring, now, @leap)))
+  var found = landings(@ring, names, @leap)
+  @members.replace_with_ids(edit found)
+  for at in 0..found.size by lanes {
+    ids = found.vector(at)
+    var tags: Vector = [0; lanes]
     for k in 0..lanes { tags[k] = @tags[ids[k]] }
-    for k in 0..lanes {
-      is_outside[k] = u32(depth_of(tags[k]) == uncounted)
-      tags[k] = if is_outside[k] == 1 { tags[k] & ~u32(deepest) } else { tags[k] }
-    }
-
-    while vector.lanes_where(k => is_outside[k] != 0) != 0 {
-      lacking = @members.set.lacks(vector.named(ring, now))
-      for k in 0..lanes {
-        is_outside[k] &= lacking[k]
-        tags[k] += is_outside[k]
-      }
-
-      now = vector.stepped(ring, now, 1)
-    }
-
-    vector.store(tags, edit found, at)
+    found.set(at, tags)
   }
 
+  @count_depths(names, edit found)
   found
+}
+
+// Gives the tags of shallow groups their depths, by stepping until each pattern is in the core.
+simd fn Core.count_depths(self, names: Batch, edit tags: Batch) {
+  simd.enable_gathers()
+  ring = @ring
+  for at in 0..names.size by lanes {
+    var found = tags.vector(at)
+    var outside = names.in_use(at) & vector.lanes_where(k => depth_of(found[k]) == uncounted)
+    if outside == 0 { continue }
+    for k in 0..lanes {
+      found[k] -= if depth_of(found[k]) == uncounted { uncounted } else { 0 }
+    }
+
+    var now = names.vector(at)
+    outside &= ~@members.set.has(now)
+    while outside != 0 {
+      for k in 0..lanes { found[k] += (outside >> k) & 1 }
+      now = vector.named(ring, vector.stepped(ring, now, 1))
+      outside &= ~@members.set.has(now)
+    }
+
+    tags.set(at, found)
+  }
+}
+
+// Returns the names of the necklaces that these leap to.
+fn landings(ring: Ring, take names: Batch, leap: Leap) -> Batch {
+  names.advance(ring, leap)
+  names.replace_with_names(ring)
+  names
 }
 
 // Marks the necklaces that the reachable ones leap to. Most land on one that's already marked, so
@@ -148,46 +165,37 @@ pub simd fn Core.tags_of(self, patterns: [Pattern]) -> List<Tag> {
 fn mark_landings(census: Census, leap: Leap) -> NameSet {
   var marked = NameSet.new(census.ring)
   rounds.each_while(census.names.part_count(), parts => {
-    for names in parallel.map(
-      parts,
-      part => new_landings(census.ring, census.all_in(part, :reachable), leap, marked),
-    ) {
-      marked.add_all(names)
-    }
+    found = parallel.map(parts, part => {
+      unmarked(marked, landings(census.ring, census.names_in(part, :reachable), leap))
+    })
 
+    for names in found { marked.add_all(names) }
     true
   })
 
   marked
 }
 
-simd fn new_landings(
-  ring: Ring,
-  patterns: [Pattern],
-  leap: Leap,
-  marked: NameSet,
-) -> List<Pattern> {
+simd fn unmarked(marked: NameSet, take names: Batch) -> List<Pattern> {
   simd.enable_gathers()
-  var found = List.filled(patterns.size + lanes, Pattern(0)), end = 0
-  for at in 0..patterns.size by lanes {
-    landings = vector.named(ring, vector.stepped(ring, vector.load(patterns, at), leap))
-    lacking = marked.lacks(landings)
-    are_new = vector.lanes_where(k => lacking[k] != 0) & vector.first_lanes(patterns.size - at)
-    end = vector.pack(landings, are_new, edit found, end)
+  count = names.rewind()
+  for at in 0..count by lanes {
+    some_names = names.vector(at)
+    names.add(some_names, vector.first_lanes(count - at) & ~marked.has(some_names))
   }
 
-  found.truncate(end)
-  found
+  copy names.items()
 }
 
 fn Core.count_starts(edit self, census: Census) {
   // Each share has a tally for every group, so there are fewer shares if there are many groups.
   share_count = min(if @basins.size > 1 << 16 { 4 } else { 32 }, census.names.part_count())
+  counter = Counter.new(@ring, census.names.tail)
   shares = parallel.filled_by(share_count, first_part => {
     var share = Share { tallies: List.filled(@basins.size, Tally {}), outliers: [] }
     for part in first_part..census.names.part_count() by share_count {
-      names = census.asymmetric_in(part, :reachable)
-      share.add(census, names, @tags_of(names))
+      (names, counts) = census.counted_in(part, counter)
+      share.add(names.items(), counts.items(), @tags_of(names).items())
     }
 
     share
@@ -202,11 +210,11 @@ fn Core.count_starts(edit self, census: Census) {
   }
 
   // A symmetric necklace holds fewer patterns than the others.
-  symmetric = census.names.symmetric.filter(name => census.ancestry.count(name) > 0)
-  tags = @tags_of(symmetric)
+  symmetric = census.names.symmetric.filter(name => predecessors.count(@ring, name) > 0)
+  tags = copy @tags_of(Batch.of(symmetric)).items()
   var outliers = List<Outlier>()
   for at, name in symmetric {
-    starts = census.ancestry.count(name) * @ring.rotation_count(name)
+    starts = predecessors.count(@ring, name) * @ring.rotation_count(name)
     @basins[group_of(tags[at])].add(starts, depth_of(tags[at]))
     if depth_of(tags[at]) > 0 { outliers.push(Outlier { name, tag: tags[at] }) }
   }
@@ -219,13 +227,13 @@ inline fn Basin.add(edit self, starts: Int, depth: u32) {
   @depth = max(@depth, u8(depth))
 }
 
-simd fn Share.add(edit self, census: Census, names: [Pattern], tags: [Tag]) {
-  require names.size == tags.size
+fn Share.add(edit self, names: [Pattern], counts: [u32], tags: [Tag]) {
+  require names.size == tags.size, counts.size == tags.size
 
   for at, name in names {
     tag = tags[at]
     edit tally = @tallies[group_of(tag)]
-    tally.predecessors += u32(census.ancestry.count(name))
+    tally.predecessors += counts[at]
     if depth_of(tag) >= max(tally.depth, 1) {
       tally.depth = depth_of(tag)
       @outliers.push(Outlier { name, tag })

@@ -1,12 +1,12 @@
 // Sets of necklaces, as bitmaps that have a slot for each name. Names are crowded into a few
 // stretches of the patterns, so a bitmap has pages only where it has members.
 import cpu/simd
+import ./batch { Batch }
 import ./ring { Pattern, Ring }
-import ./vector { Vector, lanes }
+import ./vector { Mask, Vector, lanes }
 
-const word_bits = 5
 const page_bits = 10
-const words_in_page = 1 << (page_bits - word_bits)
+const page_size = 2 * (1 << page_bits) / 32
 
 // A set's members are numbered from 0, in the order of their names.
 pub type Id = u32
@@ -14,17 +14,15 @@ pub type Id = u32
 pub type NameSet {
   ring: Ring,
   pages: List<u32>,  // where each page begins. Those with no members share the one at 0.
-  words: List<Word>,
+  words: List<u32>,  // in pairs: the bits of 32 slots, and then the id of their first member
 }
-
-data Word { bits: u32 = 0, first_id: Id = 0 }
 
 // A set that's complete, so that its members have their numbers.
 pub type Numbered { pub readonly names: List<Pattern>, pub readonly set: NameSet }
 
 pub fn NameSet.new(ring: Ring) -> NameSet {
   pages = List.filled(Int(last_slot(ring) >> page_bits) + 1, u32(0))
-  NameSet { ring, pages, words: List.filled(words_in_page, Word {}) }
+  NameSet { ring, pages, words: List.filled(page_size, 0) }
 }
 
 pub fn NameSet.add_all(edit self, names: [Pattern]) {
@@ -32,73 +30,88 @@ pub fn NameSet.add_all(edit self, names: [Pattern]) {
     slot = slot_of(@ring, name)
     if @pages[slot >> page_bits] == 0 {
       @pages[slot >> page_bits] = u32(@words.size)
-      @words.grow_by(words_in_page, Word {})
+      @words.grow_by(page_size, 0)
     }
 
-    @words[@word_at(slot)].bits |= u32(1) << (slot & 31)
+    @words[@pages[slot >> page_bits] | place_in_page(slot)] |= u32(1) << (slot & 31)
   }
 }
 
-// Returns 1 in each lane whose name isn't in the set, and 0 in the others.
-pub inline fn NameSet.lacks(self, names: Vector) -> Vector {
-  var lacking: Vector = [0; lanes]
-  for k in 0..lanes {
-    slot = slot_of(@ring, names[k])
-    lacking[k] = (~@words[@word_at(slot)].bits >> (slot & 31)) & 1
-  }
-
-  lacking
+// Returns the lanes whose names are in the set.
+pub inline fn NameSet.has(self, names: Vector) -> Mask {
+  slots = @slots(names)
+  bits = @gather(@places(slots), 0)
+  vector.lanes_where(k => (bits[k] >> (slots[k] & 31)) & 1 != 0)
 }
 
 pub fn Numbered.of(take set: NameSet) -> Numbered {
   var names = List<Pattern>()
-  names.reserve_exact(set.words.sum(word => word.bits.count_ones()))
+  names.reserve_exact(set.words.sum(word => word.count_ones()))
   for page, begins in set.pages {
     if begins == 0 { continue }
-    for at in 0..words_in_page {
-      edit word = set.words[begins + at]
-      word.first_id = Id(names.size)
-      first_slot = (page << page_bits) + (at << word_bits)
-      vector.each_lane(word.bits, bit => names.push(name_at(set.ring, u32(first_slot + bit))))
+    for at in 0..page_size by 2 {
+      set.words[begins + at + 1] = Id(names.size)
+      first_slot = (page << page_bits) + 16 * at
+      vector.each_lane(
+        set.words[begins + at],
+        bit => names.push(name_at(set.ring, u32(first_slot + bit))),
+      )
     }
   }
 
   Numbered { names, set }
 }
 
-// A lane whose name isn't a member gets some number that's at most the count of members.
-pub inline fn Numbered.ids(self, names: Vector) -> Vector {
-  var ids: Vector = [0; lanes]
-  for k in 0..lanes {
-    slot = slot_of(@set.ring, names[k])
-    word = @set.words[@set.word_at(slot)]
-    ids[k] = word.first_id + u32((word.bits & ~(u32.max_value() <<% (slot & 31))).count_ones())
-  }
+// Replaces each name with its id. One that isn't a member gets at most the count of members.
+pub simd fn Numbered.replace_with_ids(self, edit names: Batch) {
+  simd.enable_gathers()
+  for at in 0..names.size by lanes {
+    slots = @set.slots(names.vector(at))
+    places = @set.places(slots)
+    bits = @set.gather(places, 0)
+    var ids = @set.gather(places, 1)
+    for k in 0..lanes {
+      ids[k] += u32((bits[k] & ~(u32.max_value() <<% (slots[k] & 31))).count_ones())
+    }
 
-  ids
+    names.set(at, ids)
+  }
 }
 
 // Returns for each member the id of the member that `target` leads to, in whatever rotation.
 pub inline fn Numbered.ids_of(self, target: pure fn(Size) -> Pattern) -> List<Id> {
   var ids = List.filled(@names.size, Id(0))
-  ids.parallel_chunks(1 << 14, (first, edit part) => {
+  ids.parallel_chunks(1 << 12, (first, edit part) => {
     for at, edit id in part { id = target(first + at) }
-    @replace_with_ids(edit part)
+    var batch = Batch.of(part)
+    batch.replace_with_names(@set.ring)
+    @replace_with_ids(edit batch)
+    part.copy_from(batch.items())
   })
 
   ids
 }
 
-simd fn Numbered.replace_with_ids(self, edit patterns: [u32]) {
-  simd.enable_gathers()
-  for at in 0..patterns.size by lanes {
-    vector.store(@ids(vector.named(@set.ring, vector.load(patterns, at))), edit patterns, at)
-  }
+inline fn NameSet.slots(self, names: Vector) -> Vector {
+  var slots: Vector = [0; lanes]
+  for k in 0..lanes { slots[k] = slot_of(@ring, names[k]) }
+  slots
 }
 
-inline fn NameSet.word_at(self, slot: u32) -> u32 {
-  @pages[slot >> page_bits] | ((slot >> word_bits) & (words_in_page - 1))
+inline fn NameSet.places(self, slots: Vector) -> Vector {
+  var places: Vector = [0; lanes]
+  for k in 0..lanes { places[k] = @pages[slots[k] >> page_bits] }
+  for k in 0..lanes { places[k] |= place_in_page(slots[k]) }
+  places
 }
+
+inline fn NameSet.gather(self, places: Vector, offset: u32) -> Vector {
+  var words: Vector = [0; lanes]
+  for k in 0..lanes { words[k] = @words[places[k] | offset] }
+  words
+}
+
+inline fn place_in_page(slot: u32) -> u32 { 2 * ((slot & ((1 << page_bits) - 1)) >> 5) }
 
 // Unless all of its lamps are alike, a name begins with a dark lamp and ends with a lit one.
 // Leaving those two out makes for a quarter as many slots.

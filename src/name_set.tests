@@ -16,10 +16,11 @@ test "a set has just the names that were added, and numbers them in order" (
   set.add_all(added)
   numbered = Numbered.of(set)
   expect numbered.names == Set.of(added).keys().sorted()
-  lacking = numbered.set.lacks(names)
-  ids = numbered.ids(names)
+  members = numbered.set.has(names)
+  var ids = Batch.of(names)
+  numbered.replace_with_ids(edit ids)
   for k, name in names {
-    expect lacking[k] == Int(not added.has(name))
-    if added.has(name) { expect numbered.names[ids[k]] == name }
+    expect (members >> k) & 1 == Int(added.has(name))
+    if added.has(name) { expect numbered.names[ids.items()[k]] == name }
   }
 }

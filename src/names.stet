@@ -7,6 +7,7 @@
 // its first few lamps settle it for the rest. So a block's names are the bits of a ready-made
 // bitmap, from some point on.
 import cpu/simd512
+import ./batch { Batch }
 import ./ring { Lamps, Pattern, Ring }
 import ./vector { Mask, Vector, lanes }
 
@@ -18,20 +19,22 @@ const blocks_in_part = 16
 pub type Names {
   pub readonly ring: Ring,
   pub readonly symmetric: List<Pattern>,  // the few names that repeat around the ring, in order
-  tail: Int where 0 <= it <= max_tail,    // how many lamps a tail has
-  blocks: List<Block>,
+  pub readonly tail: Int where 0 <= it <= max_tail,  // how many lamps a tail has
+  entries: List<Entry>,  // one for each block
   // the tails that may follow each beginning. They're odd, and t is bit t / 2.
   bitmaps: List<Mask>,
 }
 
-data Block {
+pub type Block { pub readonly head: Pattern, lowest: Size, bitmap: [Mask] }
+
+data Entry {
   floor: Pattern,  // the head, repeated to fill the ring. The block's names are larger.
   bitmap: u32,     // where its bitmap begins
 }
 
 pub fn Names.new(ring: Ring) -> Names {
   tail = min(ring.lamps / 2, max_tail)
-  var names = Names { ring, symmetric: [], tail, blocks: [], bitmaps: [] }
+  var names = Names { ring, symmetric: [], tail, entries: [], bitmaps: [] }
   var last_beginning: Pattern? = none, bitmap: u32 = 0
   each_head(ring, tail, (floor, unit) => {
     if ring.lamps % unit == 0 { names.symmetric.push(floor) }
@@ -42,55 +45,62 @@ pub fn Names.new(ring: Ring) -> Names {
       names.bitmaps.append(tails_after(beginning, tail))
     }
 
-    names.blocks.push(Block { floor, bitmap })
+    names.entries.push(Entry { floor, bitmap })
   })
 
   names
 }
 
-pub fn Names.part_count(self) -> Size { @blocks.size.ceil_div(blocks_in_part) }
+pub fn Names.part_count(self) -> Size { @entries.size.ceil_div(blocks_in_part) }
 
 // No name in the part is smaller than this, and every name in the parts before is.
-pub fn Names.floor(self, part: Size) -> Pattern { @blocks[part * blocks_in_part].floor }
+pub fn Names.floor(self, part: Size) -> Pattern { @entries[part * blocks_in_part].floor }
 
-// Returns the names of a part that `choose` picks, in order, apart from the symmetric ones.
-// `choose` is given the first of a vector of consecutive odd patterns, which share a head.
-pub inline fn Names.select(self, part: Size, choose: fn(Pattern) -> Mask) -> List<Pattern> {
-  var found = List.filled((blocks_in_part << @tail) / 2 + lanes, Pattern(0)), end = 0
-  @each_vector(part, (first, are_names) => {
+// Visits the blocks of a part, in order. They leave out the symmetric names.
+pub inline fn Names.each_block(self, part: Size, visit: fn(Block)) {
+  for entry in @entries.chunk_up_to(part, blocks_in_part) {
+    head = entry.floor >> @tail << @tail
+    lowest = (Int(entry.floor - head) + 1) / 2
+    bitmap = @bitmaps[entry.bitmap..entry.bitmap + ((1 << @tail) / 2).ceil_div(lanes)]
+    if lowest < (1 << @tail) / 2 { visit(Block { head, lowest, bitmap }) }
+  }
+}
+
+// Visits the vectors of consecutive odd patterns that may hold names. Each comes with its first
+// pattern's place among the odd tails, and the lanes that do hold names.
+pub inline fn Block.each_vector(self, visit: fn(Size, Vector, Mask)) {
+  var in_range = u32.max_value() <<% (@lowest % lanes)
+  for at in @lowest / lanes..@bitmap.size {
     var patterns: Vector = [0; lanes]
+    first = @head | u32(2 * lanes * at + 1)
     for k in 0..lanes { patterns[k] = first | u32(2 * k) }
-    end = vector.pack(patterns, are_names & choose(first), edit found, end)
+    visit(lanes * at, patterns, @bitmap[at] & in_range)
+    in_range = u32.max_value()
+  }
+}
+
+// Returns how many lanes its vectors have, at most.
+pub inline fn Block.span(self) -> Size { lanes * @bitmap.size }
+
+// Returns the names of a part that are at least `from`, in order, apart from the symmetric ones.
+pub simd fn Names.asymmetric_in(self, part: Size, from: Pattern) -> Batch {
+  simd512.enable()
+  var found = Batch.zeros(0)
+  @each_block(part, block => {
+    found.make_room(block.span())
+    block.each_vector((_, patterns, are_names) => {
+      found.add(patterns, are_names & vector.lanes_where(k => patterns[k] >= from))
+    })
   })
 
-  found.truncate(end)
   found
-}
-
-pub simd fn Names.select_all(self, part: Size) -> List<Pattern> {
-  simd512.enable()
-  @select(part, _ => u32.max_value())
-}
-
-// Visits the vectors that `select` chooses from, each with the lanes that hold names.
-pub inline fn Names.each_vector(self, part: Size, visit: fn(Pattern, Mask)) {
-  tail_count = 1 << @tail
-  for block in @blocks.chunk_up_to(part, blocks_in_part) {
-    head = block.floor >> @tail << @tail
-    lowest = (Int(block.floor - head) + 1) / 2
-    var in_range = u32.max_value() <<% (lowest % lanes)
-    for at in lowest / lanes..(tail_count / 2).ceil_div(lanes) {
-      visit(head | u32(2 * lanes * at + 1), @bitmaps[block.bitmap + at] & in_range)
-      in_range = u32.max_value()
-    }
-  }
 }
 
 // Returns the symmetric names that come among those of a part.
 pub fn Names.symmetric_in(self, part: Size) -> [Pattern] {
-  blocks = @blocks.chunk_up_to(part, blocks_in_part)
-  from = @symmetric.partition_point(name => name < blocks[0].floor)
-  @symmetric[from..@symmetric.partition_point(name => name <= blocks[blocks.size - 1].floor)]
+  entries = @entries.chunk_up_to(part, blocks_in_part)
+  from = @symmetric.partition_point(name => name < entries[0].floor)
+  @symmetric[from..@symmetric.partition_point(name => name <= entries[entries.size - 1].floor)]
 }
 
 // Returns a bitmap of the odd tails whose endings are all larger than this beginning's beginnings.

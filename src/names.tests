@@ -9,7 +9,7 @@ fn is_symmetric(lamps: Int, pattern: Int) -> Bool {
 }
 
 fn Names.all_in(self, part: Size) -> List<Int> {
-  (@select_all(part) + copy @symmetric_in(part)).map(name => Int(name)).sorted()
+  (copy @asymmetric_in(part, 0).items() + copy @symmetric_in(part)).map(name => Int(name)).sorted()
 }
 
 test "the parts hold the smallest rotations, in order" {
@@ -26,7 +26,9 @@ test "a ring with the longest tails has as many necklaces as it should" {
   names = Names.new(Ring { rule: 0, lamps: 25 })
   var count = names.symmetric.size
   for part in 0..names.part_count() {
-    names.each_vector(part, (_, are_names) => { count += are_names.count_ones() })
+    names.each_block(part, block => block.each_vector((_, _, are_names) => {
+      count += are_names.count_ones()
+    }))
   }
 
   expect count == 1_342_184

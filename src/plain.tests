@@ -58,6 +58,13 @@ pub fn endings(all_fates: [Fate]) -> List<Ending> {
   by_cycle.values().sorted_by(ending => ending.cycle)
 }
 
+// Returns for each pattern those that step to it, in order.
+pub fn predecessors(rule: Int, lamps: Int) -> List<List<Int>> {
+  var found = List.filled(1 << lamps, List<Int>())
+  for start in 0..1 << lamps { found[step(rule, lamps, start)].push(start) }
+  found
+}
+
 // Returns the patterns that no pattern steps to, in order.
 pub fn unreachable(rule: Int, lamps: Int) -> List<Int> {
   reached = Set.of(List.filled_by(1 << lamps, pattern => step(rule, lamps, pattern)))

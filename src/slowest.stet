@@ -5,10 +5,10 @@
 // are tried in order, which is quick just when there are many to find.
 import bitset { BitSet }
 import parallel
-import ./ancestry
 import ./census { Census }
 import ./core { Core, Outlier, Tag, depth_of, group_of }
 import ./cycle
+import ./predecessors
 import ./ring { Pattern }
 import ./rounds
 
@@ -35,15 +35,15 @@ pub fn starts(census: Census, core: Core, groups: [Int], budget: Int) -> List<Pa
   budget_each = budget / max(listed.count(), 1)
   each_farthest(core, copy listed, (group, pattern) => {
     if searched.has(group) { return }
-    costs[group] += setup_cost + census.ancestry.count(pattern)
+    costs[group] += setup_cost + predecessors.count(ring, pattern)
     if costs[group] > budget_each {
       searched.add(group)
       return
     }
 
-    ancestry.each_predecessor(ring, pattern, start => {
+    predecessors.each_of(ring, pattern, start => {
       name = ring.smallest_rotation(start)
-      if name < best[group] and census.ancestry.count(name) == 0 { best[group] = name }
+      if name < best[group] and predecessors.count(ring, name) == 0 { best[group] = name }
     })
   })
 
@@ -88,10 +88,12 @@ fn search(census: Census, core: Core, take missing: BitSet, edit best: [Pattern]
 
 // Returns the starts in this part that are as slow as any in one of these groups.
 fn slowest_in(census: Census, core: Core, groups: BitSet, part: Size) -> List<Outlier> {
-  names = census.all_in(part, :unreachable)
-  var found = List<Outlier>()
-  for at, tag in core.tags_of(names.map(name => census.ring.step(name))) {
-    if is_farthest_in(core, groups, tag) { found.push(Outlier { name: names[at], tag }) }
+  names = census.names_in(part, :unreachable)
+  var next = copy names, found = List<Outlier>()
+  next.advance(census.ring, 1)
+  next.replace_with_names(census.ring)
+  for at, tag in core.tags_of(next).items() {
+    if is_farthest_in(core, groups, tag) { found.push(Outlier { name: names.items()[at], tag }) }
   }
 
   found

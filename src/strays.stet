@@ -3,6 +3,7 @@
 // A cycle is counted at its smallest necklace. So each necklace is followed until it comes back, or
 // else meets a smaller one or a junction, which for most is within a few steps.
 import cpu/simd
+import ./batch { Batch }
 import ./census { Census }
 import ./chains { Stations }
 import ./cycle { Cycle, Lap }
@@ -10,33 +11,33 @@ import ./dark_run { DarkRun }
 import ./ring { Pattern, Ring }
 import ./vector { Mask, Vector, lanes }
 
-// Necklaces that are being followed, and where each has got to. The lists have a vector to spare.
-type Walkers { count: Size, names: List<Pattern>, patterns: List<Pattern> }
+// Necklaces that are being followed, and where each has got to.
+data Walkers { names: Batch, patterns: Batch }
 
 // Returns the strays whose smallest patterns are in this part, in no particular order.
 pub fn cycles_in(census: Census, stations: Stations, part: Size) -> List<Cycle> {
   ring = census.ring
-  var names = census.names.select_all(part), cycles = List<Cycle>()
-  names.remove_range(0, names.partition_point(name => name < stations.waypoint_limit(ring)))
-  follow(census, stations, sift(ring, names), edit cycles)
+  limit = stations.waypoint_limit(ring)
+  var cycles = List<Cycle>()
+  follow(census, stations, sift(ring, census.names.asymmetric_in(part, limit)), edit cycles)
 
   // That took every necklace to have as many rotations as there are lamps.
-  symmetric = census.names.symmetric_in(part).filter(name => name >= stations.waypoint_limit(ring))
+  symmetric = census.names.symmetric_in(part).filter(name => name >= limit)
   var others = List<Cycle>()
-  follow(census, stations, symmetric, edit others)
+  follow(census, stations, Batch.of(symmetric), edit others)
   for other in others { cycles.push(Cycle.through(ring, other.pattern)) }
   cycles
 }
 
 // Drops most of the names that lead to a smaller one, by looking only for a longer run of dark
 // lamps than any of them has. The names are in order, and none is a waypoint.
-simd fn sift(ring: Ring, take names: List<Pattern>) -> List<Pattern> {
-  smallest = names.first() else return names
+simd fn sift(ring: Ring, take names: Batch) -> Batch {
+  smallest = names.items().first() else return names
   length = ring.lamps - smallest.bit_width() + 1
   longer_run = DarkRun.new(ring, length)
   var walkers = Walkers.new(names), steps = 2, total = 0
   loop {
-    before = walkers.count
+    before = walkers.names.size
     walkers.retain((_, edit now, in_use) => {
       var runs: Vector = [0; lanes]
       for _ in 0..steps {
@@ -50,25 +51,21 @@ simd fn sift(ring: Ring, take names: List<Pattern>) -> List<Pattern> {
 
     // Among random patterns, such a run would turn up about ten times as often as this. If it
     // doesn't, those that are left are going around short cycles.
-    if (before - walkers.count) << length <= before * steps { return walkers.into_names() }
+    if (before - walkers.names.size) << length <= before * steps { return take walkers.names }
     total += steps
     steps = max(steps, total / 4)
   }
 }
 
 // Adds the cycles on which these names are the smallest, and which have no junction.
-simd fn follow(
-  census: Census,
-  stations: Stations,
-  take names: List<Pattern>,
-  edit cycles: List<Cycle>,
-) {
+simd fn follow(census: Census, stations: Stations, take names: Batch, edit cycles: List<Cycle>) {
   simd.enable_gathers()
   ring = census.ring
   var home = Walkers.new(names), walkers = Walkers.new(names), steps = 0
-  while walkers.count > 0 {
+  while walkers.names.size > 0 {
     steps += 1
-    home.count = 0
+    home.names.rewind()
+    home.patterns.rewind()
     walkers.retain((starts, edit now, in_use) => {
       now = vector.stepped(ring, now, 1)
       reached = vector.named(ring, now)
@@ -82,40 +79,31 @@ simd fn follow(
       clear & vector.lanes_where(k => reached[k] > starts[k])
     })
 
-    for at in 0..home.count by lanes {
-      starts = vector.load(home.names, at)
-      places = vector.places_between(ring, starts, vector.load(home.patterns, at))
-      for k in 0..min(lanes, home.count - at) {
+    for at in 0..home.names.size by lanes {
+      starts = home.names.vector(at)
+      places = vector.places_between(ring, starts, home.patterns.vector(at))
+      for k in 0..min(lanes, home.names.size - at) {
         cycles.push(Cycle.of_lap(starts[k], ring.lamps, Lap { steps, places: places[k] }))
       }
     }
   }
 }
 
-fn Walkers.new(take names: List<Pattern>) -> Walkers {
-  count = names.size
-  names.grow_by(lanes, 0)
-  Walkers { count, patterns: copy names, names }
-}
+fn Walkers.new(take names: Batch) -> Walkers { Walkers { patterns: copy names, names } }
 
 inline fn Walkers.add(edit self, names: Vector, patterns: Vector, chosen: Mask) {
-  _ = vector.pack(names, chosen, edit @names, @count)
-  @count = vector.pack(patterns, chosen, edit @patterns, @count)
+  @names.add(names, chosen)
+  @patterns.add(patterns, chosen)
 }
 
 // Keeps the lanes that `advance` returns. It's given their names, patterns and the lanes in use.
 inline fn Walkers.retain(edit self, advance: fn(Vector, edit Vector, Mask) -> Mask) {
-  count = replace(edit @count, 0)
+  count = @names.rewind()
+  @patterns.rewind()
   for at in 0..count by lanes {
-    names = vector.load(@names, at)
-    var patterns = vector.load(@patterns, at)
+    var patterns = @patterns.vector(at)
+    names = @names.vector(at)
     kept = advance(names, edit patterns, vector.first_lanes(count - at))
     @add(names, patterns, kept)
   }
-}
-
-fn Walkers.into_names(take self) -> List<Pattern> {
-  var names = take @names
-  names.truncate(@count)
-  names
 }

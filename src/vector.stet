@@ -1,6 +1,5 @@
 // Patterns side by side, one in each lane of a vector. These are for use inside a `simd fn`.
 import masks
-import cpu/filters
 import ./ring { Pattern, Ring, max_lamps }
 
 pub const lanes = 32
@@ -10,29 +9,11 @@ pub type Vector = [Pattern; lanes]
 // A bit for each lane.
 pub type Mask = u32
 
-// Returns the items from `at` on. Lanes past the end of the list are 0.
 pub inline fn load(items: [u32], at: Size) -> Vector {
+  part = items[at..at + lanes]
   var vector: Vector = [0; lanes]
-  if at + lanes <= items.size {
-    for k in 0..lanes { vector[k] = items[at + k] }
-  } else {
-    var last: Vector = [0; lanes]
-    last[..items.size - at].copy_from(items[at..])
-    vector = last
-  }
-
+  for k in 0..lanes { vector[k] = part[k] }
   vector
-}
-
-// Leaves out the lanes that are past the end of the list.
-pub inline fn store(vector: Vector, edit items: [u32], at: Size) {
-  if at + lanes <= items.size {
-    for k in 0..lanes { items[at + k] = vector[k] }
-  } else {
-    var last: Vector = [0; lanes]
-    for k in 0..lanes { last[k] = vector[k] }
-    items[at..].copy_from(last[..items.size - at])
-  }
 }
 
 // Returns the first `count` lanes, or all of them if there are fewer.
@@ -52,15 +33,6 @@ pub inline fn each_lane<E>(mask: Mask, visit: fn(masks.Lane32) fails E) {
     visit(rest.trailing_zeros())
     rest &= rest - 1
   }
-}
-
-// Writes the chosen lanes at `end`, and returns the new end. It needs room for a whole vector.
-pub inline fn pack(vector: Vector, chosen: Mask, edit items: [u32], end: Size) -> Size {
-  var low = [u32(0); lanes / 2], high = [u32(0); lanes / 2]
-  for k in 0..lanes / 2 { low[k] = vector[k] }
-  for k in 0..lanes / 2 { high[k] = vector[k + lanes / 2] }
-  middle = filters.append_selected_u32(low, chosen & 0xffff, edit items, end)
-  filters.append_selected_u32(high, chosen >> (lanes / 2), edit items, middle)
 }
 
 pub inline fn stepped(ring: Ring, patterns: Vector, steps: Size) -> Vector {

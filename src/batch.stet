@@ -1,0 +1,59 @@
+// A list of words with a vector to spare at its end, so that loops needn't treat the last few
+// apart.
+import cpu/filters
+import ./ring { Ring }
+import ./vector { Mask, Vector, lanes }
+
+const half = lanes / 2
+
+// The spare slots hold 0, or words that were written earlier.
+pub type Batch { pub readonly size: Size, slots: List<u32> }
+
+pub fn Batch.zeros(size: Size) -> Batch { Batch { size, slots: List.filled(size + lanes, 0) } }
+
+pub fn Batch.of(items: [u32]) -> Batch {
+  var batch = Batch.zeros(0)
+  batch.extend(items)
+  batch
+}
+
+pub inline fn Batch.items(self) -> [u32] { @slots[..@size] }
+
+pub fn Batch.extend(edit self, items: [u32]) {
+  @make_room(items.size)
+  @slots[@size..@size + items.size].copy_from(items)
+  @size += items.size
+}
+
+pub inline fn Batch.vector(self, at: Size) -> Vector { vector.load(@slots, at) }
+
+pub inline fn Batch.set(edit self, at: Size, words: Vector) {
+  edit slots = @slots[at..at + lanes]
+  for k in 0..lanes { slots[k] = words[k] }
+}
+
+// Returns which lanes of the vector at `at` hold items.
+pub inline fn Batch.in_use(self, at: Size) -> Mask { vector.first_lanes(@size - at) }
+
+pub inline fn Batch.make_room(edit self, more: Size) { @slots.grow_to(@size + more + lanes, 0) }
+
+// Adds the chosen lanes, for which there has to be room.
+pub inline fn Batch.add(edit self, words: Vector, chosen: Mask) {
+  var low = [u32(0); half], high = [u32(0); half]
+  for k in 0..half { low[k] = words[k] }
+  for k in 0..half { high[k] = words[half + k] }
+  middle = filters.append_selected_u32(low, chosen & 0xffff, edit @slots, @size)
+  @size = filters.append_selected_u32(high, chosen >> half, edit @slots, middle)
+}
+
+// Empties the batch but keeps its slots, so they can be read while the first are written again.
+pub inline fn Batch.rewind(edit self) -> ignorable Size { replace(edit @size, 0) }
+
+// Replaces each pattern with its smallest rotation.
+pub simd fn Batch.replace_with_names(edit self, ring: Ring) {
+  for at in 0..@size by lanes { @set(at, vector.named(ring, @vector(at))) }
+}
+
+pub simd fn Batch.advance(edit self, ring: Ring, steps: Size) {
+  for at in 0..@size by lanes { @set(at, vector.stepped(ring, @vector(at), steps)) }
+}
