@@ -53,7 +53,3 @@ pub inline fn Batch.rewind(edit self) -> ignorable Size { replace(edit @size, 0)
 pub simd fn Batch.replace_with_names(edit self, ring: Ring) {
   for at in 0..@size by lanes { @set(at, vector.named(ring, @vector(at))) }
 }
-
-pub simd fn Batch.advance(edit self, ring: Ring, steps: Size) {
-  for at in 0..@size by lanes { @set(at, vector.stepped(ring, @vector(at), steps)) }
-}

@@ -16,6 +16,7 @@ import ./predecessors { Counter }
 import ./ring { Pattern, Ring }
 import ./vector { Vector, lanes }
 import ./rounds
+import ./drift
 
 // A tag holds a pattern's group, and in its low bits a depth. Of the reachable patterns in a group,
 // those that are farthest from its cycle have the highest depth.
@@ -155,7 +156,7 @@ simd fn Core.count_depths(self, names: Batch, edit tags: Batch) {
 
 // Returns the names of the necklaces that these leap to.
 fn landings(ring: Ring, take names: Batch, leap: Leap) -> Batch {
-  names.advance(ring, leap)
+  drift.advance(ring, edit names, leap)
   names.replace_with_names(ring)
   names
 }

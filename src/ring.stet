@@ -48,16 +48,21 @@ pub inline fn Ring.step(self, pattern: Pattern) -> Pattern {
 
   left = (pattern >> 1) | (pattern <<% (@lamps - 1))
   right = (pattern <<% 1) | (pattern >> (@lamps - 1))
-  if_left_dark = choose(pattern, @by_right(0b010, right), @by_right(0b000, right))
-  if_left_lit = choose(pattern, @by_right(0b110, right), @by_right(0b100, right))
-  choose(left, if_left_lit, if_left_dark) & @all_lit()
+  next_lamps(@rule, left, pattern, right) & @all_lit()
+}
+
+// Applies the rule at every bit of a word, given each lamp and its neighbors at that bit.
+pub inline fn next_lamps(rule: u8, left: u32, middle: u32, right: u32) -> u32 {
+  if_left_dark = choose(middle, by_right(rule, 0b010, right), by_right(rule, 0b000, right))
+  if_left_lit = choose(middle, by_right(rule, 0b110, right), by_right(rule, 0b100, right))
+  choose(left, if_left_lit, if_left_dark)
 }
 
 // Picks one of two adjacent bits of the rule for each lamp, by its right neighbor.
-inline fn Ring.by_right(self, first_bit: Int, right: Pattern) -> Pattern {
+inline fn by_right(rule: u8, first_bit: Int, right: Pattern) -> Pattern {
   require 0 <= first_bit <= 6
 
-  choose(right, spread(@rule >> (first_bit + 1)), spread(@rule >> first_bit))
+  choose(right, spread(rule >> (first_bit + 1)), spread(rule >> first_bit))
 }
 
 // Copies the lowest bit to every lamp.

@@ -11,6 +11,7 @@ import ./cycle
 import ./predecessors
 import ./ring { Pattern }
 import ./rounds
+import ./drift
 
 // Listing a pattern's predecessors costs about as much as this many more predecessors.
 const setup_cost = 8
@@ -90,7 +91,7 @@ fn search(census: Census, core: Core, take missing: BitSet, edit best: [Pattern]
 fn slowest_in(census: Census, core: Core, groups: BitSet, part: Size) -> List<Outlier> {
   names = census.names_in(part, :unreachable)
   var next = copy names, found = List<Outlier>()
-  next.advance(census.ring, 1)
+  drift.advance(census.ring, edit next, 1)
   next.replace_with_names(census.ring)
   for at, tag in core.tags_of(next).items() {
     if is_farthest_in(core, groups, tag) { found.push(Outlier { name: names.items()[at], tag }) }

@@ -7,9 +7,9 @@ import ./batch { Batch }
 import ./census { Census }
 import ./chains { Stations }
 import ./cycle { Cycle, Lap }
-import ./dark_run { DarkRun }
 import ./ring { Pattern, Ring }
 import ./vector { Mask, Vector, lanes }
+import ./drift
 
 // Necklaces that are being followed, and where each has got to.
 data Walkers { names: Batch, patterns: Batch }
@@ -33,21 +33,11 @@ pub fn cycles_in(census: Census, stations: Stations, part: Size) -> List<Cycle> 
 // lamps than any of them has. The names are in order, and none is a waypoint.
 simd fn sift(ring: Ring, take names: Batch) -> Batch {
   smallest = names.items().first() else return names
-  length = ring.lamps - smallest.bit_width() + 1
-  longer_run = DarkRun.new(ring, length)
+  length = max(ring.lamps - smallest.bit_width() + 1, 3)
   var walkers = Walkers.new(names), steps = 2, total = 0
   loop {
     before = walkers.names.size
-    walkers.retain((_, edit now, in_use) => {
-      var runs: Vector = [0; lanes]
-      for _ in 0..steps {
-        now = vector.stepped(ring, now, 1)
-        found = longer_run.find(now)
-        for k in 0..lanes { runs[k] |= found[k] }
-      }
-
-      in_use & vector.lanes_where(k => runs[k] == 0)
-    })
+    walkers.retain((_, edit now, in_use) => in_use & drift.avoid_run(ring, edit now, steps, length))
 
     // Among random patterns, such a run would turn up about ten times as often as this. If it
     // doesn't, those that are left are going around short cycles.
