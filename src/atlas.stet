@@ -5,15 +5,12 @@
 import parallel
 import ./census { Census }
 import ./chains { Found, Stations }
-import ./core { Core }
+import ./core { Core, choose_leap }
 import ./group { Group, Unreachable }
 import ./ring { Pattern, Ring }
 import ./rounds
 import ./slowest
 import ./strays
-
-// A longer leap takes more steps, but leaves a smaller core.
-const leap = 12
 
 // On a full ring, this makes one necklace in about 250 a waypoint.
 const waypoint_run = 12
@@ -30,7 +27,7 @@ pub fn Atlas.new(ring: Ring) -> Atlas {
   census = Census.new(ring)
   unreachable = census.unreachable()
   if unreachable.count > ring.pattern_count() / 16 {
-    return Atlas { unreachable, method: :core(Core.new(census, leap)), census }
+    return Atlas { unreachable, method: :core(Core.new(census, choose_leap(ring))), census }
   }
 
   // There's a junction just if some pattern is unreachable, since there's one step from each.

@@ -19,6 +19,12 @@ pub fn Batch.of(items: [u32]) -> Batch {
 
 pub inline fn Batch.items(self) -> [u32] { @slots[..@size] }
 
+pub fn Batch.into_list(take self) -> List<u32> {
+  var items = take @slots
+  items.truncate(@size)
+  items
+}
+
 pub fn Batch.extend(edit self, items: [u32]) {
   @make_room(items.size)
   @slots[@size..@size + items.size].copy_from(items)

@@ -14,7 +14,7 @@ import ./group { Group }
 import ./name_set { NameSet, Numbered }
 import ./predecessors { Counter }
 import ./ring { Pattern, Ring }
-import ./vector { Vector, lanes }
+import ./vector { Mask, Vector, lanes }
 import ./rounds
 import ./drift
 
@@ -31,7 +31,13 @@ const deepest = (1 << depth_bits) - 1
 // The depth of a shallow group's own cycle, in the core's table. It says to count the steps there.
 const uncounted = deepest - 1
 
-pub type Leap = Int where 0 <= it < uncounted
+const max_leap = uncounted - 1
+
+pub type Leap = Int where 0 <= it <= max_leap
+
+// How many starts are followed to choose a leap, and how far.
+const samples = 16
+const longest_trail = 128
 
 pub inline fn group_of(tag: Tag) -> u32 { tag >> depth_bits }
 
@@ -58,10 +64,29 @@ pub data Basin {
 
 pub data Outlier { name: Pattern, tag: Tag }
 
-// What one core has found out about a group, from its share of the reachable necklaces.
-data Tally { predecessors: u32 = 0, depth: u32 = 0 }
+// What one thread has found out about each group, from its share of the reachable necklaces.
+data Share { predecessors: List<u32>, depths: List<u32>, outliers: List<Outlier> = [] }
 
-data Share { tallies: List<Tally>, outliers: List<Outlier> }
+// Returns a leap that takes most patterns to their cycles, or else the longest. A shorter one is
+// quicker to take, and lands nearer in memory. It goes by a few starts, since any leap is right.
+pub fn choose_leap(ring: Ring) -> Leap {
+  var leap: Leap = 0
+  for sample in 1..=samples {
+    var trail = List<Pattern>(), now = (u32(sample) *% 0x9e37_79b9) & ring.all_lit()
+    loop {
+      now = ring.smallest_rotation(ring.step(now))
+      if trail.find(now) is some(lead_in) {
+        leap = max(leap, min(lead_in, max_leap))
+        break
+      }
+
+      if trail.size == longest_trail { return max_leap }
+      trail.push(now)
+    }
+  }
+
+  leap
+}
 
 pub fn Core.new(census: Census, leap: Leap) -> Core {
   ring = census.ring
@@ -114,44 +139,68 @@ pub fn Core.group(self, number: Size) -> Group {
   )
 }
 
-// Returns the tags of these reachable necklaces.
-pub simd fn Core.tags_of(self, names: Batch) -> Batch {
+// Returns the highest depth in each group.
+pub fn Core.depths(self) -> List<u32> { @basins.map(basin => u32(basin.depth)) }
+
+// Returns the tags of these reachable necklaces. A depth that's below its group's floor may come
+// out as 0.
+pub simd fn Core.tags_of(self, names: Batch, floors: [u32]) -> Batch {
   simd.enable_gathers()
   var found = landings(@ring, names, @leap)
   @members.replace_with_ids(edit found)
+  for at in 0..found.size by lanes { found.set(at, vector.gathered(@tags, found.vector(at))) }
   for at in 0..found.size by lanes {
-    ids = found.vector(at)
-    var tags: Vector = [0; lanes]
-    for k in 0..lanes { tags[k] = @tags[ids[k]] }
-    found.set(at, tags)
+    tags = found.vector(at)
+    shallow = names.in_use(at) & vector.lanes_where(k => depth_of(tags[k]) == uncounted)
+    if shallow != 0 {
+      found.set(at, @with_depths(tags, shallow, names.vector(at), floors))
+    }
   }
 
-  @count_depths(names, edit found)
   found
 }
 
 // Gives the tags of shallow groups their depths, by stepping until each pattern is in the core.
-simd fn Core.count_depths(self, names: Batch, edit tags: Batch) {
-  simd.enable_gathers()
+inline fn Core.with_depths(
+  self,
+  take tags: Vector,
+  shallow: Mask,
+  names: Vector,
+  floors: [u32],
+) -> Vector {
   ring = @ring
-  for at in 0..names.size by lanes {
-    var found = tags.vector(at)
-    var outside = names.in_use(at) & vector.lanes_where(k => depth_of(found[k]) == uncounted)
-    if outside == 0 { continue }
-    for k in 0..lanes {
-      found[k] -= if depth_of(found[k]) == uncounted { uncounted } else { 0 }
-    }
+  var groups: Vector = [0; lanes]
+  for k in 0..lanes { groups[k] = group_of(tags[k]) }
 
-    var now = names.vector(at)
-    outside &= ~@members.set.has(now)
-    while outside != 0 {
-      for k in 0..lanes { found[k] += (outside >> k) & 1 }
-      now = vector.named(ring, vector.stepped(ring, now, 1))
-      outside &= ~@members.set.has(now)
-    }
-
-    tags.set(at, found)
+  // Most are in the core before their floor, and one look there shows it.
+  var depths = vector.gathered(floors, groups), now = names, steps: u32 = 0
+  for k in 0..lanes {
+    depths[k] = if (shallow >> k) & 1 == 1 { max(depths[k], 1) - 1 } else { 0 }
   }
+
+  while vector.lanes_where(k => steps < depths[k]) != 0 {
+    for k in 0..lanes {
+      now[k] = if steps < depths[k] { ring.step(now[k]) } else { now[k] }
+    }
+
+    steps += 1
+  }
+
+  if steps > 0 { now = vector.named(ring, now) }
+  deep_enough = shallow & ~@members.set.has(now)
+  var outside = deep_enough
+  while outside != 0 {
+    for k in 0..lanes { depths[k] += (outside >> k) & 1 }
+    now = vector.named(ring, vector.stepped(ring, now, 1))
+    outside &= ~@members.set.has(now)
+  }
+
+  for k in 0..lanes {
+    depth = if (deep_enough >> k) & 1 == 1 { depths[k] } else { 0 }
+    tags[k] = if (shallow >> k) & 1 == 1 { (tags[k] & ~u32(deepest)) | depth } else { tags[k] }
+  }
+
+  tags
 }
 
 // Returns the names of the necklaces that these leap to.
@@ -193,18 +242,23 @@ fn Core.count_starts(edit self, census: Census) {
   share_count = min(if @basins.size > 1 << 16 { 4 } else { 32 }, census.names.part_count())
   counter = Counter.new(@ring, census.names.tail)
   shares = parallel.filled_by(share_count, first_part => {
-    var share = Share { tallies: List.filled(@basins.size, Tally {}), outliers: [] }
+    var share = Share {
+      predecessors: List.filled(@basins.size, 0),
+      depths: List.filled(@basins.size, 0),
+    }
+
     for part in first_part..census.names.part_count() by share_count {
       (names, counts) = census.counted_in(part, counter)
-      share.add(names.items(), counts.items(), @tags_of(names).items())
+      tags = @tags_of(names, share.depths)
+      share.add(names.items(), counts.items(), tags.items())
     }
 
     share
   })
 
   for share in take shares {
-    for number, tally in share.tallies {
-      @basins[number].add(Int(tally.predecessors) * @ring.lamps, tally.depth)
+    for number, edit basin in @basins {
+      basin.add(Int(share.predecessors[number]) * census.ring.lamps, share.depths[number])
     }
 
     @outliers.push(take share.outliers)
@@ -212,7 +266,7 @@ fn Core.count_starts(edit self, census: Census) {
 
   // A symmetric necklace holds fewer patterns than the others.
   symmetric = census.names.symmetric.filter(name => predecessors.count(@ring, name) > 0)
-  tags = copy @tags_of(Batch.of(symmetric)).items()
+  tags = copy @tags_of(Batch.of(symmetric), @depths()).items()
   var outliers = List<Outlier>()
   for at, name in symmetric {
     starts = predecessors.count(@ring, name) * @ring.rotation_count(name)
@@ -231,13 +285,11 @@ inline fn Basin.add(edit self, starts: Int, depth: u32) {
 fn Share.add(edit self, names: [Pattern], counts: [u32], tags: [Tag]) {
   require names.size == tags.size, counts.size == tags.size
 
-  for at, name in names {
-    tag = tags[at]
-    edit tally = @tallies[group_of(tag)]
-    tally.predecessors += counts[at]
-    if depth_of(tag) >= max(tally.depth, 1) {
-      tally.depth = depth_of(tag)
-      @outliers.push(Outlier { name, tag })
+  for at, tag in tags { @predecessors[group_of(tag)] += counts[at] }
+  for at, tag in tags {
+    if depth_of(tag) > 0 and depth_of(tag) >= @depths[group_of(tag)] {
+      @depths[group_of(tag)] = depth_of(tag)
+      @outliers.push(Outlier { name: names[at], tag })
     }
   }
 }

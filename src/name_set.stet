@@ -5,6 +5,8 @@ import ./batch { Batch }
 import ./ring { Pattern, Ring }
 import ./vector { Mask, Vector, lanes }
 
+const lookahead = 32
+
 const page_bits = 10
 const page_size = 2 * (1 << page_bits) / 32
 
@@ -26,14 +28,15 @@ pub fn NameSet.new(ring: Ring) -> NameSet {
 }
 
 pub fn NameSet.add_all(edit self, names: [Pattern]) {
-  for name in names {
+  for at, name in names {
+    if names.get(at + lookahead) is some(later) { @words.prefetch(@place(slot_of(@ring, later))) }
     slot = slot_of(@ring, name)
     if @pages[slot >> page_bits] == 0 {
       @pages[slot >> page_bits] = u32(@words.size)
       @words.grow_by(page_size, 0)
     }
 
-    @words[@pages[slot >> page_bits] | place_in_page(slot)] |= u32(1) << (slot & 31)
+    @words[@place(slot)] |= u32(1) << (slot & 31)
   }
 }
 
@@ -44,22 +47,25 @@ pub inline fn NameSet.has(self, names: Vector) -> Mask {
   vector.lanes_where(k => (bits[k] >> (slots[k] & 31)) & 1 != 0)
 }
 
-pub fn Numbered.of(take set: NameSet) -> Numbered {
-  var names = List<Pattern>()
-  names.reserve_exact(set.words.sum(word => word.count_ones()))
+pub simd fn Numbered.of(take set: NameSet) -> Numbered {
+  var count = 0
+  for word in set.words { count += word.count_ones() }
+
+  var names = Batch.zeros(count)
+  names.rewind()
   for page, begins in set.pages {
     if begins == 0 { continue }
+    edit words = set.words[begins..begins + page_size]
     for at in 0..page_size by 2 {
-      set.words[begins + at + 1] = Id(names.size)
-      first_slot = (page << page_bits) + 16 * at
-      vector.each_lane(
-        set.words[begins + at],
-        bit => names.push(name_at(set.ring, u32(first_slot + bit))),
-      )
+      first_slot = u32((page << page_bits) + 16 * at)
+      var candidates: Vector = [0; lanes]
+      for k in 0..lanes { candidates[k] = name_at(set.ring, first_slot | u32(k)) }
+      words[at + 1] = Id(names.size)
+      names.add(candidates, words[at])
     }
   }
 
-  Numbered { names, set }
+  Numbered { names: names.into_list(), set }
 }
 
 // Replaces each name with its id. One that isn't a member gets at most the count of members.
@@ -98,6 +104,8 @@ inline fn NameSet.slots(self, names: Vector) -> Vector {
   slots
 }
 
+inline fn NameSet.place(self, slot: u32) -> u32 { @pages[slot >> page_bits] | place_in_page(slot) }
+
 inline fn NameSet.places(self, slots: Vector) -> Vector {
   var places: Vector = [0; lanes]
   for k in 0..lanes { places[k] = @pages[slots[k] >> page_bits] }
@@ -118,7 +126,7 @@ inline fn place_in_page(slot: u32) -> u32 { 2 * ((slot & ((1 << page_bits) - 1))
 inline fn slot_of(ring: Ring, name: Pattern) -> u32 { min(name - (name >> 1), last_slot(ring)) }
 
 inline fn name_at(ring: Ring, slot: u32) -> Pattern {
-  if slot == 0 { 0 } else if slot == last_slot(ring) { ring.all_lit() } else { 2 * slot - 1 }
+  if slot == last_slot(ring) { ring.all_lit() } else { max(slot <<% 1, 1) - 1 }
 }
 
 inline fn last_slot(ring: Ring) -> u32 { u32(ring.pattern_count() >> 2) + 1 }

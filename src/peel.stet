@@ -14,8 +14,11 @@ pub data Peeled {
 }
 
 pub fn peel(next: [Id]) -> Peeled {
+  reached = mark_reached(next)
+  unreachable = reached.complement(next.size)
+  if unreachable.is_empty() { return Peeled { unreachable, order: [], on_cycle: reached } }
+
   var waiting = count_predecessors(next)
-  unreachable = ids_where(waiting, count => count == 0)
 
   // Growing this list as it fills could take twice the memory.
   var order = List<Id>()
@@ -34,13 +37,26 @@ pub fn peel(next: [Id]) -> Peeled {
     done += 1
   }
 
-  Peeled { unreachable, order, on_cycle: ids_where(waiting, count => count > 0) }
+  Peeled { unreachable, order, on_cycle: still_waiting(waiting) }
 }
 
 // Notes that one of the id's predecessors has gone. If it was the last, the id is ready to go too.
 inline fn release(id: Id, edit waiting: [u32], edit order: List<Id>) {
   waiting[id] -= 1
   if waiting[id] == 0 { order.push(id) }
+}
+
+// Each of a few threads marks a bitmap of its own.
+fn mark_reached(next: [Id]) -> BitSet {
+  bitmaps = parallel.map(next.chunks(max(next.size.ceil_div(4), 1 << 16)).list(), ids => {
+    var words = List.filled(next.size.ceil_div(64), u64(0))
+    for id in ids { words[id >> 6] |= u64(1) << (id & 63) }
+    BitSet.of_words(words)
+  })
+
+  var reached = BitSet.new()
+  for bitmap in bitmaps { reached.add_all(bitmap) }
+  reached
 }
 
 fn count_predecessors(next: [Id]) -> List<u32> {
@@ -53,11 +69,11 @@ fn count_predecessors(next: [Id]) -> List<u32> {
   counts
 }
 
-inline fn ids_where(counts: [u32], is_wanted: pure fn(u32) -> Bool) -> BitSet {
+fn still_waiting(counts: [u32]) -> BitSet {
   BitSet.of_words(parallel.filled_by(counts.size.ceil_div(64), at => {
     var word: u64 = 0
     for bit, count in counts[64 * at..min(64 * at + 64, counts.size)] {
-      word |= u64(is_wanted(count)) << bit
+      word |= u64(count > 0) << bit
     }
 
     word

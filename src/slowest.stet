@@ -74,8 +74,9 @@ inline fn is_farthest_in(core: Core, groups: BitSet, tag: Tag) -> Bool {
 
 fn search(census: Census, core: Core, take missing: BitSet, edit best: [Pattern]) {
   if missing.is_empty() { return }
+  depths = core.depths()
   rounds.each_while(census.names.part_count(), parts => {
-    for found in parallel.map(parts, part => slowest_in(census, core, missing, part)) {
+    for found in parallel.map(parts, part => slowest_in(census, core, depths, missing, part)) {
       for start in found {
         group = group_of(start.tag)
         best[group] = min(best[group], start.name)
@@ -88,12 +89,18 @@ fn search(census: Census, core: Core, take missing: BitSet, edit best: [Pattern]
 }
 
 // Returns the starts in this part that are as slow as any in one of these groups.
-fn slowest_in(census: Census, core: Core, groups: BitSet, part: Size) -> List<Outlier> {
+fn slowest_in(
+  census: Census,
+  core: Core,
+  depths: [u32],
+  groups: BitSet,
+  part: Size,
+) -> List<Outlier> {
   names = census.names_in(part, :unreachable)
   var next = copy names, found = List<Outlier>()
   drift.advance(census.ring, edit next, 1)
   next.replace_with_names(census.ring)
-  for at, tag in core.tags_of(next).items() {
+  for at, tag in core.tags_of(next, depths).items() {
     if is_farthest_in(core, groups, tag) { found.push(Outlier { name: names.items()[at], tag }) }
   }
 

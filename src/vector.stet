@@ -16,6 +16,13 @@ pub inline fn load(items: [u32], at: Size) -> Vector {
   vector
 }
 
+// The function that this is used in should call `simd.enable_gathers()`.
+pub inline fn gathered(items: [u32], places: Vector) -> Vector {
+  var vector: Vector = [0; lanes]
+  for k in 0..lanes { vector[k] = items[places[k]] }
+  vector
+}
+
 // Returns the first `count` lanes, or all of them if there are fewer.
 pub inline fn first_lanes(count: Int) -> Mask {
   require count > 0
