@@ -9,10 +9,12 @@ const half = lanes / 2
 // The spare slots hold 0, or words that were written earlier.
 pub type Batch { pub readonly size: Size, slots: List<u32> }
 
-pub fn Batch.zeros(size: Size) -> Batch { Batch { size, slots: List.filled(size + lanes, 0) } }
+pub fn Batch.with_room(room: Size) -> Batch {
+  Batch { size: 0, slots: List.filled(room + lanes, 0) }
+}
 
 pub fn Batch.of(items: [u32]) -> Batch {
-  var batch = Batch.zeros(0)
+  var batch = Batch.with_room(items.size)
   batch.extend(items)
   batch
 }
@@ -32,6 +34,8 @@ pub fn Batch.extend(edit self, items: [u32]) {
 }
 
 pub inline fn Batch.vector(self, at: Size) -> Vector { vector.load(@slots, at) }
+
+pub inline fn Batch.gather(self, places: Vector) -> Vector { vector.gathered(@slots, places) }
 
 pub inline fn Batch.set(edit self, at: Size, words: Vector) {
   edit slots = @slots[at..at + lanes]

@@ -46,7 +46,7 @@ pub fn Census.symmetric_in(self, part: Size, kind: Kind) -> List<Pattern> {
 // each has.
 pub simd fn Census.counted_in(self, part: Size, counter: Counter) -> (Batch, Batch) {
   simd512.enable()
-  var names = Batch.zeros(0), counts = Batch.zeros(0)
+  var names = Batch.with_room(0), counts = Batch.with_room(0)
   @names.each_block(part, block => {
     if @ancestry.family(block.head).is_unreachable() { return }
     head = counter.head(block.head)
@@ -76,7 +76,7 @@ simd fn Census.select(
   choose: fn(Marks) -> Mask,
 ) -> Batch {
   simd512.enable()
-  var found = Batch.zeros(0)
+  var found = Batch.with_room(0)
   @names.each_block(part, block => {
     family = @ancestry.family(block.head)
     if family.is_unreachable() and not wants_unreachable { return }

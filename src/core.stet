@@ -31,6 +31,9 @@ const deepest = (1 << depth_bits) - 1
 // The depth of a shallow group's own cycle, in the core's table. It says to count the steps there.
 const uncounted = deepest - 1
 
+// Necklaces that are nearer to their cycles can be most of all, and are easy to find from there.
+pub const least_outlier_depth = 2
+
 const max_leap = uncounted - 1
 
 pub type Leap = Int where 0 <= it <= max_leap
@@ -51,7 +54,8 @@ pub type Core {
   tags: List<Tag>,  // by member
   pub readonly basins: List<Basin>,
 
-  // Every reachable necklace that has its group's highest depth, unless that's 0, and some others.
+  // Every reachable necklace that has its group's highest depth, unless that's below
+  // `least_outlier_depth`, and some others.
   pub readonly outliers: List<List<Outlier>> = [],
 }
 
@@ -142,40 +146,77 @@ pub fn Core.group(self, number: Size) -> Group {
 // Returns the highest depth in each group.
 pub fn Core.depths(self) -> List<u32> { @basins.map(basin => u32(basin.depth)) }
 
-// Returns the tags of these reachable necklaces. A depth that's below its group's floor may come
-// out as 0.
-pub simd fn Core.tags_of(self, names: Batch, floors: [u32]) -> Batch {
+// Returns true if the pattern is in the core. In a shallow group, that means it's on a cycle.
+pub fn Core.has(self, pattern: Pattern) -> Bool {
+  @members.set.has([@ring.smallest_rotation(pattern); lanes]) != 0
+}
+
+// Returns the tags of these reachable necklaces, where those of shallow groups are `uncounted`.
+pub simd fn Core.tags_of(self, names: Batch) -> Batch {
   simd.enable_gathers()
   var found = landings(@ring, names, @leap)
   @members.replace_with_ids(edit found)
   for at in 0..found.size by lanes { found.set(at, vector.gathered(@tags, found.vector(at))) }
-  for at in 0..found.size by lanes {
-    tags = found.vector(at)
-    shallow = names.in_use(at) & vector.lanes_where(k => depth_of(tags[k]) == uncounted)
-    if shallow != 0 {
-      found.set(at, @with_depths(tags, shallow, names.vector(at), floors))
-    }
-  }
-
   found
 }
 
-// Gives the tags of shallow groups their depths, by stepping until each pattern is in the core.
-inline fn Core.with_depths(
+// Picks those of these necklaces that are deeper than `depths` has for their groups, or as deep if
+// that's at least `ties_from`. Returns their places, and their tags with the depths counted.
+pub simd fn Core.select_deep(
   self,
-  take tags: Vector,
-  shallow: Mask,
-  names: Vector,
-  floors: [u32],
-) -> Vector {
-  ring = @ring
-  var groups: Vector = [0; lanes]
-  for k in 0..lanes { groups[k] = group_of(tags[k]) }
+  names: Batch,
+  tags: Batch,
+  depths: [u32],
+  ties_from: u32,
+) -> (Batch, Batch) {
+  simd.enable_gathers()
 
-  // Most are in the core before their floor, and one look there shows it.
-  var depths = vector.gathered(floors, groups), now = names, steps: u32 = 0
+  // In most groups, nearly all have a depth of 0 and can be left out at once.
+  var places = Batch.with_room(names.size), found = Batch.with_room(names.size)
+  for at in 0..names.size by lanes {
+    var some_places: Vector = [0; lanes]
+    for k in 0..lanes { some_places[k] = u32(at) | u32(k) }
+    some_tags = tags.vector(at)
+    places.add(some_places, names.in_use(at) & vector.lanes_where(k => depth_of(some_tags[k]) != 0))
+  }
+
+  count = places.rewind()
+  for at in 0..count by lanes {
+    some_places = places.vector(at)
+    var some_tags = tags.gather(some_places), floors: Vector = [0; lanes]
+    for k in 0..lanes { floors[k] = group_of(some_tags[k]) }
+    floors = vector.gathered(depths, floors)
+    for k in 0..lanes { floors[k] += u32(floors[k] < ties_from) }
+
+    in_use = vector.first_lanes(count - at)
+    shallow = in_use & vector.lanes_where(k => depth_of(some_tags[k]) == uncounted)
+    if shallow != 0 {
+      counted = @count_depths(names.gather(some_places), shallow, floors)
+      for k in 0..lanes {
+        some_tags[k] = if (shallow >> k) & 1 == 1 {
+          (some_tags[k] & ~u32(deepest)) | counted[k]
+        } else {
+          some_tags[k]
+        }
+      }
+    }
+
+    are_deep = in_use & vector.lanes_where(k => depth_of(some_tags[k]) >= floors[k])
+    places.add(some_places, are_deep)
+    found.add(some_tags, are_deep)
+  }
+
+  (places, found)
+}
+
+// Returns how many steps the chosen lanes take to reach the core. If that's below the lane's floor,
+// the number that's returned is only some other one below it.
+inline fn Core.count_depths(self, names: Vector, chosen: Mask, floors: Vector) -> Vector {
+  // Most are in the core just before their floor, and one look there shows it.
+  ring = @ring
+  var depths: Vector = [0; lanes], now = names, steps: u32 = 0
   for k in 0..lanes {
-    depths[k] = if (shallow >> k) & 1 == 1 { max(depths[k], 1) - 1 } else { 0 }
+    depths[k] = if (chosen >> k) & 1 == 1 { max(floors[k], 1) - 1 } else { 0 }
   }
 
   while vector.lanes_where(k => steps < depths[k]) != 0 {
@@ -187,20 +228,14 @@ inline fn Core.with_depths(
   }
 
   if steps > 0 { now = vector.named(ring, now) }
-  deep_enough = shallow & ~@members.set.has(now)
-  var outside = deep_enough
+  var outside = chosen & ~@members.set.has(now)
   while outside != 0 {
     for k in 0..lanes { depths[k] += (outside >> k) & 1 }
     now = vector.named(ring, vector.stepped(ring, now, 1))
     outside &= ~@members.set.has(now)
   }
 
-  for k in 0..lanes {
-    depth = if (deep_enough >> k) & 1 == 1 { depths[k] } else { 0 }
-    tags[k] = if (shallow >> k) & 1 == 1 { (tags[k] & ~u32(deepest)) | depth } else { tags[k] }
-  }
-
-  tags
+  depths
 }
 
 // Returns the names of the necklaces that these leap to.
@@ -238,58 +273,57 @@ simd fn unmarked(marked: NameSet, take names: Batch) -> List<Pattern> {
 }
 
 fn Core.count_starts(edit self, census: Census) {
-  // Each share has a tally for every group, so there are fewer shares if there are many groups.
-  share_count = min(if @basins.size > 1 << 16 { 4 } else { 32 }, census.names.part_count())
+  // Each share has figures for every group, so there are fewer shares if there are many groups.
+  share_count = min(if @basins.size > 1 << 14 { 4 } else { 32 }, census.names.part_count())
   counter = Counter.new(@ring, census.names.tail)
   shares = parallel.filled_by(share_count, first_part => {
-    var share = Share {
-      predecessors: List.filled(@basins.size, 0),
-      depths: List.filled(@basins.size, 0),
-    }
-
+    var share = Share.new(@basins.size)
     for part in first_part..census.names.part_count() by share_count {
       (names, counts) = census.counted_in(part, counter)
-      tags = @tags_of(names, share.depths)
-      share.add(names.items(), counts.items(), tags.items())
+      tags = @tags_of(names)
+      for at, tag in tags.items() { share.predecessors[group_of(tag)] += counts.items()[at] }
+      share.note_depths(self, names, tags)
     }
 
     share
   })
 
-  for share in take shares {
-    for number, edit basin in @basins {
-      basin.add(Int(share.predecessors[number]) * census.ring.lamps, share.depths[number])
-    }
-
-    @outliers.push(take share.outliers)
-  }
+  for share in take shares { @add_share(share) }
 
   // A symmetric necklace holds fewer patterns than the others.
-  symmetric = census.names.symmetric.filter(name => predecessors.count(@ring, name) > 0)
-  tags = copy @tags_of(Batch.of(symmetric), @depths()).items()
-  var outliers = List<Outlier>()
-  for at, name in symmetric {
+  names = Batch.of(census.names.symmetric.filter(name => predecessors.count(@ring, name) > 0))
+  tags = @tags_of(names)
+  for at, name in names.items() {
     starts = predecessors.count(@ring, name) * @ring.rotation_count(name)
-    @basins[group_of(tags[at])].add(starts, depth_of(tags[at]))
-    if depth_of(tags[at]) > 0 { outliers.push(Outlier { name, tag: tags[at] }) }
+    @basins[group_of(tags.items()[at])].starts += starts
   }
 
-  @outliers.push(outliers)
+  var share = Share.new(@basins.size)
+  share.note_depths(self, names, tags)
+  @add_share(share)
 }
 
-inline fn Basin.add(edit self, starts: Int, depth: u32) {
-  @starts += starts
-  @depth = max(@depth, u8(depth))
+fn Core.add_share(edit self, take share: Share) {
+  lamps = @ring.lamps
+  for number, edit basin in @basins {
+    basin.starts += Int(share.predecessors[number]) * lamps
+    basin.depth = max(basin.depth, u8(share.depths[number]))
+  }
+
+  @outliers.push(take share.outliers)
 }
 
-fn Share.add(edit self, names: [Pattern], counts: [u32], tags: [Tag]) {
-  require names.size == tags.size, counts.size == tags.size
+fn Share.new(group_count: Size) -> Share {
+  Share { predecessors: List.filled(group_count, 0), depths: List.filled(group_count, 0) }
+}
 
-  for at, tag in tags { @predecessors[group_of(tag)] += counts[at] }
-  for at, tag in tags {
-    if depth_of(tag) > 0 and depth_of(tag) >= @depths[group_of(tag)] {
-      @depths[group_of(tag)] = depth_of(tag)
-      @outliers.push(Outlier { name: names[at], tag })
+fn Share.note_depths(edit self, core: Core, names: Batch, tags: Batch) {
+  (places, counted) = core.select_deep(names, tags, @depths, least_outlier_depth)
+  for at, tag in counted.items() {
+    edit highest = @depths[group_of(tag)]
+    highest = max(highest, depth_of(tag))
+    if depth_of(tag) >= max(highest, least_outlier_depth) {
+      @outliers.push(Outlier { name: names.items()[places.items()[at]], tag })
     }
   }
 }

@@ -51,8 +51,7 @@ pub simd fn Numbered.of(take set: NameSet) -> Numbered {
   var count = 0
   for word in set.words { count += word.count_ones() }
 
-  var names = Batch.zeros(count)
-  names.rewind()
+  var names = Batch.with_room(count)
   for page, begins in set.pages {
     if begins == 0 { continue }
     edit words = set.words[begins..begins + page_size]

@@ -85,7 +85,7 @@ pub inline fn Block.span(self) -> Size { lanes * @bitmap.size }
 // Returns the names of a part that are at least `from`, in order, apart from the symmetric ones.
 pub simd fn Names.asymmetric_in(self, part: Size, from: Pattern) -> Batch {
   simd512.enable()
-  var found = Batch.zeros(0)
+  var found = Batch.with_room(0)
   @each_block(part, block => {
     found.make_room(block.span())
     block.each_vector((_, patterns, are_names) => {

@@ -104,30 +104,36 @@ inline fn paths_through(ring: Ring, pattern: Pattern, low: Size, high: Size) -> 
 
 // Visits each pattern that steps to this one.
 pub fn each_of(ring: Ring, pattern: Pattern, visit: fn(Pattern)) {
-  for first_pair in 0..4 {
-    // The pairs from which a path can still close, by how many lamps it has left to read.
-    var viable = [u8(0); max_lamps + 1]
-    viable[0] = u8(1) << first_pair
-    for lamp in 0..ring.lamps {
-      for three in 0..8 {
-        leads_on = (fitting(ring, pattern, lamp) >> three) & (viable[lamp] >> (three % 4)) & 1
-        viable[lamp + 1] |= leads_on << (three / 2)
-      }
+  // By how many lamps are left to read, bit 4 * pair + first says that a path can go from that pair
+  // back to its first one.
+  var viable = [u32(0); max_lamps + 1]
+  viable[0] = 0x8421
+  for lamp in 0..ring.lamps {
+    fits = u32(fitting(ring, pattern, lamp))
+    var longer: u32 = 0
+    for three in 0..8 {
+      longer |= (((fits >> three) & 1) * ((viable[lamp] >> (4 * (three % 4))) & 0xf))
+        << (4 * (three / 2))
     }
 
-    var pending: List<(Int, Int)> = [(first_pair, ring.lamps)]
-    while pending.pop() is some((read, left)) {
-      if (viable[left] >> (read % 4)) & 1 == 0 { continue }
-      if left == 0 {
-        visit(u32((read >> 1) & Int(ring.all_lit())))
-        continue
+    viable[lamp + 1] = longer
+  }
+
+  var pending = List<(Int, Int)>()
+  for first in 0..4 {
+    if (viable[ring.lamps] >> (5 * first)) & 1 == 1 { pending.push((first, ring.lamps)) }
+    while pending.pop() is some((begun, unread)) {
+      // It goes on by a dark lamp if it can, and leaves the other way for later.
+      var read = begun
+      for lamp in reverse 0..unread {
+        fits = u32(fitting(ring, pattern, lamp)) >> (2 * (read & 3))
+        onward = viable[lamp] >> (8 * (read & 1) + first)
+        by_dark = fits & onward & 1
+        if by_dark & (fits >> 1) & (onward >> 4) != 0 { pending.push((2 * read + 1, lamp)) }
+        read = 2 * read + Int(by_dark ^ 1)
       }
 
-      for longer in 2 * read..=2 * read + 1 {
-        if (fitting(ring, pattern, left - 1) >> (longer % 8)) & 1 == 1 {
-          pending.push((longer, left - 1))
-        }
-      }
+      visit(u32((read >> 1) & Int(ring.all_lit())))
     }
   }
 }

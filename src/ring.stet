@@ -32,9 +32,12 @@ pub fn Ring.rotation_count(self, pattern: Pattern) -> Lamps {
   @lamps
 }
 
-pub fn Ring.smallest_rotation(self, pattern: Pattern) -> Pattern {
+pub simd fn Ring.smallest_rotation(self, pattern: Pattern) -> Pattern {
   var smallest = pattern
-  for places in 1..@lamps { smallest = min(smallest, @rotate(pattern, places)) }
+  for places in 0..max_lamps {
+    smallest = min(smallest, @rotate(pattern, min(places, @lamps - 1)))
+  }
+
   smallest
 }
 

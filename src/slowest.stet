@@ -6,70 +6,114 @@
 import bitset { BitSet }
 import parallel
 import ./census { Census }
-import ./core { Core, Outlier, Tag, depth_of, group_of }
+import ./core { Core, depth_of, group_of, least_outlier_depth }
 import ./cycle
+import ./drift
 import ./predecessors
 import ./ring { Pattern }
 import ./rounds
-import ./drift
 
 // Listing a pattern's predecessors costs about as much as this many more predecessors.
 const setup_cost = 8
 
+data Member { group: u32, pattern: Pattern }
+
 // Returns how many predecessors can be listed in about the time that it takes to try every
 // necklace.
-pub fn listing_budget(census: Census) -> Int { census.ring.pattern_count() >> 11 }
+pub fn listing_budget(census: Census) -> Int { census.ring.pattern_count() >> 10 }
 
 // Returns a start for each of these groups, by number. One with no lead-in gets its own pattern.
 pub fn starts(census: Census, core: Core, groups: [Int], budget: Int) -> List<Pattern> {
-  ring = census.ring
-  var best = List.filled(core.basins.size, ring.all_lit()), costs = List.filled(core.basins.size, 0)
-  var listed = BitSet.new(), searched = BitSet.new()
+  var best = List.filled(core.basins.size, core.ring.all_lit()), wanted = BitSet.new()
   for group in groups {
-    if core.group(group).lead_in == 0 {
-      best[group] = core.basins[group].smallest
+    if core.group(group).lead_in > 0 {
+      wanted.add(group)
     } else {
-      listed.add(group)
+      best[group] = core.basins[group].smallest
     }
   }
 
-  budget_each = budget / max(listed.count(), 1)
-  each_farthest(core, copy listed, (group, pattern) => {
-    if searched.has(group) { return }
-    costs[group] += setup_cost + predecessors.count(ring, pattern)
-    if costs[group] > budget_each {
-      searched.add(group)
-      return
-    }
+  // Each group has an equal share of the budget.
+  var plan = Plan { left: List.filled(core.basins.size, 0), searched: BitSet.new() }
+  share = budget / max(wanted.count(), 1)
+  for group in wanted.iter() { plan.left[group] = share }
 
-    predecessors.each_of(ring, pattern, start => {
-      name = ring.smallest_rotation(start)
-      if name < best[group] and predecessors.count(ring, name) == 0 { best[group] = name }
-    })
-  })
+  farthest = plan.affordable(core, farthest_in(core, wanted, edit plan))
+  for start in parallel.map(farthest, member => smallest_start(core, member)) {
+    best[start.group] = min(best[start.group], start.pattern)
+  }
 
-  search(census, core, searched, edit best)
+  search(census, core, take plan.searched, edit best)
   groups.map(group => best[group])
 }
 
-// Visits a rotation of each of the farthest reachable patterns in these groups.
-inline fn each_farthest(core: Core, groups: BitSet, visit: fn(Size, Pattern)) {
+// What each group has left of its budget, and the groups that have run out.
+type Plan { left: List<Int>, searched: BitSet }
+
+inline fn Plan.spend(edit self, group: Size, cost: Int) -> Bool {
+  @left[group] -= cost
+  if @left[group] < 0 { @searched.add(group) }
+  @left[group] >= 0
+}
+
+// Pays for listing the predecessors of these, and returns the ones whose groups could.
+fn Plan.affordable(edit self, core: Core, members: [Member]) -> List<Member> {
+  counts = parallel.map(members, member => predecessors.count(core.ring, member.pattern))
+  for at, member in members { _ = @spend(member.group, counts[at]) }
+  members.filter(member => not @searched.has(member.group))
+}
+
+// Returns a rotation of each of the farthest reachable patterns in these groups, as far as the
+// budget goes. It may add some unreachable ones.
+fn farthest_in(core: Core, groups: BitSet, edit plan: Plan) -> List<Member> {
+  var farthest = List<Member>(), on_cycles = List<Member>()
   for outliers in core.outliers {
     for outlier in outliers {
-      if is_farthest_in(core, groups, outlier.tag) { visit(group_of(outlier.tag), outlier.name) }
+      group = group_of(outlier.tag)
+      if groups.has(group)
+          and depth_of(outlier.tag) == core.basins[group].depth
+          and plan.spend(group, setup_cost) {
+        farthest.push(Member { group, pattern: outlier.name })
+      }
     }
   }
 
   for group in groups.iter() {
-    basin = core.basins[group]
-    if basin.depth == 0 {
-      cycle.each_on_lap(core.ring, basin.smallest, name => visit(group, name))
+    if core.basins[group].depth >= least_outlier_depth or not plan.spend(group, setup_cost) {
+      continue
     }
+
+    cycle.each_on_lap(core.ring, core.basins[group].smallest, pattern => {
+      if plan.spend(group, setup_cost) { on_cycles.push(Member { group: u32(group), pattern }) }
+    })
   }
+
+  farthest.append(on_cycles.filter(member => core.basins[member.group].depth == 0))
+  for member in plan.affordable(
+    core,
+    on_cycles.filter(member => core.basins[member.group].depth == 1),
+  ) {
+    predecessors.each_of(core.ring, member.pattern, pattern => {
+      if not core.has(pattern) and plan.spend(member.group, setup_cost) {
+        farthest.push(Member { ..member, pattern })
+      }
+    })
+  }
+
+  farthest
 }
 
-inline fn is_farthest_in(core: Core, groups: BitSet, tag: Tag) -> Bool {
-  groups.has(group_of(tag)) and depth_of(tag) == core.basins[group_of(tag)].depth
+// Returns the smallest name of an unreachable predecessor, or the largest pattern if there's none.
+fn smallest_start(core: Core, member: Member) -> Member {
+  // Only the cycle has reachable predecessors among the farthest.
+  is_on_cycle = core.basins[member.group].depth == 0
+  var smallest = core.ring.all_lit()
+  predecessors.each_of(core.ring, member.pattern, start => {
+    name = core.ring.smallest_rotation(start)
+    if name < smallest and not (is_on_cycle and core.has(name)) { smallest = name }
+  })
+
+  Member { ..member, pattern: smallest }
 }
 
 fn search(census: Census, core: Core, take missing: BitSet, edit best: [Pattern]) {
@@ -78,9 +122,8 @@ fn search(census: Census, core: Core, take missing: BitSet, edit best: [Pattern]
   rounds.each_while(census.names.part_count(), parts => {
     for found in parallel.map(parts, part => slowest_in(census, core, depths, missing, part)) {
       for start in found {
-        group = group_of(start.tag)
-        best[group] = min(best[group], start.name)
-        missing.remove(group)
+        best[start.group] = min(best[start.group], start.pattern)
+        missing.remove(start.group)
       }
     }
 
@@ -95,13 +138,16 @@ fn slowest_in(
   depths: [u32],
   groups: BitSet,
   part: Size,
-) -> List<Outlier> {
+) -> List<Member> {
   names = census.names_in(part, :unreachable)
-  var next = copy names, found = List<Outlier>()
-  drift.advance(census.ring, edit next, 1)
-  next.replace_with_names(census.ring)
-  for at, tag in core.tags_of(next, depths).items() {
-    if is_farthest_in(core, groups, tag) { found.push(Outlier { name: names.items()[at], tag }) }
+  var next = copy names, found = List<Member>()
+  drift.advance(core.ring, edit next, 1)
+  next.replace_with_names(core.ring)
+  (places, tags) = core.select_deep(next, core.tags_of(next), depths, 0)
+  for at, tag in tags.items() {
+    if groups.has(group_of(tag)) {
+      found.push(Member { group: group_of(tag), pattern: names.items()[places.items()[at]] })
+    }
   }
 
   found
