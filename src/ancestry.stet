@@ -4,7 +4,7 @@
 // half of a pattern, and a path through one half closes if the other has one between the same
 // pairs.
 import ./ring { Pattern, Ring, max_lamps }
-import ./vector { Mask, Vector, lanes }
+import ./vector { Mask, lanes }
 
 // Bit 4 * middle + end says that there's a path between those pairs, in the middle of the ring and
 // where it closes. The bit that's 16 higher says that there's more than one.
@@ -27,11 +27,9 @@ pub fn Ancestry.new(ring: Ring) -> Ancestry {
   }
 }
 
-pub inline fn Ancestry.marks(self, patterns: Vector) -> Marks {
-  var upper: Vector = [0; lanes], lower: Vector = [0; lanes]
-  for k in 0..lanes { upper[k] = @upper[@halves(patterns[k]).0] }
-  for k in 0..lanes { lower[k] = @lower[@halves(patterns[k]).1] }
-  matched(upper, lower)
+pub inline fn Ancestry.is_junction(self, pattern: Pattern) -> Bool {
+  (above, below) = @halves(pattern)
+  extra_paths(@upper[above], @lower[below]) != 0
 }
 
 pub inline fn Ancestry.family(self, head: Pattern) -> Family {
@@ -45,24 +43,21 @@ pub inline fn Family.is_unreachable(self) -> Bool { @upper == 0 }
 
 // Marks a vector of the family, from the pattern at this place in it.
 pub inline fn Family.marks(self, place: Size) -> Marks {
-  matched([@upper; lanes], vector.load(@lowers, place))
+  lowers = vector.load(@lowers, place)
+  Marks {
+    reached: vector.lanes_where(k => @upper & lowers[k] != 0),
+    junctions: vector.lanes_where(k => extra_paths(@upper, lowers[k]) != 0),
+  }
 }
 
 inline fn Ancestry.halves(self, pattern: Pattern) -> (u32, u32) {
   (pattern >> (@ring.lamps / 2), pattern & ((u32(1) << (@ring.lamps / 2)) - 1))
 }
 
-inline fn matched(upper: Vector, lower: Vector) -> Marks {
-  var both: Vector = [0; lanes], more: Vector = [0; lanes]
-  for k in 0..lanes {
-    both[k] = upper[k] & lower[k]
-    more[k] = (both[k] & (both[k] -% 1)) | (upper[k] & lower[k].rotate_left(16))
-  }
-
-  Marks {
-    reached: vector.lanes_where(k => both[k] != 0),
-    junctions: vector.lanes_where(k => more[k] != 0),
-  }
+// This is 0 unless more than one path closes.
+inline fn extra_paths(upper: Sketch, lower: Sketch) -> u32 {
+  both = upper & lower
+  (both & (both -% 1)) | (upper & lower.rotate_left(16))
 }
 
 // Grows the half a lamp at a time, at its front. The bits for a front pair are those of

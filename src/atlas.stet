@@ -4,12 +4,13 @@
 // one of two ways, by how many patterns the rule loses in a step. Either is right for any rule.
 import parallel
 import ./census { Census }
-import ./chains { Found, Stations }
+import ./chains { Found }
 import ./core { Core, choose_leap }
 import ./group { Group, Unreachable }
 import ./ring { Pattern, Ring }
 import ./rounds
 import ./slowest
+import ./stations { Stations, min_lamps }
 import ./strays
 
 // On a full ring, this makes one necklace in about 250 a waypoint.
@@ -26,16 +27,12 @@ data Chained { stations: Stations, found: List<Found>, has_few_strays: Bool }
 pub fn Atlas.new(ring: Ring) -> Atlas {
   census = Census.new(ring)
   unreachable = census.unreachable()
-  if unreachable.count > ring.pattern_count() / 16 {
+  if ring.lamps < min_lamps or unreachable.count > ring.pattern_count() / 16 {
     return Atlas { unreachable, method: :core(Core.new(census, choose_leap(ring))), census }
   }
 
   // There's a junction just if some pattern is unreachable, since there's one step from each.
-  stations = Stations {
-    waypoint_run: min(waypoint_run, ring.lamps.ceil_div(2)),
-    has_junctions: unreachable.count > 0,
-  }
-
+  stations = Stations.new(ring, (ring.lamps / 2).clamp(3, waypoint_run), unreachable.count > 0)
   found = chains.groups(census, stations)
   has_few_strays = found.sum(each => each.group.starts()) > ring.pattern_count() / 2
   Atlas { unreachable, census, method: :chains(Chained { stations, found, has_few_strays }) }

@@ -63,3 +63,23 @@ pub inline fn Batch.rewind(edit self) -> ignorable Size { replace(edit @size, 0)
 pub simd fn Batch.replace_with_names(edit self, ring: Ring) {
   for at in 0..@size by lanes { @set(at, vector.named(ring, @vector(at))) }
 }
+
+// Returns how many places each pattern has to be rotated to give the target at the same position.
+pub simd fn Batch.places_to(self, ring: Ring, targets: Batch) -> Batch {
+  require targets.size == @size
+
+  var found = Batch { size: @size, slots: List.filled(@size + lanes, 0) }, guess = 0
+  for at in 0..@size by lanes {
+    (patterns, wanted) = (@vector(at), targets.vector(at))
+
+    // Under many rules, they're all the same.
+    if vector.lanes_where(k => ring.rotate(patterns[k], guess) != wanted[k]) & @in_use(at) == 0 {
+      found.set(at, [u32(guess); lanes])
+    } else {
+      found.set(at, vector.places_between(ring, patterns, wanted))
+      guess = found.slots[at]
+    }
+  }
+
+  found
+}

@@ -4,30 +4,23 @@
 // are stored: the necklaces with no predecessor or several, and some waypoints that cut the chains
 // into pieces for the cores to share. A cycle that has no station is left to src/strays.stet.
 import parallel
-import cpu/simd
+import ./batch { Batch }
 import ./census { Census }
 import ./cycle { Cycle, Lap }
-import ./dark_run { DarkRun, Length }
+import ./drift
 import ./fates { Fates }
 import ./group { Group }
-import ./name_set { NameSet, Numbered }
+import ./name_set { Id, NameSet, Numbered }
 import ./ring { Pattern, Ring }
+import ./stations { Stations, junctions_among }
 import ./vector { Mask, Vector, lanes }
-
-// A waypoint is a necklace with a long run of dark lamps, so the waypoints are the smallest names.
-pub data Stations { waypoint_run: Length, has_junctions: Bool }
-
-// Returns the smallest pattern that's larger than every waypoint's name.
-pub fn Stations.waypoint_limit(self, ring: Ring) -> Pattern {
-  require @waypoint_run <= ring.lamps
-
-  u32(1) << (ring.lamps - @waypoint_run)
-}
 
 pub data Found { group: Group, slowest: Pattern }
 
-// The chain from a station up to the next.
-data Leg { steps: u32 = 0, arrival: Pattern = 0 }
+// The chain from each station up to the next, which it meets rotated by some places.
+data Legs { links: List<Id>, steps: List<u32>, places: List<u8> }
+
+const legs_in_part = 1 << 12
 
 // What the stations of one group add up to.
 data Basin {
@@ -42,34 +35,28 @@ data Basin {
 pub fn groups(census: Census, stations: Stations) -> List<Found> {
   ring = census.ring
   numbered = Numbered.of(mark(census, stations))
-  var legs = List.filled(numbered.names.size, Leg {})
-  legs.parallel_chunks(1 << 12, (first, edit part) => {
-    walk(census, stations, numbered.names[first..first + part.size], edit part)
-  })
-
-  links = numbered.ids_of(id => legs[id].arrival)
-  fates = Fates.of(links, id => legs[id].steps)
+  Legs { links, steps, places } = take follow_legs(census, stations, numbered)
+  fates = Fates.of(links, id => steps[id])
 
   var basins = List.filled(fates.firsts.size, Basin {}), symmetric = census.names.symmetric[..]
   for id, name in numbered.names {
     edit basin = basins[fates.cycles[id]]
-    leg = legs[id]
 
     // Only a junction can be more symmetric than its predecessor, so a leg's necklaces are alike.
     while symmetric[0] < name { symmetric = symmetric[1..] }
-    basin.starts += Int(leg.steps)
+    basin.starts += Int(steps[id])
       * if symmetric[0] == name { ring.rotation_count(name) } else { ring.lamps }
     if fates.lead_ins[id] == 0 {
-      basin.lap_steps += leg.steps
-      basin.lap_places += cycle.places_from_name(ring, leg.arrival)
+      basin.lap_steps += steps[id]
+      basin.lap_places += places[id]
     } else if fates.lead_ins[id] > basin.lead_in {
       (basin.lead_in, basin.slowest) = (fates.lead_ins[id], name)
     }
   }
 
-  found = parallel.filled_by(basins.size, number => {
+  var found = parallel.filled_by(basins.size, number => {
     var smallest = numbered.names[fates.firsts[number]]
-    if smallest >= stations.waypoint_limit(ring) {
+    if smallest >= stations.waypoint_limit {
       cycle.each_on_lap(ring, copy smallest, name => { smallest = min(smallest, name) })
     }
 
@@ -83,11 +70,14 @@ pub fn groups(census: Census, stations: Stations) -> List<Found> {
     Found { group, slowest: if basin.lead_in == 0 { smallest } else { basin.slowest } }
   })
 
-  found.sorted_by(each => each.group.cycle.pattern)
+  // Those that have a waypoint are in order already, and come before the others.
+  in_order = fates.firsts.partition_point(id => numbered.names[id] < stations.waypoint_limit)
+  found[in_order..].sort_by(each => each.group.cycle.pattern)
+  found
 }
 
 fn mark(census: Census, stations: Stations) -> NameSet {
-  limit = stations.waypoint_limit(census.ring)
+  limit = stations.waypoint_limit
   found = parallel.filled_by(census.names.part_count(), part => {
     var names = List<Pattern>()
     if stations.has_junctions { names.extend(census.names_in(part, :chain_end).items()) }
@@ -104,32 +94,55 @@ fn mark(census: Census, stations: Stations) -> NameSet {
   marked
 }
 
-// Steps from each of these stations to the next. A lane that arrives takes on another.
-simd fn walk(census: Census, stations: Stations, starts: [Pattern], edit legs: [Leg]) {
-  require legs.size == starts.size
+fn follow_legs(census: Census, stations: Stations, numbered: Numbered) -> Legs {
+  count = numbered.names.size
+  var links = List.filled(count, Id(0))
+  var steps = List.filled(count, u32(0))
+  var places = List.filled(count, u8(0))
+  parallel.each_index(count.ceil_div(legs_in_part), part => {
+    edit some_steps = steps.chunk_up_to(part, legs_in_part)
+    arrivals =
+      walk(census, stations, numbered.names.chunk_up_to(part, legs_in_part), edit some_steps)
+    var next = copy arrivals
+    next.replace_with_names(census.ring)
 
-  simd.enable_gathers()
+    // Each step of the walk drifted by a place.
+    turned = next.places_to(census.ring, arrivals)
+    for at, edit net in places.chunk_up_to(part, legs_in_part) {
+      net = u8((Int(turned.items()[at]) - some_steps[at]).floor_mod(census.ring.lamps))
+    }
+
+    numbered.replace_with_ids(edit next)
+    links.chunk_up_to(part, legs_in_part).copy_from(next.items())
+  })
+
+  Legs { links, steps, places }
+}
+
+// Drifts from each of these stations to the next. Returns the patterns that it arrives at, and
+// fills in how many steps that took. A lane that arrives takes on another station.
+simd fn walk(census: Census, stations: Stations, starts: [Pattern], edit steps: [u32]) -> Batch {
+  require steps.size == starts.size
+
   ring = census.ring
-  waypoint = DarkRun.new(ring, stations.waypoint_run)
+  var arrivals = copy starts
   var patterns: Vector = [0; lanes], owners = [0; lanes], departures = [0; lanes]
   for k, start in starts.first_items(lanes) { (patterns[k], owners[k]) = (start, k) }
 
   var busy = vector.first_lanes(starts.size), next = lanes, clock = 0
   while busy != 0 {
-    var now: Vector = [0; lanes], arrived: Mask = 0
+    var now: Vector = [0; lanes], waypoints: Mask = 0, suspects: Mask = 0
     for k in 0..lanes { now[k] = patterns[k] }
-    while arrived == 0 {
-      now = vector.stepped(ring, now, 1)
+    loop {
+      now = drift.stepped(ring, now)
       clock += 1
-      runs = waypoint.find(now)
-      arrived = vector.lanes_where(k => runs[k] != 0)
-      if stations.has_junctions { arrived |= census.ancestry.marks(now).junctions }
-      arrived &= busy
+      (waypoints, suspects) = (busy & stations.waypoints(now), busy & stations.suspects(now))
+      if waypoints | suspects != 0 { break }
     }
 
     for k in 0..lanes { patterns[k] = now[k] }
-    vector.each_lane(arrived, k => {
-      legs[owners[k]] = Leg { steps: u32(clock - departures[k]), arrival: patterns[k] }
+    vector.each_lane(waypoints | junctions_among(census.ancestry, patterns, suspects), k => {
+      (arrivals[owners[k]], steps[owners[k]]) = (patterns[k], u32(clock - departures[k]))
       if next < starts.size {
         (patterns[k], owners[k], departures[k]) = (starts[next], next, clock)
         next += 1
@@ -138,4 +151,6 @@ simd fn walk(census: Census, stations: Stations, starts: [Pattern], edit legs: [
       }
     })
   }
+
+  Batch.of(arrivals)
 }

@@ -1,6 +1,6 @@
 import ./plain
 
-type SmallRing = Int where 1 <= it <= 9
+type SmallRing = Int where 3 <= it <= 9
 
 test "it finds the plain version's groups that have a station" (
   rule: u8,
@@ -9,13 +9,9 @@ test "it finds the plain version's groups that have a station" (
 ) {
   set_time_limit(120s)
   ring = Ring { rule, lamps }
-  stations = Stations {
-    waypoint_run: min(run, lamps),
-    has_junctions: plain.unreachable(rule, lamps).size > 0,
-  }
-
+  stations = Stations.new(ring, min(run, lamps), plain.unreachable(rule, lamps).size > 0)
   expected = plain.groups(lamps, plain.fates(rule, lamps))
-    .filter(group => group.ending.lead_in > 0 or group.ending.cycle < stations.waypoint_limit(ring))
+    .filter(group => group.ending.lead_in > 0 or group.ending.cycle < stations.waypoint_limit)
 
   found = groups(Census.new(ring), stations).map(each => {
     Group { cycle, starts_each, lead_in } = each.group

@@ -61,16 +61,6 @@ const circuits: List<List<(u8, u8)>> = List.filled_by(max_lamps, less_one => {
   })
 })
 
-// Returns how far a pattern is rotated from its name.
-pub fn places_from_name(ring: Ring, pattern: Pattern) -> Int {
-  name = ring.smallest_rotation(pattern)
-  for places in 1..ring.lamps {
-    if ring.rotate(name, places) == pattern { return places }
-  }
-
-  0
-}
-
 // Given a start that reaches one of this cycle's copies, returns a rotation that reaches this one.
 pub fn Cycle.aim(self, ring: Ring, start: Pattern) -> Pattern {
   lap = lap_to(ring, start, @pattern)

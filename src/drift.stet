@@ -43,14 +43,16 @@ inline fn each_step(ring: Ring, edit patterns: Vector, steps: Size, watch: fn(La
   require ring.lamps >= 2
 
   // Until the end, the bits above the ring mean nothing.
-  spare = max_lamps - ring.lamps
   var once: Vector = [0; lanes], twice: Vector = [0; lanes]
-  for k in 0..lanes { (once[k], twice[k]) = rotations(patterns[k], spare) }
+  for k in 0..lanes {
+    (once[k], twice[k]) = (rotated(ring, patterns[k], 1), rotated(ring, patterns[k], 2))
+  }
+
   with_constant(ring.rule, rule => {
     for _ in 0..steps {
       for k in 0..lanes {
         patterns[k] = next_lamps(rule, patterns[k], once[k], twice[k])
-        (once[k], twice[k]) = rotations(patterns[k], spare)
+        (once[k], twice[k]) = (rotated(ring, patterns[k], 1), rotated(ring, patterns[k], 2))
         watch(k, patterns[k] | once[k] | twice[k])
       }
     }
@@ -59,12 +61,23 @@ inline fn each_step(ring: Ring, edit patterns: Vector, steps: Size, watch: fn(La
   for k in 0..lanes { patterns[k] &= ring.all_lit() }
 }
 
-// Rotates by one place and by two.
-inline fn rotations(pattern: Pattern, spare: Int) -> (u32, u32) {
-  require 0 <= spare < max_lamps
+// Takes one step, for a loop that isn't worth a copy for each rule.
+pub inline fn stepped(ring: Ring, patterns: Vector) -> Vector {
+  var next: Vector = [0; lanes]
+  for k in 0..lanes {
+    pattern = patterns[k]
+    next[k] = next_lamps(ring.rule, pattern, rotated(ring, pattern, 1), rotated(ring, pattern, 2))
+      & ring.all_lit()
+  }
 
-  top = pattern <<% spare
-  ((pattern <<% 1) | (top >> (max_lamps - 1)), (pattern <<% 2) | (top >> (max_lamps - 2)))
+  next
+}
+
+// Rotates by up to a whole turn. Bits above the ring are ignored, and mean nothing in the result.
+pub inline fn rotated(ring: Ring, pattern: u32, places: Int) -> u32 {
+  require 1 <= places < max_lamps
+
+  (pattern <<% places) | ((pattern <<% (max_lamps - ring.lamps)) >> (max_lamps - places))
 }
 
 // Calls `use` with the byte. It branches on each bit, so every copy of `use` gets a constant.

@@ -3,7 +3,7 @@
 // A predecessor can be read off a lamp at a time, where each lamp of the pattern allows only some
 // ways to go on from the last two lamps read. So each is a path through the four pairs of lamps
 // that ends with the pair it began with.
-import ./ring { Pattern, Ring, max_lamps }
+import ./ring { Lamps, Pattern, Ring, max_lamps }
 import ./vector { Vector, lanes }
 
 // How many paths there are through some lamps, by their first pair and then their last.
@@ -33,6 +33,21 @@ data Term { plane: Size = 0, paths: HeadPaths = 0 }
 pub simd fn count(ring: Ring, pattern: Pattern) -> Int {
   paths = paths_through(ring, pattern, 0, ring.lamps)
   paths[0][0] + paths[1][1] + paths[2][2] + paths[3][3]
+}
+
+// Returns true only if every pattern that has this word in it has exactly one predecessor.
+//
+// If flipping a lamp's left neighbor always flips the lamp, then a path is fixed by its last pair.
+// So if every path through the word has the same first pair, just one closes. The same goes for the
+// right.
+pub fn is_decisive(rule: u8, word: u32, length: Lamps) -> Bool {
+  if (rule ^ (rule >> 4)) & 0x0f != 0x0f and (rule ^ (rule >> 1)) & 0x55 != 0x55 { return false }
+  paths = paths_through(Ring { rule, lamps: length }, word, 0, length)
+  for pair in 0..4 {
+    if paths[pair].sum() == 4 or paths.sum(by_last => by_last[pair]) == 4 { return true }
+  }
+
+  false
 }
 
 pub simd fn Counter.new(ring: Ring, tail: Size) -> Counter {

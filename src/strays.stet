@@ -2,12 +2,11 @@
 //
 // A cycle is counted at its smallest necklace. So each necklace is followed until it comes back, or
 // else meets a smaller one or a junction, which for most is within a few steps.
-import cpu/simd
 import ./batch { Batch }
 import ./census { Census }
-import ./chains { Stations }
 import ./cycle { Cycle, Lap }
 import ./ring { Pattern, Ring }
+import ./stations { Stations, junctions_among }
 import ./vector { Mask, Vector, lanes }
 import ./drift
 
@@ -17,7 +16,7 @@ data Walkers { names: Batch, patterns: Batch }
 // Returns the strays whose smallest patterns are in this part, in no particular order.
 pub fn cycles_in(census: Census, stations: Stations, part: Size) -> List<Cycle> {
   ring = census.ring
-  limit = stations.waypoint_limit(ring)
+  limit = stations.waypoint_limit
   var cycles = List<Cycle>()
   follow(census, stations, sift(ring, census.names.asymmetric_in(part, limit)), edit cycles)
 
@@ -49,7 +48,6 @@ simd fn sift(ring: Ring, take names: Batch) -> Batch {
 
 // Adds the cycles on which these names are the smallest, and which have no junction.
 simd fn follow(census: Census, stations: Stations, take names: Batch, edit cycles: List<Cycle>) {
-  simd.enable_gathers()
   ring = census.ring
   var home = Walkers.new(names), walkers = Walkers.new(names), steps = 0
   while walkers.names.size > 0 {
@@ -59,10 +57,10 @@ simd fn follow(census: Census, stations: Stations, take names: Batch, edit cycle
     walkers.retain((starts, edit now, in_use) => {
       now = vector.stepped(ring, now, 1)
       reached = vector.named(ring, now)
-      clear: Mask = if stations.has_junctions {
-        in_use & ~census.ancestry.marks(now).junctions
-      } else {
-        in_use
+      var clear = in_use
+      suspects = in_use & stations.suspects(now)
+      if suspects != 0 {
+        clear &= ~junctions_among(census.ancestry, copy now, suspects)
       }
 
       home.add(starts, now, clear & vector.lanes_where(k => reached[k] == starts[k]))

@@ -1,6 +1,6 @@
 import ./plain
 
-type SmallRing = Int where 1 <= it <= 10
+type SmallRing = Int where 3 <= it <= 10
 
 test "it finds the plain version's cycles that have no station" (
   rule: u8,
@@ -19,7 +19,7 @@ test "the same, for rules with many strays" {
 
 fn expect_plain_strays(rule: u8, lamps: Int, waypoint_run: Int) {
   census = Census.new(Ring { rule, lamps })
-  stations = Stations { waypoint_run, has_junctions: plain.unreachable(rule, lamps).size > 0 }
+  stations = Stations.new(census.ring, waypoint_run, plain.unreachable(rule, lamps).size > 0)
   expected = plain.groups(lamps, plain.fates(rule, lamps))
     .filter(
       group => group.ending.lead_in == 0 and group.ending.cycle >= 1 << (lamps - waypoint_run)
