@@ -5,6 +5,7 @@
 // pairs.
 import ./ring { Pattern, Ring, max_lamps }
 import ./vector { Mask, lanes }
+import ./predecessors
 
 // Bit 4 * middle + end says that there's a path between those pairs, in the middle of the ring and
 // where it closes. The bit that's 16 higher says that there's more than one.
@@ -17,7 +18,7 @@ pub type Ancestry { ring: Ring, upper: List<Sketch>, lower: List<Sketch> }
 pub data Marks { reached: Mask, junctions: Mask }
 
 // The halves of the odd patterns that share a head, which is at least half of the ring.
-pub type Family { upper: Sketch, lowers: [Sketch] }
+pub type Family { upper: Sketch, lowers: [Sketch], is_permutive: Bool }
 
 pub fn Ancestry.new(ring: Ring) -> Ancestry {
   Ancestry {
@@ -35,11 +36,20 @@ pub inline fn Ancestry.is_junction(self, pattern: Pattern) -> Bool {
 pub inline fn Ancestry.family(self, head: Pattern) -> Family {
   // With their last lamps moved to the front, the patterns are neighbors in the table.
   (above, below) = @halves(@ring.rotate(head | 1, @ring.lamps - 1))
-  Family { upper: @upper[above], lowers: @lower[below..] }
+  Family {
+    upper: @upper[above],
+    lowers: @lower[below..],
+    is_permutive: predecessors.is_permutive(@ring.rule),
+  }
 }
 
 // Returns true if the head alone shows that no pattern in the family has a predecessor.
 pub inline fn Family.is_unreachable(self) -> Bool { @upper == 0 }
+
+// Returns true if it shows that each has exactly one, in the way that `is_decisive` explains.
+pub inline fn Family.is_one_to_one(self) -> Bool {
+  @is_permutive and @upper is 0x000f | 0x00f0 | 0x0f00 | 0xf000 | 0x1111 | 0x2222 | 0x4444 | 0x8888
+}
 
 // Marks a vector of the family, from the pattern at this place in it.
 pub inline fn Family.marks(self, place: Size) -> Marks {

@@ -1,5 +1,4 @@
 import ./plain
-import ./predecessors
 
 type SmallRing = Int where 1 <= it <= 8
 
@@ -10,7 +9,8 @@ test "it finds the junctions that stepping every pattern does" (rule: u8, lamps:
   }
 }
 
-test "a family is marked as counting its predecessors says" (rule: u8, head: u8) {
+test "a family is marked as counting its predecessors says" (any_rule: u8, head: u8) {
+  rule = each(any_rule, 30, 106)
   ring = Ring { rule, lamps: 15 }
   ancestry = Ancestry.new(ring)
   family = ancestry.family(128 * u32(head))
@@ -25,5 +25,6 @@ test "a family is marked as counting its predecessors says" (rule: u8, head: u8)
     }
 
     if family.is_unreachable() { expect counts.sum() == 0 }
+    if family.is_one_to_one() { expect counts.all(count => count == 1) }
   }
 }

@@ -47,20 +47,24 @@ pub fn Atlas.part_count(self) -> Size {
   }
 }
 
-pub inline fn Atlas.each_group_in<E>(self, part: Size, visit: fn(Group) fails E) {
+// Visits groups that are alike but for their patterns: the first of them, and all of the patterns,
+// in order.
+pub inline fn Atlas.each_series_in(self, part: Size, visit: fn(Group, [Pattern])) {
   match @method {
     :core(core) => {
       first = part * groups_in_part
       for number in first..min(first + groups_in_part, core.basins.size) {
-        visit(core.group(number))
+        visit(core.group(number), [core.basins[number].smallest])
       }
     }
-    :chains(chained) if part == 0 => for each in chained.found { visit(each.group) }
+    :chains(chained) if part == 0 => for each in chained.found {
+      visit(each.group, [each.group.cycle.pattern])
+    }
     :chains(chained) => {
       // Rare strays tend to have large names, which are also the quickest to search.
       searched = if chained.has_few_strays { @part_count() - 1 - part } else { part - 1 }
-      for cycle in strays.cycles_in(@census, chained.stations, searched) {
-        visit(Group.alone(cycle))
+      for series in strays.series_in(@census, chained.stations, searched) {
+        visit(Group.alone(series.first), series.patterns)
       }
     }
   }
@@ -100,11 +104,7 @@ pub fn Atlas.slowest_starts(self, groups: [Group]) -> List<Pattern> {
 fn Chained.each_group<E>(self, census: Census, visit: fn(Group, Pattern) fails E) {
   var rest = @found[..]
   rounds.each_while(census.names.part_count(), parts => {
-    sorted = parallel.map(
-      parts,
-      part => strays.cycles_in(census, @stations, part).sorted_by(cycle => cycle.pattern),
-    )
-    for cycles in sorted {
+    for cycles in parallel.map(parts, part => strays.cycles_in(census, @stations, part)) {
       for cycle in cycles {
         while rest.first() is some(each) and each.group.cycle.pattern < cycle.pattern {
           visit(each.group, each.slowest)

@@ -25,9 +25,9 @@ pub fn Census.new(ring: Ring) -> Census {
 // Returns the names of this kind in a part, with the symmetric ones last.
 pub fn Census.names_in(self, part: Size, kind: Kind) -> Batch {
   var found = match kind {
-    :unreachable => @select(part, true, marks => ~marks.reached)
-    :reachable => @select(part, false, marks => marks.reached)
-    :chain_end => @select(part, true, marks => ~marks.reached | marks.junctions)
+    :unreachable => @select(part, :unreachable, marks => ~marks.reached)
+    :reachable => @select(part, :reachable, marks => marks.reached)
+    :chain_end => @select(part, :chain_end, marks => ~marks.reached | marks.junctions)
   }
 
   found.extend(@symmetric_in(part, kind))
@@ -69,17 +69,13 @@ pub fn Census.unreachable(self) -> Unreachable {
   Unreachable { count: counts.sum(), smallest: @names_in(first, :unreachable).items().min() }
 }
 
-simd fn Census.select(
-  self,
-  part: Size,
-  wants_unreachable: Bool,
-  choose: fn(Marks) -> Mask,
-) -> Batch {
+simd fn Census.select(self, part: Size, kind: Kind, choose: fn(Marks) -> Mask) -> Batch {
   simd512.enable()
   var found = Batch.with_room(0)
   @names.each_block(part, block => {
     family = @ancestry.family(block.head)
-    if family.is_unreachable() and not wants_unreachable { return }
+    if family.is_unreachable() and not kind.has_none { return }
+    if family.is_one_to_one() and not kind.has_one { return }
     found.make_room(block.span())
     block.each_vector((place, patterns, are_names) => {
       found.add(patterns, are_names & choose(family.marks(place)))
@@ -94,6 +90,7 @@ simd fn Census.unreachable_in(self, part: Size) -> Int {
   var necklaces = 0
   @names.each_block(part, block => {
     family = @ancestry.family(block.head)
+    if family.is_one_to_one() { return }
     block.each_vector((place, _, are_names) => {
       necklaces += (are_names & ~family.marks(place).reached).count_ones()
     })

@@ -82,12 +82,23 @@ pub inline fn Block.each_vector(self, visit: fn(Size, Vector, Mask)) {
 // Returns how many lanes its vectors have, at most.
 pub inline fn Block.span(self) -> Size { lanes * @bitmap.size }
 
+// Returns how many names a part has, apart from the symmetric ones.
+pub simd fn Names.count_in(self, part: Size) -> Size {
+  var count = 0
+  @each_block(part, block => {
+    words = block.bitmap[block.lowest / lanes..]
+    count += (words[0] >> (block.lowest % lanes)).count_ones()
+    for word in words[1..] { count += word.count_ones() }
+  })
+
+  count
+}
+
 // Returns the names of a part that are at least `from`, in order, apart from the symmetric ones.
 pub simd fn Names.asymmetric_in(self, part: Size, from: Pattern) -> Batch {
   simd512.enable()
-  var found = Batch.with_room(0)
+  var found = Batch.with_room(@count_in(part))
   @each_block(part, block => {
-    found.make_room(block.span())
     block.each_vector((_, patterns, are_names) => {
       found.add(patterns, are_names & vector.lanes_where(k => patterns[k] >= from))
     })

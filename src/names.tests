@@ -24,13 +24,8 @@ test "the parts hold the smallest rotations, in order" {
 test "a ring with the longest tails has as many necklaces as it should" {
   set_time_limit(120s)
   names = Names.new(Ring { rule: 0, lamps: 25 })
-  var count = names.symmetric.size
-  for part in 0..names.part_count() {
-    names.each_block(part, block => block.each_vector((_, _, are_names) => {
-      count += are_names.count_ones()
-    }))
-  }
-
+  count =
+    names.symmetric.size + List.filled_by(names.part_count(), part => names.count_in(part)).sum()
   expect count == 1_342_184
   expect names.all_in(names.part_count() - 2).all(name => plain_name(25, name) == name)
 }

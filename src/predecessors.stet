@@ -35,13 +35,17 @@ pub simd fn count(ring: Ring, pattern: Pattern) -> Int {
   paths[0][0] + paths[1][1] + paths[2][2] + paths[3][3]
 }
 
+// Returns true if flipping a lamp's left neighbor always flips it, or flipping its right one does.
+pub inline fn is_permutive(rule: u8) -> Bool {
+  (rule ^ (rule >> 4)) & 0x0f == 0x0f or (rule ^ (rule >> 1)) & 0x55 == 0x55
+}
+
 // Returns true only if every pattern that has this word in it has exactly one predecessor.
 //
-// If flipping a lamp's left neighbor always flips the lamp, then a path is fixed by its last pair.
-// So if every path through the word has the same first pair, just one closes. The same goes for the
-// right.
+// Under a permutive rule, the pair at one end of a path settles all of it. So if the four paths
+// through the word meet in one pair, just one path closes.
 pub fn is_decisive(rule: u8, word: u32, length: Lamps) -> Bool {
-  if (rule ^ (rule >> 4)) & 0x0f != 0x0f and (rule ^ (rule >> 1)) & 0x55 != 0x55 { return false }
+  if not is_permutive(rule) { return false }
   paths = paths_through(Ring { rule, lamps: length }, word, 0, length)
   for pair in 0..4 {
     if paths[pair].sum() == 4 or paths.sum(by_last => by_last[pair]) == 4 { return true }

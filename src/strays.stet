@@ -13,19 +13,33 @@ import ./drift
 // Necklaces that are being followed, and where each has got to.
 data Walkers { names: Batch, patterns: Batch }
 
-// Returns the strays whose smallest patterns are in this part, in no particular order.
-pub fn cycles_in(census: Census, stations: Stations, part: Size) -> List<Cycle> {
+// Cycles that are alike but for their smallest patterns, which are in order. `first` has the first.
+pub data Series { first: Cycle, patterns: List<Pattern> }
+
+// Returns the strays whose smallest patterns are in this part.
+pub fn series_in(census: Census, stations: Stations, part: Size) -> List<Series> {
   ring = census.ring
   limit = stations.waypoint_limit
-  var cycles = List<Cycle>()
-  follow(census, stations, sift(ring, census.names.asymmetric_in(part, limit)), edit cycles)
+  var found = List<Series>()
+  follow(census, stations, sift(ring, census.names.asymmetric_in(part, limit)), (home, steps) => {
+    add_series(ring, home, steps, edit found)
+  })
 
-  // That took every necklace to have as many rotations as there are lamps.
   symmetric = census.names.symmetric_in(part).filter(name => name >= limit)
-  var others = List<Cycle>()
-  follow(census, stations, Batch.of(symmetric), edit others)
-  for other in others { cycles.push(Cycle.through(ring, other.pattern)) }
-  cycles
+  follow(census, stations, Batch.of(symmetric), (home, _) => {
+    for name in home.names.items() {
+      found.push(Series { first: Cycle.through(ring, name), patterns: [name] })
+    }
+  })
+
+  found
+}
+
+// Returns the same one by one, in the order of their smallest patterns.
+pub fn cycles_in(census: Census, stations: Stations, part: Size) -> List<Cycle> {
+  series_in(census, stations, part)
+    .flat_map(series => series.patterns.map(pattern => Cycle { ..series.first, pattern }))
+    .sorted_by(cycle => cycle.pattern)
 }
 
 // Drops most of the names that lead to a smaller one, by looking only for a longer run of dark
@@ -46,38 +60,68 @@ simd fn sift(ring: Ring, take names: Batch) -> Batch {
   }
 }
 
-// Adds the cycles on which these names are the smallest, and which have no junction.
-simd fn follow(census: Census, stations: Stations, take names: Batch, edit cycles: List<Cycle>) {
-  ring = census.ring
-  var home = Walkers.new(names), walkers = Walkers.new(names), steps = 0
+// Follows the names, and after each step visits those that have just come home.
+inline fn follow(census: Census, stations: Stations, take names: Batch, visit: fn(Walkers, Int)) {
+  var home = Walkers { names: Batch.with_room(names.size), patterns: Batch.with_room(names.size) }
+  var walkers = Walkers.new(names), steps = 0
   while walkers.names.size > 0 {
     steps += 1
-    home.names.rewind()
-    home.patterns.rewind()
-    walkers.retain((starts, edit now, in_use) => {
-      now = vector.stepped(ring, now, 1)
-      reached = vector.named(ring, now)
-      var clear = in_use
-      suspects = in_use & stations.suspects(now)
-      if suspects != 0 {
-        clear &= ~junctions_among(census.ancestry, copy now, suspects)
-      }
-
-      home.add(starts, now, clear & vector.lanes_where(k => reached[k] == starts[k]))
-      clear & vector.lanes_where(k => reached[k] > starts[k])
-    })
-
-    for at in 0..home.names.size by lanes {
-      starts = home.names.vector(at)
-      places = vector.places_between(ring, starts, home.patterns.vector(at))
-      for k in 0..min(lanes, home.names.size - at) {
-        cycles.push(Cycle.of_lap(starts[k], ring.lamps, Lap { steps, places: places[k] }))
-      }
-    }
+    walkers.step(census, stations, edit home)
+    if home.names.size > 0 { visit(home, steps) }
   }
 }
 
-fn Walkers.new(take names: Batch) -> Walkers { Walkers { patterns: copy names, names } }
+// Keeps those that may yet be the smallest on a stray, and puts those that are in `home`.
+simd fn Walkers.step(edit self, census: Census, stations: Stations, edit home: Walkers) {
+  ring = census.ring
+  home.names.rewind()
+  home.patterns.rewind()
+  @retain((names, edit now, in_use) => {
+    now = vector.stepped(ring, now, 1)
+    var clear = in_use
+    suspects = in_use & stations.suspects(now)
+    if suspects != 0 {
+      clear &= ~junctions_among(census.ancestry, copy now, suspects)
+    }
+
+    reached = vector.named(ring, now)
+    home.add(names, now, clear & vector.lanes_where(k => reached[k] == names[k]))
+    clear & vector.lanes_where(k => reached[k] > names[k])
+  })
+}
+
+// Sorts asymmetric necklaces whose laps are this long into series, by how their laps turn them.
+simd fn add_series(ring: Ring, home: Walkers, steps: Int, edit found: List<Series>) {
+  places = home.names.places_to(ring, home.patterns)
+  var unsorted: u32 = 0
+  for turn in places.items() { unsorted |= u32(1) << (turn & 31) }
+  while unsorted != 0 {
+    cycle = Cycle.of_lap(0, ring.lamps, Lap { steps, places: unsorted.trailing_zeros() })
+    var alike: u32 = 0
+    vector.each_lane(unsorted, turn => {
+      alike |= u32(Cycle.of_lap(0, ring.lamps, Lap { steps, places: turn }) == cycle) << turn
+    })
+
+    unsorted ^= alike
+    var names = Batch.with_room(places.size)
+    for at in 0..places.size by lanes {
+      turns = places.vector(at)
+      names.add(
+        home.names.vector(at),
+        places.in_use(at) & vector.lanes_where(k => (alike >> (turns[k] & 31)) & 1 != 0),
+      )
+    }
+
+    found.push(Series {
+      first: Cycle { ..cycle, pattern: names.items()[0] },
+      patterns: copy names.items(),
+    })
+  }
+}
+
+fn Walkers.new(take names: Batch) -> Walkers {
+  Walkers { patterns: Batch.of(names.items()), names }
+}
 
 inline fn Walkers.add(edit self, names: Vector, patterns: Vector, chosen: Mask) {
   @names.add(names, chosen)

@@ -31,5 +31,5 @@ fn expect_plain_strays(rule: u8, lamps: Int, waypoint_run: Int) {
     })
 
   found = List.filled_by(census.names.part_count(), part => cycles_in(census, stations, part))
-  expect found.flatten().sorted_by(cycle => cycle.pattern) == expected
+  expect found.flatten() == expected
 }

@@ -1,9 +1,10 @@
 // Adds up an atlas's groups and picks the leading rows, on all cores.
 import parallel
 import ./atlas { Atlas }
+import ./cycle { Cycle }
 import ./group { Group }
 import ./ranking { Order, Ranking, Top }
-import ./ring { Ring }
+import ./ring { Pattern, Ring }
 import ./totals { Totals }
 import ./rounds
 
@@ -14,9 +15,9 @@ pub fn Survey.of(ring: Ring, atlas: Atlas, top: Top, order: Order, is_grouped: B
   rounds.each_while(atlas.part_count(), round => {
     parts = parallel.map(round, part => {
       var totals = Totals {}, leaders = whole.leaders.challengers()
-      atlas.each_group_in(part, group => {
-        totals.add(group)
-        offer_rows(edit leaders, ring, is_grouped, group)
+      atlas.each_series_in(part, (first, patterns) => {
+        totals.add(first, patterns.size)
+        offer_rows(edit leaders, ring, is_grouped, first, patterns)
       })
 
       Survey { totals, leaders }
@@ -45,9 +46,18 @@ pub inline fn each_row<E>(ring: Ring, is_grouped: Bool, group: Group, visit: fn(
   }
 }
 
-inline fn offer_rows(edit leaders: Ranking, ring: Ring, is_grouped: Bool, group: Group) {
-  // No copy ranks above the first, so most groups needn't be taken apart.
-  if leaders.would_keep(if is_grouped { group } else { group.single(ring, 0) }) {
+// No group ranks above an earlier one of its series, and no copy above the first of its group. So
+// most of them needn't be looked at.
+inline fn offer_rows(
+  edit leaders: Ranking,
+  ring: Ring,
+  is_grouped: Bool,
+  first: Group,
+  patterns: [Pattern],
+) {
+  for pattern in patterns {
+    group = Group { ..first, cycle: Cycle { ..first.cycle, pattern } }
+    if not leaders.would_keep(if is_grouped { group } else { group.single(ring, 0) }) { return }
     each_row(ring, is_grouped, group, row => leaders.offer(row))
   }
 }

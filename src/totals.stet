@@ -13,12 +13,13 @@ pub data Totals {
 
 pub fn Totals.longest_lead_in(self) -> Int { @slowest?.lead_in else 0 }
 
-pub inline fn Totals.add(edit self, group: Group) {
-  @starts += group.starts()
-  @on_cycles += group.cycle.period * group.cycle.copies
-  if group.cycle.period == 1 { @freezing += group.starts() }
-  @cycles += group.cycle.copies
-  @groups += 1
+// Adds this many groups that are alike, of which this one has the smallest pattern.
+pub inline fn Totals.add(edit self, group: Group, count: Size = 1) {
+  @starts += count * group.starts()
+  @on_cycles += count * group.cycle.period * group.cycle.copies
+  if group.cycle.period == 1 { @freezing += count * group.starts() }
+  @cycles += count * group.cycle.copies
+  @groups += count
   @longest_period = max(@longest_period, group.cycle.period)
   if group.lead_in > 0 { @offer_slowest(group) }
 }
