@@ -4,6 +4,7 @@
 // A waypoint has a long run of dark lamps. A name begins with its longest run, so the waypoints are
 // the smallest names. A junction has several predecessors.
 import ./ancestry { Ancestry }
+import ./dark_run { DarkRun }
 import ./drift { Run }
 import ./predecessors
 import ./ring { Pattern, Ring, max_lamps }
@@ -17,13 +18,9 @@ pub type Stations {
   ring: Ring,
   pub readonly waypoint_limit: Pattern,  // Names are waypoints just if they're below this.
   pub readonly has_junctions: Bool,
-  stretches: [Shift; 2],  // the rotations that turn runs of three into runs of full length
+  waypoint_run: DarkRun,
   screen: Screen?,
 } where ring.lamps >= min_lamps
-
-data Shift { left: Places, right: Places }
-
-type Places = u32 where it < max_lamps
 
 // Two words that no junction has, of three lamps or four. Most patterns have one of them, and
 // needn't be looked up. Each of their lamps is spread over a whole u32.
@@ -32,29 +29,17 @@ data Screen { words: [[u32; max_word]; 2], ignores_last: u32 }
 pub fn Stations.new(ring: Ring, waypoint_run: Run, has_junctions: Bool) -> Stations {
   require waypoint_run <= ring.lamps
 
-  first = min(waypoint_run - 3, 3)
   Stations {
     ring,
     waypoint_limit: u32(1) << (ring.lamps - waypoint_run),
     has_junctions,
-    stretches: [Shift.new(ring, first), Shift.new(ring, waypoint_run - 3 - first)],
+    waypoint_run: DarkRun.new(ring, waypoint_run),
     screen: Screen.of(ring.rule, max_word - 1) else Screen.of(ring.rule, max_word),
   }
 }
 
 pub inline fn Stations.waypoints(self, patterns: Vector) -> Mask {
-  var runs: Vector = [0; lanes]
-  for k in 0..lanes {
-    lit = patterns[k] | drift.rotated(@ring, patterns[k], 1) | drift.rotated(@ring, patterns[k], 2)
-    runs[k] = ~lit & @ring.all_lit()
-  }
-
-  for shift in @stretches {
-    for k in 0..lanes {
-      runs[k] &= (runs[k] <<% shift.left) | (runs[k] >> shift.right)
-    }
-  }
-
+  runs = @waypoint_run.starts(patterns)
   vector.lanes_where(k => runs[k] != 0)
 }
 
@@ -81,10 +66,6 @@ pub inline fn junctions_among(ancestry: Ancestry, patterns: [Pattern], suspects:
   var junctions: Mask = 0
   vector.each_lane(suspects, k => { junctions |= u32(ancestry.is_junction(patterns[k])) << k })
   junctions
-}
-
-fn Shift.new(ring: Ring, places: Int) -> Shift {
-  Shift { left: u32(places), right: u32((ring.lamps - places) % ring.lamps) }
 }
 
 fn Screen.of(rule: u8, length: Int) -> Screen? {

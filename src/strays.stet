@@ -8,6 +8,7 @@ import ./cycle { Cycle, Lap }
 import ./ring { Pattern, Ring }
 import ./stations { Stations, junctions_among }
 import ./vector { Mask, Vector, lanes }
+import ./dark_run { DarkRun }
 import ./drift
 
 // Necklaces that are being followed, and where each has got to.
@@ -63,16 +64,27 @@ simd fn sift(ring: Ring, take names: Batch) -> Batch {
 // Follows the names, and after each step visits those that have just come home.
 inline fn follow(census: Census, stations: Stations, take names: Batch, visit: fn(Walkers, Int)) {
   var home = Walkers { names: Batch.with_room(names.size), patterns: Batch.with_room(names.size) }
+
+  // A name that's no larger than one of these begins with at least as many dark lamps as the
+  // largest.
+  dark = census.ring.lamps - (names.items().last() else return).bit_width()
+  run: DarkRun? = if dark >= 3 { DarkRun.new(census.ring, dark) } else { none }
   var walkers = Walkers.new(names), steps = 0
   while walkers.names.size > 0 {
     steps += 1
-    walkers.step(census, stations, edit home)
+    walkers.step(census, stations, run, edit home)
     if home.names.size > 0 { visit(home, steps) }
   }
 }
 
 // Keeps those that may yet be the smallest on a stray, and puts those that are in `home`.
-simd fn Walkers.step(edit self, census: Census, stations: Stations, edit home: Walkers) {
+simd fn Walkers.step(
+  edit self,
+  census: Census,
+  stations: Stations,
+  run: DarkRun?,
+  edit home: Walkers,
+) {
   ring = census.ring
   home.names.rewind()
   home.patterns.rewind()
@@ -84,7 +96,7 @@ simd fn Walkers.step(edit self, census: Census, stations: Stations, edit home: W
       clear &= ~junctions_among(census.ancestry, copy now, suspects)
     }
 
-    reached = vector.named(ring, now)
+    reached = if run is some(dark_run) { dark_run.named(now) } else { vector.named(ring, now) }
     home.add(names, now, clear & vector.lanes_where(k => reached[k] == names[k]))
     clear & vector.lanes_where(k => reached[k] > names[k])
   })
