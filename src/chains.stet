@@ -34,12 +34,12 @@ data Basin {
 // Returns the groups that have a station, in the order of their smallest patterns.
 pub fn groups(census: Census, stations: Stations) -> List<Found> {
   ring = census.ring
-  numbered = Numbered.of(mark(census, stations))
-  Legs { links, steps, places } = take follow_legs(census, stations, numbered)
+  (numbered, names) = Numbered.of(mark(census, stations))
+  Legs { links, steps, places } = take follow_legs(census, stations, numbered, names)
   fates = Fates.of(links, id => steps[id])
 
   var basins = List.filled(fates.firsts.size, Basin {}), symmetric = census.names.symmetric[..]
-  for id, name in numbered.names {
+  for id, name in names {
     edit basin = basins[fates.cycles[id]]
 
     // Only a junction can be more symmetric than its predecessor, so a leg's necklaces are alike.
@@ -55,7 +55,7 @@ pub fn groups(census: Census, stations: Stations) -> List<Found> {
   }
 
   var found = parallel.filled_by(basins.size, number => {
-    var smallest = numbered.names[fates.firsts[number]]
+    var smallest = names[fates.firsts[number]]
     if smallest >= stations.waypoint_limit {
       cycle.each_on_lap(ring, copy smallest, name => { smallest = min(smallest, name) })
     }
@@ -71,7 +71,7 @@ pub fn groups(census: Census, stations: Stations) -> List<Found> {
   })
 
   // Those that have a waypoint are in order already, and come before the others.
-  in_order = fates.firsts.partition_point(id => numbered.names[id] < stations.waypoint_limit)
+  in_order = fates.firsts.partition_point(id => names[id] < stations.waypoint_limit)
   found[in_order..].sort_by(each => each.group.cycle.pattern)
   found
 }
@@ -94,15 +94,19 @@ fn mark(census: Census, stations: Stations) -> NameSet {
   marked
 }
 
-fn follow_legs(census: Census, stations: Stations, numbered: Numbered) -> Legs {
-  count = numbered.names.size
+fn follow_legs(
+  census: Census,
+  stations: Stations,
+  take numbered: Numbered,
+  names: [Pattern],
+) -> Legs {
+  count = names.size
   var links = List.filled(count, Id(0))
   var steps = List.filled(count, u32(0))
   var places = List.filled(count, u8(0))
   parallel.each_index(count.ceil_div(legs_in_part), part => {
     edit some_steps = steps.chunk_up_to(part, legs_in_part)
-    arrivals =
-      walk(census, stations, numbered.names.chunk_up_to(part, legs_in_part), edit some_steps)
+    arrivals = walk(census, stations, names.chunk_up_to(part, legs_in_part), edit some_steps)
     var next = copy arrivals
     next.replace_with_names(census.ring)
 

@@ -11,7 +11,7 @@ import ./census { Census }
 import ./cycle { Cycle }
 import ./fates { Fates }
 import ./group { Group }
-import ./name_set { NameSet, Numbered }
+import ./name_set { Id, NameSet, Numbered }
 import ./predecessors { Counter }
 import ./ring { Pattern, Ring }
 import ./vector { Mask, Vector, lanes }
@@ -62,8 +62,7 @@ pub type Core {
 pub data Basin {
   starts: Int,  // of all the copies together
   smallest: Pattern,
-  core_lead_in: u32,  // the longest in the core
-  depth: u8,          // the highest
+  farthest: u32,  // the longest lead-in of a reachable pattern
 }
 
 pub data Outlier { name: Pattern, tag: Tag }
@@ -93,27 +92,29 @@ pub fn choose_leap(ring: Ring) -> Leap {
 }
 
 pub fn Core.new(census: Census, leap: Leap) -> Core {
-  ring = census.ring
-  members = Numbered.of(mark_landings(census, leap))
-  links = members.ids_of(id => ring.step(members.names[id]))
-  Fates { cycles, lead_ins, firsts } = take Fates.of(links, _ => 1)
+  var core = Core.peeled(census, leap)
+  core.count_starts(census)
+  core
+}
 
-  var basins =
-    firsts.map(id => Basin { starts: 0, smallest: members.names[id], core_lead_in: 0, depth: 0 })
+// Finds the groups, but none of their starts.
+fn Core.peeled(census: Census, leap: Leap) -> Core {
+  ring = census.ring
+  (members, names) = Numbered.of(mark_landings(census, leap))
+  Fates { cycles, lead_ins, firsts } = take Fates.of(linked(ring, members, names), _ => 1)
+
+  // By group, the longest lead-in in the core.
+  var longest = List.filled(firsts.size, u32(0))
   for id, lead_in in lead_ins {
-    if lead_in > 0 {
-      edit longest = basins[cycles[id]].core_lead_in
-      longest = max(longest, lead_in)
-    }
+    if lead_in > 0 { longest[cycles[id]] = max(longest[cycles[id]], lead_in) }
   }
 
   var tags = cycles
   tags.parallel_chunks(1 << 14, (first, edit part) => {
     for at, edit tag in part {
-      longest = basins[tag].core_lead_in
-      depth: u32 = if longest == 0 {
+      depth: u32 = if longest[tag] == 0 {
         uncounted
-      } else if lead_ins[first + at] == longest {
+      } else if lead_ins[first + at] == longest[tag] {
         deepest
       } else {
         0
@@ -123,11 +124,24 @@ pub fn Core.new(census: Census, leap: Leap) -> Core {
     }
   })
 
-  // Spare lanes may look up one past the last member.
-  tags.push(0)
-  var core = Core { ring, leap, members, tags, basins }
-  core.count_starts(census)
-  core
+  smallest = members.names_of(firsts)
+  basins = parallel.filled_by(firsts.size, number => {
+    farthest = if longest[number] == 0 { 0 } else { longest[number] + u32(leap) }
+    Basin { starts: 0, smallest: smallest[number], farthest }
+  })
+
+  Core { ring, leap, members, tags, basins }
+}
+
+// Replaces each member's name with the id of the member that it steps to.
+fn linked(ring: Ring, members: Numbered, take names: List<Pattern>) -> List<Id> {
+  names.parallel_chunks(1 << 12, (_, edit part) => {
+    var next = landings(ring, Batch.of(part), 1)
+    members.replace_with_ids(edit next)
+    part.copy_from(next.items())
+  })
+
+  names
 }
 
 pub fn Core.group(self, number: Size) -> Group {
@@ -135,16 +149,15 @@ pub fn Core.group(self, number: Size) -> Group {
   cycle = Cycle.through(@ring, basin.smallest)
 
   // A slowest start is unreachable, so it's one step before the farthest reachable pattern.
-  farthest = if basin.core_lead_in > 0 { Int(basin.core_lead_in) + @leap } else { Int(basin.depth) }
-  Group.of(
-    cycle,
-    basin.starts,
-    if basin.starts > cycle.period * cycle.copies { farthest + 1 } else { 0 },
-  )
+  has_lead_in = basin.starts > cycle.period * cycle.copies
+  Group.of(cycle, basin.starts, if has_lead_in { Int(basin.farthest) + 1 } else { 0 })
 }
 
-// Returns the highest depth in each group.
-pub fn Core.depths(self) -> List<u32> { @basins.map(basin => u32(basin.depth)) }
+// Returns the highest depth in a group.
+pub inline fn Core.depth(self, number: Size) -> u32 {
+  farthest = @basins[number].farthest
+  if farthest > @leap { deepest } else { farthest }
+}
 
 // Returns true if the pattern is in the core. In a shallow group, that means it's on a cycle.
 pub fn Core.has(self, pattern: Pattern) -> Bool {
@@ -307,7 +320,9 @@ fn Core.add_share(edit self, take share: Share) {
   lamps = @ring.lamps
   for number, edit basin in @basins {
     basin.starts += Int(share.predecessors[number]) * lamps
-    basin.depth = max(basin.depth, u8(share.depths[number]))
+    if share.depths[number] != deepest {
+      basin.farthest = max(basin.farthest, share.depths[number])
+    }
   }
 
   @outliers.push(take share.outliers)

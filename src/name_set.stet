@@ -20,7 +20,7 @@ pub type NameSet {
 }
 
 // A set that's complete, so that its members have their numbers.
-pub type Numbered { pub readonly names: List<Pattern>, pub readonly set: NameSet }
+pub type Numbered { pub readonly set: NameSet }
 
 pub fn NameSet.new(ring: Ring) -> NameSet {
   pages = List.filled(Int(last_slot(ring) >> page_bits) + 1, u32(0))
@@ -47,7 +47,8 @@ pub inline fn NameSet.has(self, names: Vector) -> Mask {
   vector.lanes_where(k => (bits[k] >> (slots[k] & 31)) & 1 != 0)
 }
 
-pub simd fn Numbered.of(take set: NameSet) -> Numbered {
+// Returns the members' names too, in order.
+pub simd fn Numbered.of(take set: NameSet) -> (Numbered, List<Pattern>) {
   var count = 0
   for word in set.words { count += word.count_ones() }
 
@@ -64,10 +65,10 @@ pub simd fn Numbered.of(take set: NameSet) -> Numbered {
     }
   }
 
-  Numbered { names: names.into_list(), set }
+  (Numbered { set }, names.into_list())
 }
 
-// Replaces each name with its id. One that isn't a member gets at most the count of members.
+// Replaces each name with its id. They all have to be members.
 pub simd fn Numbered.replace_with_ids(self, edit names: Batch) {
   simd.enable_gathers()
   for at in 0..names.size by lanes {
@@ -79,22 +80,35 @@ pub simd fn Numbered.replace_with_ids(self, edit names: Batch) {
       ids[k] += u32((bits[k] & ~(u32.max_value() <<% (slots[k] & 31))).count_ones())
     }
 
+    // The spare lanes get an id too, so that it's safe to look them up.
+    in_use = names.in_use(at)
+    for k in 0..lanes {
+      ids[k] = if (in_use >> k) & 1 == 1 { ids[k] } else { 0 }
+    }
+
     names.set(at, ids)
   }
 }
 
-// Returns for each member the id of the member that `target` leads to, in whatever rotation.
-pub inline fn Numbered.ids_of(self, target: pure fn(Size) -> Pattern) -> List<Id> {
-  var ids = List.filled(@names.size, Id(0))
-  ids.parallel_chunks(1 << 12, (first, edit part) => {
-    for at, edit id in part { id = target(first + at) }
-    var batch = Batch.of(part)
-    batch.replace_with_names(@set.ring)
-    @replace_with_ids(edit batch)
-    part.copy_from(batch.items())
-  })
+// Returns the names of the members with these ids, which have to be in order.
+pub fn Numbered.names_of(self, ids: [Id]) -> List<Pattern> {
+  var names = List<Pattern>()
+  names.reserve_exact(ids.size)
+  for page, begins in @set.pages {
+    if begins == 0 { continue }
+    for at in 0..page_size by 2 {
+      var bits = @set.words[begins + at], id = Int(@set.words[begins + at + 1])
+      while ids.get(names.size) is some(wanted) and wanted < id + bits.count_ones() {
+        for _ in id..wanted { bits &= bits - 1 }
+        id = wanted
+        names.push(name_at(@set.ring, u32((page << page_bits) + 16 * at + bits.trailing_zeros())))
+      }
 
-  ids
+      if names.size == ids.size { return names }
+    }
+  }
+
+  names
 }
 
 inline fn NameSet.slots(self, names: Vector) -> Vector {

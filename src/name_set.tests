@@ -14,13 +14,15 @@ test "a set has just the names that were added, and numbers them in order" (
 
   var set = NameSet.new(ring)
   set.add_all(added)
-  numbered = Numbered.of(set)
-  expect numbered.names == Set.of(added).keys().sorted()
+  (numbered, in_order) = Numbered.of(set)
+  expect in_order == Set.of(added).keys().sorted()
+  thirds = List.filled_by(in_order.size / 3, k => Id(3 * k + 2))
+  expect numbered.names_of(thirds) == thirds.map(id => in_order[id])
   members = numbered.set.has(names)
   var ids = Batch.of(names)
   numbered.replace_with_ids(edit ids)
   for k, name in names {
     expect (members >> k) & 1 == Int(added.has(name))
-    if added.has(name) { expect numbered.names[ids.items()[k]] == name }
+    if added.has(name) { expect in_order[ids.items()[k]] == name }
   }
 }

@@ -71,7 +71,7 @@ fn farthest_in(core: Core, groups: BitSet, edit plan: Plan) -> List<Member> {
     for outlier in outliers {
       group = group_of(outlier.tag)
       if groups.has(group)
-          and depth_of(outlier.tag) == core.basins[group].depth
+          and depth_of(outlier.tag) == core.depth(group)
           and plan.spend(group, setup_cost) {
         farthest.push(Member { group, pattern: outlier.name })
       }
@@ -79,20 +79,15 @@ fn farthest_in(core: Core, groups: BitSet, edit plan: Plan) -> List<Member> {
   }
 
   for group in groups.iter() {
-    if core.basins[group].depth >= least_outlier_depth or not plan.spend(group, setup_cost) {
-      continue
-    }
+    if core.depth(group) >= least_outlier_depth or not plan.spend(group, setup_cost) { continue }
 
     cycle.each_on_lap(core.ring, core.basins[group].smallest, pattern => {
       if plan.spend(group, setup_cost) { on_cycles.push(Member { group: u32(group), pattern }) }
     })
   }
 
-  farthest.append(on_cycles.filter(member => core.basins[member.group].depth == 0))
-  for member in plan.affordable(
-    core,
-    on_cycles.filter(member => core.basins[member.group].depth == 1),
-  ) {
+  farthest.append(on_cycles.filter(member => core.depth(member.group) == 0))
+  for member in plan.affordable(core, on_cycles.filter(member => core.depth(member.group) == 1)) {
     predecessors.each_of(core.ring, member.pattern, pattern => {
       if not core.has(pattern) and plan.spend(member.group, setup_cost) {
         farthest.push(Member { ..member, pattern })
@@ -105,8 +100,8 @@ fn farthest_in(core: Core, groups: BitSet, edit plan: Plan) -> List<Member> {
 
 // Returns the smallest name of an unreachable predecessor, or the largest pattern if there's none.
 fn smallest_start(core: Core, member: Member) -> Member {
-  // Only the cycle has reachable predecessors among the farthest.
-  is_on_cycle = core.basins[member.group].depth == 0
+  // If the farthest are the cycle itself, each has a predecessor on it. Any other is unreachable.
+  is_on_cycle = core.depth(member.group) == 0
   var smallest = core.ring.all_lit()
   predecessors.each_of(core.ring, member.pattern, start => {
     name = core.ring.smallest_rotation(start)
@@ -118,7 +113,7 @@ fn smallest_start(core: Core, member: Member) -> Member {
 
 fn search(census: Census, core: Core, take missing: BitSet, edit best: [Pattern]) {
   if missing.is_empty() { return }
-  depths = core.depths()
+  depths = List.filled_by(core.basins.size, group => core.depth(group))
   rounds.each_while(census.names.part_count(), parts => {
     for found in parallel.map(parts, part => slowest_in(census, core, depths, missing, part)) {
       for start in found {

@@ -48,14 +48,14 @@ pub fn cycles_in(census: Census, stations: Stations, part: Size) -> List<Cycle> 
 simd fn sift(ring: Ring, take names: Batch) -> Batch {
   smallest = names.items().first() else return names
   length = max(ring.lamps - smallest.bit_width() + 1, 3)
-  var walkers = Walkers.new(names), steps = 2, total = 0
+  var walkers = Walkers.new(names), steps = 3, total = 0
   loop {
     before = walkers.names.size
     walkers.retain((_, edit now, in_use) => in_use & drift.avoid_run(ring, edit now, steps, length))
 
-    // Among random patterns, such a run would turn up about ten times as often as this. If it
+    // Among random patterns, such a run would turn up about twenty times as often as this. If it
     // doesn't, those that are left are going around short cycles.
-    if (before - walkers.names.size) << length <= before * steps { return take walkers.names }
+    if (before - walkers.names.size) << (length + 1) <= before * steps { return take walkers.names }
     total += steps
     steps = max(steps, total / 4)
   }
