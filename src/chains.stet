@@ -46,11 +46,11 @@ pub fn groups(census: Census, stations: Stations) -> List<Found> {
     while symmetric[0] < name { symmetric = symmetric[1..] }
     basin.starts += Int(steps[id])
       * if symmetric[0] == name { ring.rotation_count(name) } else { ring.lamps }
-    if fates.lead_ins[id] == 0 {
+    if fates.lead_in(id) == 0 {
       basin.lap_steps += steps[id]
       basin.lap_places += places[id]
-    } else if fates.lead_ins[id] > basin.lead_in {
-      (basin.lead_in, basin.slowest) = (fates.lead_ins[id], name)
+    } else if fates.lead_in(id) > basin.lead_in {
+      (basin.lead_in, basin.slowest) = (fates.lead_in(id), name)
     }
   }
 

@@ -105,9 +105,7 @@ fn Core.peeled(census: Census, leap: Leap) -> Core {
 
   // By group, the longest lead-in in the core.
   var longest = List.filled(firsts.size, u32(0))
-  for id, lead_in in lead_ins {
-    if lead_in > 0 { longest[cycles[id]] = max(longest[cycles[id]], lead_in) }
-  }
+  for id, lead_in in lead_ins { longest[cycles[id]] = max(longest[cycles[id]], lead_in) }
 
   var tags = cycles
   tags.parallel_chunks(1 << 14, (first, edit part) => {
@@ -253,6 +251,7 @@ inline fn Core.count_depths(self, names: Vector, chosen: Mask, floors: Vector) -
 
 // Returns the names of the necklaces that these leap to.
 fn landings(ring: Ring, take names: Batch, leap: Leap) -> Batch {
+  if leap == 0 { return names }
   drift.advance(ring, edit names, leap)
   names.replace_with_names(ring)
   names

@@ -8,12 +8,13 @@ test "each id of any map has the fate that following it gives" (targets: List<u8
     expected = plain.fate(id, now => links[now])
     var now = id, steps = 0
     for _ in 0..expected.lead_in { (now, steps) = (links[now], steps + now % 3 + 1) }
-    expect fates.firsts[fates.cycles[id]] == expected.cycle and fates.lead_ins[id] == steps
+    expect fates.firsts[fates.cycles[id]] == expected.cycle and fates.lead_in(id) == steps
   }
 }
 
-test "cycles can be more and longer than the scouts cover" {
-  fates = Fates.of(List.filled_by(4000, id => Id((id + 40) % 4000)), _ => 1)
-  expect fates.firsts == List.filled_by(40, id => Id(id))
-  expect fates.cycles == List.filled_by(4000, id => u32(id % 40))
+test "cycles can be more than the walkers, or each be shared by several" {
+  count = each(1, 5, 40)
+  fates = Fates.of(List.filled_by(4000, id => Id((id + 7 * count) % 4000)), _ => 1)
+  expect fates.firsts == List.filled_by(count, id => Id(id))
+  expect fates.cycles == List.filled_by(4000, id => u32(id % count))
 }
