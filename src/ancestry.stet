@@ -3,9 +3,9 @@
 // A predecessor is a closed path, as in src/predecessors.stet. Tables sketch the paths through each
 // half of a pattern, and a path through one half closes if the other has one between the same
 // pairs.
+import ./predecessors
 import ./ring { Pattern, Ring, max_lamps }
 import ./vector { Mask, lanes }
-import ./predecessors
 
 // Bit 4 * middle + end says that there's a path between those pairs, in the middle of the ring and
 // where it closes. The bit that's 16 higher says that there's more than one.

@@ -1,12 +1,14 @@
 // The fate of every pattern on a ring, gathered by groups.
 //
 // Rotated starts have rotated fates, so it's enough to follow the necklaces. Those are peeled in
-// one of two ways, by how many patterns the rule loses in a step. Either is right for any rule.
+// one of two ways, by how many patterns the rule loses in a step. Either is right for any rule, and
+// the choice only matters for speed.
 import parallel
 import ./census { Census }
 import ./chains { Found }
-import ./core { Core, choose_leap }
+import ./core { Core }
 import ./group { Group, Unreachable }
+import ./leap { choose_leap }
 import ./ring { Pattern, Ring }
 import ./rounds
 import ./slowest
@@ -38,7 +40,7 @@ pub fn Atlas.new(ring: Ring) -> Atlas {
   Atlas { unreachable, census, method: :chains(Chained { stations, found, has_few_strays }) }
 }
 
-// The groups are divided into parts, so that several cores can go through them. Once some parts
+// The groups are divided into parts, so that several threads can go through them. Once some parts
 // account for every pattern the rest are empty, and are best skipped, since each takes a search.
 pub fn Atlas.part_count(self) -> Size {
   match @method {
@@ -93,9 +95,8 @@ pub fn Atlas.slowest_starts(self, groups: [Group]) -> List<Pattern> {
     }
     :chains(chained) => List.filled_by(names.size, at => {
       if groups[at].lead_in == 0 { return names[at] }
-      chained.found[
-        chained.found.partition_point(each => each.group.cycle.pattern < names[at])
-      ].slowest
+      number = chained.found.partition_point(each => each.group.cycle.pattern < names[at])
+      chained.found[number].slowest
     })
   }
 }

@@ -37,3 +37,11 @@ test "any rule on a larger ring agrees with the plain version" (rule: u8, lamps:
   set_time_limit(120s)
   expect_plain_answers(rule, lamps)
 }
+
+// Few rules use chains on a ring that's small enough for the tests above.
+test "the rules that lose few patterns agree with the plain version" {
+  set_time_limit(120s)
+  (rule, lamps) = each((45, 10), (45, 11), (154, 12), (150, 11), (170, 12), (15, 10))
+  expect Atlas.new(Ring { rule: u8(rule), lamps }).method is :chains(_)
+  expect_plain_answers(u8(rule), lamps)
+}

@@ -2,7 +2,7 @@
 //
 // Nearly every necklace then has just one predecessor, so they form long chains. Only the stations
 // are stored: the necklaces with no predecessor or several, and some waypoints that cut the chains
-// into pieces for the cores to share. A cycle that has no station is left to src/strays.stet.
+// into pieces for threads to share. A cycle that has no station is left to src/strays.stet.
 import parallel
 import ./batch { Batch }
 import ./census { Census }

@@ -11,12 +11,11 @@ import ./census { Census }
 import ./cycle { Cycle }
 import ./fates { Fates }
 import ./group { Group }
-import ./name_set { Id, NameSet, Numbered }
+import ./leap { Leap, landings, mark_landings, max_leap }
+import ./name_set { Id, Numbered }
 import ./predecessors { Counter }
 import ./ring { Pattern, Ring }
 import ./vector { Mask, Vector, lanes }
-import ./rounds
-import ./drift
 
 // A tag holds a pattern's group, and in its low bits a depth. Of the reachable patterns in a group,
 // those that are farthest from its cycle have the highest depth.
@@ -29,18 +28,10 @@ const depth_bits = 5
 const deepest = (1 << depth_bits) - 1
 
 // The depth of a shallow group's own cycle, in the core's table. It says to count the steps there.
-const uncounted = deepest - 1
+const uncounted = max_leap + 1
 
-// Necklaces that are nearer to their cycles can be most of all, and are easy to find from there.
+// Most necklaces can be nearer to their cycles than this, and those are easy to find from there.
 pub const least_outlier_depth = 2
-
-const max_leap = uncounted - 1
-
-pub type Leap = Int where 0 <= it <= max_leap
-
-// How many starts are followed to choose a leap, and how far.
-const samples = 16
-const longest_trail = 128
 
 pub inline fn group_of(tag: Tag) -> u32 { tag >> depth_bits }
 
@@ -69,27 +60,6 @@ pub data Outlier { name: Pattern, tag: Tag }
 
 // What one thread has found out about each group, from its share of the reachable necklaces.
 data Share { predecessors: List<u32>, depths: List<u32>, outliers: List<Outlier> = [] }
-
-// Returns a leap that takes most patterns to their cycles, or else the longest. A shorter one is
-// quicker to take, and lands nearer in memory. It goes by a few starts, since any leap is right.
-pub fn choose_leap(ring: Ring) -> Leap {
-  var leap: Leap = 0
-  for sample in 1..=samples {
-    var trail = List<Pattern>(), now = (u32(sample) *% 0x9e37_79b9) & ring.all_lit()
-    loop {
-      now = ring.smallest_rotation(ring.step(now))
-      if trail.find(now) is some(lead_in) {
-        leap = max(leap, min(lead_in, max_leap))
-        break
-      }
-
-      if trail.size == longest_trail { return max_leap }
-      trail.push(now)
-    }
-  }
-
-  leap
-}
 
 pub fn Core.new(census: Census, leap: Leap) -> Core {
   var core = Core.peeled(census, leap)
@@ -247,41 +217,6 @@ inline fn Core.count_depths(self, names: Vector, chosen: Mask, floors: Vector) -
   }
 
   depths
-}
-
-// Returns the names of the necklaces that these leap to.
-fn landings(ring: Ring, take names: Batch, leap: Leap) -> Batch {
-  if leap == 0 { return names }
-  drift.advance(ring, edit names, leap)
-  names.replace_with_names(ring)
-  names
-}
-
-// Marks the necklaces that the reachable ones leap to. Most land on one that's already marked, so
-// the cores only read the bitmap, and the few that are new are added between rounds.
-fn mark_landings(census: Census, leap: Leap) -> NameSet {
-  var marked = NameSet.new(census.ring)
-  rounds.each_while(census.names.part_count(), parts => {
-    found = parallel.map(parts, part => {
-      unmarked(marked, landings(census.ring, census.names_in(part, :reachable), leap))
-    })
-
-    for names in found { marked.add_all(names) }
-    true
-  })
-
-  marked
-}
-
-simd fn unmarked(marked: NameSet, take names: Batch) -> List<Pattern> {
-  simd.enable_gathers()
-  count = names.rewind()
-  for at in 0..count by lanes {
-    some_names = names.vector(at)
-    names.add(some_names, vector.first_lanes(count - at) & ~marked.has(some_names))
-  }
-
-  copy names.items()
 }
 
 fn Core.count_starts(edit self, census: Census) {

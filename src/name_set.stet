@@ -5,8 +5,10 @@ import ./batch { Batch }
 import ./ring { Pattern, Ring }
 import ./vector { Mask, Vector, lanes }
 
+// How many names ahead a word is fetched.
 const lookahead = 32
 
+// A page has 2^10 slots, and two words for every 32 of them.
 const page_bits = 10
 const page_size = 2 * (1 << page_bits) / 32
 
@@ -139,7 +141,7 @@ inline fn place_in_page(slot: u32) -> u32 { 2 * ((slot & ((1 << page_bits) - 1))
 inline fn slot_of(ring: Ring, name: Pattern) -> u32 { min(name - (name >> 1), last_slot(ring)) }
 
 inline fn name_at(ring: Ring, slot: u32) -> Pattern {
-  if slot == last_slot(ring) { ring.all_lit() } else { max(slot <<% 1, 1) - 1 }
+  if slot == last_slot(ring) { ring.all_lit() } else { max(2 * slot, 1) - 1 }
 }
 
 inline fn last_slot(ring: Ring) -> u32 { u32(ring.pattern_count() >> 2) + 1 }

@@ -13,19 +13,23 @@ import ./vector { Mask, Vector, lanes }
 
 const max_tail = 12
 
-// A part is what one core takes on at a time. It has at most 32,768 names.
+// A part is what one thread takes on at a time. It has at most 32,768 names.
 const blocks_in_part = 16
 
 pub type Names {
-  pub readonly ring: Ring,
   pub readonly symmetric: List<Pattern>,  // the few names that repeat around the ring, in order
   pub readonly tail: Int where 0 <= it <= max_tail,  // how many lamps a tail has
   entries: List<Entry>,  // one for each block
-  // the tails that may follow each beginning. They're odd, and t is bit t / 2.
+
+  // For each beginning, the tails that may follow it. They're odd, and tail t is bit t / 2.
   bitmaps: List<Mask>,
 }
 
-pub type Block { pub readonly head: Pattern, lowest: Size, bitmap: [Mask] }
+pub type Block {
+  pub readonly head: Pattern,
+  lowest: Size,  // the first bit of the bitmap that's above the floor
+  bitmap: [Mask],
+}
 
 data Entry {
   floor: Pattern,  // the head, repeated to fill the ring. The block's names are larger.
@@ -34,7 +38,7 @@ data Entry {
 
 pub fn Names.new(ring: Ring) -> Names {
   tail = min(ring.lamps / 2, max_tail)
-  var names = Names { ring, symmetric: [], tail, entries: [], bitmaps: [] }
+  var names = Names { symmetric: [], tail, entries: [], bitmaps: [] }
   var last_beginning: Pattern? = none, bitmap: u32 = 0
   each_head(ring, tail, (floor, unit) => {
     if ring.lamps % unit == 0 { names.symmetric.push(floor) }

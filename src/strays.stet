@@ -5,11 +5,11 @@
 import ./batch { Batch }
 import ./census { Census }
 import ./cycle { Cycle, Lap }
+import ./dark_run { DarkRun }
+import ./drift
 import ./ring { Pattern, Ring }
 import ./stations { Stations, junctions_among }
 import ./vector { Mask, Vector, lanes }
-import ./dark_run { DarkRun }
-import ./drift
 
 // Necklaces that are being followed, and where each has got to.
 data Walkers { names: Batch, patterns: Batch }
@@ -106,7 +106,7 @@ simd fn Walkers.step(
 simd fn add_series(ring: Ring, home: Walkers, steps: Int, edit found: List<Series>) {
   places = home.names.places_to(ring, home.patterns)
   var unsorted: u32 = 0
-  for turn in places.items() { unsorted |= u32(1) << (turn & 31) }
+  for turn in places.items() { unsorted |= u32(1) << turn }
   while unsorted != 0 {
     cycle = Cycle.of_lap(0, ring.lamps, Lap { steps, places: unsorted.trailing_zeros() })
     var alike: u32 = 0
@@ -120,7 +120,7 @@ simd fn add_series(ring: Ring, home: Walkers, steps: Int, edit found: List<Serie
       turns = places.vector(at)
       names.add(
         home.names.vector(at),
-        places.in_use(at) & vector.lanes_where(k => (alike >> (turns[k] & 31)) & 1 != 0),
+        places.in_use(at) & vector.lanes_where(k => (alike >> turns[k]) & 1 != 0),
       )
     }
 

@@ -1,12 +1,12 @@
-// Adds up an atlas's groups and picks the leading rows, on all cores.
+// Adds up an atlas's groups and picks the leading rows, on all threads.
 import parallel
 import ./atlas { Atlas }
 import ./cycle { Cycle }
 import ./group { Group }
 import ./ranking { Order, Ranking, Top }
 import ./ring { Pattern, Ring }
-import ./totals { Totals }
 import ./rounds
+import ./totals { Totals }
 
 pub data Survey { totals: Totals, leaders: Ranking }
 
@@ -28,6 +28,7 @@ pub fn Survey.of(ring: Ring, atlas: Atlas, top: Top, order: Order, is_grouped: B
       whole.leaders.join(part.leaders)
     }
 
+    // Once every pattern is accounted for, the other parts have nothing to add.
     whole.totals.starts < ring.pattern_count()
   })
 
