@@ -32,11 +32,50 @@ expect_line '^100.00% +4,294,967,296 +1 +4,294,967,296 +1 +16  \.{32}  [.#]{32}$
 run 204 30 --ungrouped
 expect_line '^Cycles +1,073,741,824, or 35,792,568 with'
 
-# Cycles that are long enough to be fetched ahead. Rule 45 can be undone on an odd ring, so every
+# Cycles that are cut at many waypoints. Rule 45 can be undone on an odd ring, so every
 # pattern is on one. Stepping all the way around confirmed the period.
 run 45 29
 expect_line '^On a cycle +536,870,912 '
 expect_line '^Longest period +463,347,935 steps'
+
+# Whole reports, by the checksums of what an earlier version printed. That one stored and peeled
+# every necklace. First comes a maker's shortlist, and then the extremes and the other listings.
+while read -r expected options; do
+  run $options
+  [ "$(cksum < out | cut -d ' ' -f 1)" = "$expected" ] || {
+    echo "fates $options: the report has changed, and begins:"; head -n 25 out; exit 1
+  }
+done <<END
+1258921146 22 30
+2438687562 30 30
+1640723522 45 30
+1618157325 54 30
+3304667898 73 30
+4115517502 90 30
+3786721473 106 30
+3141562982 110 30
+3235930727 150 30
+2813088191 154 30
+3301375496 170 30
+2629791625 184 30
+1144887941 232 30
+1481997610 30 31
+2360132029 45 31
+2379209499 110 31
+1028691587 150 31
+733235482  30 32
+2391412311 45 32
+1450634183 110 32
+845777753  150 32
+1903752126 0 32
+410585682  255 32
+3963113705 60 32
+4181104228 90 29
+336221539  150 30 --all
+4173221891 45 29 --all --ungrouped
+2724677444 76 30 --top 1000 --sort lead-in
+1114400447 106 30 --top 100000 --sort period
+END
 
 # A report that can't be written isn't a success.
 if [ -w /dev/full ] && "$PROGRAM" 204 16 --all > /dev/full 2> err; then
