@@ -6,6 +6,8 @@
 - **How large is "about thirty"?** We take rings of 1 to 32 lamps.
 - **How many is "a few bits per state"?** We take it to mean at most four, plus a fixed amount that
   doesn't grow with the ring.
+- **How literally is it to "peel away the transient ones"?** We take it that many may go at once, as
+  several layers or as a whole chain, and that a cycle which nothing leads into needs no peeling.
 
 ## Rules that must always hold
 1. A step does to every lamp what my rule says, also where the ring closes.

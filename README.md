@@ -38,27 +38,40 @@ that end up frozen, and long periods in its top rows.
 It exits with 2 for a wrong argument, and with 3 if the report couldn't be written.
 
 ## How it works
-Rotated starts have rotated fates, so it follows just one pattern of each set of rotations
-(src/necklaces.stet). It marks those with no predecessor in a bitmap, and peels from there until only
-cycles remain (src/peel.stet). Putting them back in reverse gives each its cycle and its lead-in
-(src/atlas.stet).
+Rotated starts have rotated fates, so it follows just one pattern of each set of rotations, called a
+necklace (src/names.stet), 32 at a time. It marks those that have predecessors in bitmaps
+(src/census.stet). Then it peels in one of two ways, which both store only a small part of the ring.
 
-On 30 lamps and four cores, half the rules took under a second and the slowest under 5. None of the
-256 used more than 470 MB, which is 3.7 bits per pattern. 32 lamps take about four times as much of
-both.
+- **If the rule loses many patterns,** it peels up to 30 layers at once, by marking where the
+  necklaces are after that many steps (src/leap.stet). What's left is the core (src/core.stet).
+- **If it loses few,** the necklaces form long chains, and each is walked and then peeled as one link
+  (src/chains.stet). Cycles that no such link is on are found by a search (src/strays.stet).
+
+Either is peeled until only cycles remain (src/peel.stet), and put back in reverse to give each
+necklace its cycle and its lead-in (src/fates.stet).
+
+On 30 lamps and four cores with AVX-512, half the rules took under 0.05 s and the slowest about 0.5.
+None of the 256 used more than 140 MB, which is 1.1 bits per pattern. On 31 and 32 lamps, none took
+over 1.6 s or 330 MB. Without AVX-512 it takes nearly twice as long.
 
 ## What's proved
-- A step with word operations does to every lamp what the rule says, on every ring.
+- A step with word operations does to every lamp what the rule says, on every ring. The busiest loops
+  use a quicker form of it that also rotates the pattern (src/drift.stet), which is only tested.
 - A rotated start goes through the same patterns, rotated.
-- The period that's measured for a pattern brings it back, and no fewer steps do. Finding the
-  patterns that are on cycles, and printing their periods, are only tested.
+- If more than a sixteenth of the patterns are unreachable, the period that's measured for a pattern
+  brings it back, and no fewer steps do. Otherwise most periods are added up along the chains, or in
+  the search, which is only tested. So are finding the patterns that are on cycles, and printing
+  their periods.
 
 ## What's checked on every run
-The starts of all the groups add up to exactly the number of patterns, and a group's starts divide
-evenly among its copies. If not, the program stops with an error.
+The starts of all the groups that were found add up to exactly the number of patterns, and a group's
+starts divide evenly among its copies. If not, the program stops with an error. The search for cycles
+ends once that number is reached, so the check would miss a count that's too high by just the starts
+of the cycles not yet found.
 
 ## What's only tested
 The cycles, their counts of starts, the lead-ins and the unreachable patterns are compared with a
-plain version that follows every start: for every rule up to 8 lamps, and a sample up to 12. So is
-the printed report, for a sample up to 8 lamps, with the same totals grouped and ungrouped.
-test/run.sh checks known figures on 29 to 32 lamps. Memory was measured by hand.
+plain version that follows every start: for every rule up to 8 lamps, and a sample up to 12. Each way
+of peeling is also compared with it by itself, on a sample of all the rules. So is the printed report,
+for a sample up to 8 lamps, with the same totals grouped and ungrouped. test/run.sh checks known
+figures and whole reports on 29 to 32 lamps. Time and memory were measured by hand.
