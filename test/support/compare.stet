@@ -1,0 +1,120 @@
+// Compares the built program's reports with the model.
+import ./model { Ending, Model }
+import ./printed { Row, Summary, check }
+
+const top = 500
+
+// `--all` goes through the groups in one way, and the totals and rankings in another.
+pub fn compare(rule: Int, lamps: Int) {
+  model = Model.new(rule, lamps)
+  groups = groups_of(model)
+  summary = summary_of(model, groups)
+  compare_report(model, "--all", summary, groups)
+
+  var ranked = groups.sorted_by(row => -row.starts)
+  compare_report(model, "", summary, ranked.first_items(10))
+  compare_report(
+    model,
+    "--top {top} --sort lead-in",
+    summary,
+    ranked.sorted_by(row => -row.lead_in).first_items(top),
+  )
+  compare_report(
+    model,
+    "--top {top} --sort period",
+    summary,
+    ranked.sorted_by(row => -row.period).first_items(top),
+  )
+  compare_ungrouped(model, summary)
+}
+
+fn compare_report(model: Model, options: Str, summary: Summary, rows: [Row]) {
+  arguments = "{model.rule} {model.lamps} {options}"
+  report = printed.run(arguments)
+  check(arguments, "{summary}", report.summary == summary)
+  check(arguments, "{rows.size} rows", report.rows.size == rows.size)
+  for at, row in report.rows {
+    check(arguments, "a slowest start in {row}", shows_slowest(model, row))
+    unaimed = Row { ..row, slowest: row.slowest.map(start => smallest_rotation(model, start)) }
+    check(arguments, "{rows[at]}", unaimed == rows[at])
+  }
+}
+
+// A cycle may be drawn by any of its patterns here, so only the order of the counts is known.
+fn compare_ungrouped(model: Model, summary: Summary) {
+  arguments = "{model.rule} {model.lamps} --top {top} --ungrouped"
+  report = printed.run(arguments)
+  check(arguments, "{summary}", report.summary == summary)
+  most_starts = model.endings.map(ending => ending.starts).sorted().reversed()
+  check(
+    arguments,
+    "the largest basins",
+    report.rows.map(row => row.starts) == most_starts.first_items(top),
+  )
+
+  var listed = Set<u32>()
+  for row in report.rows {
+    fate = model.fate(row.on)
+    expected = Row { ..row_of(model.endings[fate.ending], 1), on: row.on, slowest: row.slowest }
+    check(arguments, "a new cycle in {row}", fate.lead_in == 0 and listed.add(fate.ending))
+    check(arguments, "{expected}", row == expected)
+    check(arguments, "a slowest start in {row}", shows_slowest(model, row))
+  }
+}
+
+// The start has to take the row's lead-in, and to reach the very cycle that's drawn.
+fn shows_slowest(model: Model, row: Row) -> Bool {
+  some(start) = row.slowest else return row.lead_in == 0
+  model.fate(start).lead_in == row.lead_in and model.fate(start).ending == model.fate(row.on).ending
+}
+
+// Returns a row for each group, in order. Its slowest start is the smallest of any copy's.
+fn groups_of(model: Model) -> List<Row> {
+  var rows = List<Row>()
+  for ending in model.endings {
+    numbers = model.rotations(ending.smallest).map(rotated => model.fate(rotated).ending)
+    if numbers.any(number => model.endings[number].smallest < ending.smallest) { continue }
+    slowest = if ending.lead_in == 0 {
+      none
+    } else {
+      numbers.map(number => model.endings[number].slowest).min()
+    }
+
+    rows.push(Row { ..row_of(ending, Set.of(numbers).size), slowest })
+  }
+
+  rows.sorted_by(row => row.on)
+}
+
+fn row_of(ending: Ending, copies: Int) -> Row {
+  Row {
+    starts: ending.starts * copies,
+    cycles: copies,
+    starts_each: ending.starts,
+    period: ending.period,
+    lead_in: ending.lead_in,
+    on: ending.smallest,
+    slowest: none,
+  }
+}
+
+// The totals come from the single cycles, so they show if grouping has changed any.
+fn summary_of(model: Model, groups: [Row]) -> Summary {
+  endings = model.endings
+  slowest = groups.min_by(row => (-row.lead_in, row.on)) else panic("there's a cycle")
+  Summary {
+    on_cycles: endings.sum(ending => ending.period),
+    unreachable: model.unreachable,
+    first_unreachable: model.first_unreachable,
+    freezing: endings.sum(ending => if ending.period == 1 { ending.starts } else { 0 }),
+    cycles: endings.size,
+    groups: groups.size,
+    longest_period: endings.map(ending => ending.period).max() else panic("there's a cycle"),
+    longest_lead_in: endings.map(ending => ending.lead_in).max() else panic("there's a cycle"),
+    slowest: slowest.slowest,
+  }
+}
+
+fn smallest_rotation(model: Model, pattern: Int) -> Int {
+  model.rotations(pattern).min() else panic("a ring has a lamp")
+}
