@@ -1,6 +1,8 @@
-// Compares whole reports with the model, for every rule on every ring of up to 24 lamps.
+// Checks every rule on every ring: against the model up to 24 lamps, and beyond that by what can be
+// known without it.
 import cores
 import ../test/support/compare { compare }
+import ../test/support/full_size { check_every_rule }
 
 fn main() {
   for lamps in 1..=24 {
@@ -9,6 +11,11 @@ fn main() {
       true
     })
 
-    Console.print("{lamps} lamps: all agree")
+    Console.print("{lamps} lamps: passed")
+  }
+
+  for lamps in 25..=32 {
+    check_every_rule(lamps)
+    Console.print("{lamps} lamps: passed")
   }
 }
