@@ -26,10 +26,16 @@ pub data Row {
   slowest: Int?,
 }
 
-pub fn run(arguments: Str) -> Printed {
+pub fn command(arguments: Str) -> Command {
   program = Env.get("PROGRAM") else fail error.other("PROGRAM has to name the built program")
-  command = exec.any_program(program, arguments.words().map(word => "{word}"))
-  report = exec.output(command, timeout: 5m) catch e { fail error.other("fates {arguments}: {e}") }
+  exec.any_program(program, arguments.words().map(word => "{word}"))
+}
+
+pub fn run(arguments: Str) -> Printed {
+  report = exec.output(command(arguments), timeout: 5m) catch e {
+    fail error.other("fates {arguments}: {e}")
+  }
+
   lines = report.lines()
   Printed { summary: read_summary(lines), rows: lines[11..].filter_map(line => read_row(line)) }
 }
