@@ -8,6 +8,7 @@ const half = lanes / 2
 
 // The spare slots hold 0, or words that were written earlier.
 pub type Batch { pub readonly size: Size, slots: List<u32> }
+  claim @size <= @slots.size
 
 pub fn Batch.with_room(room: Size) -> Batch {
   Batch { size: 0, slots: List.filled(room + lanes, 0) }
@@ -38,6 +39,11 @@ pub inline fn Batch.vector(self, at: Size) -> Vector { vector.load(@slots, at) }
 pub inline fn Batch.gather(self, places: Vector) -> Vector { vector.gathered(@slots, places) }
 
 pub inline fn Batch.set(edit self, at: Size, words: Vector) {
+  claim @size == old @size
+  claim every i, item in @items() {
+    item == if at <= i < at + lanes { words[i - at] } else { (old self).items()[i] }
+  }
+
   edit slots = @slots[at..at + lanes]
   for k in 0..lanes { slots[k] = words[k] }
 }

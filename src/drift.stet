@@ -4,6 +4,7 @@
 import masks { Lane32 }
 import ./batch { Batch }
 import ./ring { Pattern, Ring, max_lamps, next_lamps }
+import ./symmetry { after, rotation_keeps_fate, turned, turns_add }
 import ./vector { Mask, Vector, lanes }
 
 // The runs of dark lamps that `avoid_run` can look for.
@@ -11,12 +12,32 @@ pub type Run = Int where 3 <= it <= 12
 
 // Takes each pattern this many steps on, give or take a rotation.
 pub simd fn advance(ring: Ring, edit patterns: Batch, steps: Size) {
+  claim patterns.size == old patterns.size
+  claim every at, start in (old patterns).items() {
+    if start <= ring.all_lit() { patterns.items()[at] == drifted(ring, start, steps) }
+  }
+
   for at in 0..patterns.size by lanes {
+    invariant patterns.size == old patterns.size
+    invariant every i, start in (old patterns).items() {
+      if i >= at {
+        patterns.items()[i] == start
+      } else if start <= ring.all_lit() {
+        patterns.items()[i] == drifted(ring, start, steps)
+      }
+    }
+
     var now = patterns.vector(at)
     if ring.lamps == 1 {
       now = vector.stepped(ring, now, steps)
     } else {
       each_step(ring, edit now, steps, (_, _) => {})
+    }
+
+    prove every k in 0..lanes {
+      if at + k < patterns.size and patterns.items()[at + k] <= ring.all_lit() {
+        now[k] == drifted(ring, patterns.items()[at + k], steps)
+      }
     }
 
     patterns.set(at, now)
@@ -26,6 +47,10 @@ pub simd fn advance(ring: Ring, edit patterns: Batch, steps: Size) {
 // Steps the patterns likewise, and returns the lanes in which it saw no such run of dark lamps. It
 // may miss one that spans the ends of the word.
 pub inline fn avoid_run(ring: Ring, edit patterns: Vector, steps: Size, run: Run) -> Mask {
+  claim every k in 0..lanes {
+    patterns[k] == drifted(ring, (old patterns)[k] & ring.all_lit(), steps)
+  }
+
   first_shift = min(run - 3, 3)
   second_shift = run - 3 - first_shift
   var seen: Vector = [0; lanes]
@@ -41,6 +66,9 @@ pub inline fn avoid_run(ring: Ring, edit patterns: Vector, steps: Size, run: Run
 // After each step, `watch` is told for each lane where one of three lamps in a row is lit.
 inline fn each_step(ring: Ring, edit patterns: Vector, steps: Size, watch: fn(Lane32, u32)) {
   require ring.lamps >= 2
+  claim every k in 0..lanes {
+    patterns[k] == drifted(ring, (old patterns)[k] & ring.all_lit(), steps)
+  }
 
   // Until the end, the bits above the ring mean nothing.
   var once: Vector = [0; lanes], twice: Vector = [0; lanes]
@@ -48,24 +76,73 @@ inline fn each_step(ring: Ring, edit patterns: Vector, steps: Size, watch: fn(La
     (once[k], twice[k]) = (rotated(ring, patterns[k], 1), rotated(ring, patterns[k], 2))
   }
 
-  with_constant(ring.rule, rule => {
-    for _ in 0..steps {
-      for k in 0..lanes {
-        patterns[k] = next_lamps(rule, patterns[k], once[k], twice[k])
-        (once[k], twice[k]) = (rotated(ring, patterns[k], 1), rotated(ring, patterns[k], 2))
-        watch(k, patterns[k] | once[k] | twice[k])
-      }
-    }
-  })
-
+  with_constant(
+    ring.rule,
+    rule => take_steps(ring, rule, edit patterns, edit once, edit twice, steps, watch),
+  )
   for k in 0..lanes { patterns[k] &= ring.all_lit() }
+}
+
+// This is the loop that's copied for each rule. `once` and `twice` are the words' rotations.
+inline fn take_steps(
+  ring: Ring,
+  rule: u8,
+  edit words: Vector,
+  edit once: Vector,
+  edit twice: Vector,
+  steps: Size,
+  watch: fn(Lane32, u32),
+) {
+  proved require ring.lamps >= 2, rule == ring.rule
+  proved require every k in 0..lanes {
+    once[k] == rotated(ring, words[k], 1) and twice[k] == rotated(ring, words[k], 2)
+  }
+
+  claim every k in 0..lanes {
+    words[k] & ring.all_lit() == drifted(ring, (old words)[k] & ring.all_lit(), steps)
+  }
+
+  for done in 0..steps {
+    invariant every k in 0..lanes {
+      once[k] == rotated(ring, words[k], 1) and twice[k] == rotated(ring, words[k], 2)
+    }
+
+    invariant every k in 0..lanes {
+      words[k] & ring.all_lit() == drifted(ring, (old words)[k] & ring.all_lit(), done)
+    }
+
+    for k in 0..lanes {
+      invariant every j in 0..lanes {
+        once[j] == rotated(ring, words[j], 1) and twice[j] == rotated(ring, words[j], 2)
+      }
+
+      invariant every j in 0..lanes {
+        words[j] & ring.all_lit()
+          == drifted(ring, (old words)[j] & ring.all_lit(), if j < k { done + 1 } else { done })
+      }
+
+      proof drifts_on(ring, (old words)[k] & ring.all_lit(), done, words[k])
+      words[k] = next_lamps(rule, words[k], once[k], twice[k])
+      (once[k], twice[k]) = (rotated(ring, words[k], 1), rotated(ring, words[k], 2))
+      watch(k, words[k] | once[k] | twice[k])
+    }
+  }
 }
 
 // Takes one step, for a loop that isn't worth a copy for each rule.
 pub inline fn stepped(ring: Ring, patterns: Vector) -> Vector {
+  claim if ring.lamps >= 2 {
+    every k in 0..lanes { result[k] == drifted(ring, patterns[k] & ring.all_lit(), 1) }
+  }
+
   var next: Vector = [0; lanes]
   for k in 0..lanes {
+    invariant if ring.lamps >= 2 {
+      every j in 0..k { next[j] == drifted(ring, patterns[j] & ring.all_lit(), 1) }
+    }
+
     pattern = patterns[k]
+    proof if ring.lamps >= 2 { drifts_on(ring, pattern & ring.all_lit(), 0, pattern) }
     next[k] = next_lamps(ring.rule, pattern, rotated(ring, pattern, 1), rotated(ring, pattern, 2))
       & ring.all_lit()
   }
@@ -95,4 +172,23 @@ inline fn with_two_bits(byte: u8, lowest: u8, use: fn(u8)) {
 
 inline fn with_bit(byte: u8, bit: u8, use: fn(u8)) {
   if byte & bit == 0 { use(0) } else { use(bit) }
+}
+
+// Where a start is after some steps, rotated by a place for each.
+pub spec fn drifted(ring: Ring, start: Pattern, steps: Int) -> Pattern {
+  turned(ring, after(ring, start, steps), steps)
+}
+
+// Given a word's three rotations, the rule takes its pattern one step on and one place to the left.
+proof fn drifts_on(ring: Ring, start: Pattern, steps: Int, word: u32) {
+  require ring.lamps >= 2, start <= ring.all_lit(), steps >= 0
+  require word & ring.all_lit() == drifted(ring, start, steps)
+  claim next_lamps(ring.rule, word, rotated(ring, word, 1), rotated(ring, word, 2)) & ring.all_lit()
+    == drifted(ring, start, steps + 1)
+
+  prove next_lamps(ring.rule, word, rotated(ring, word, 1), rotated(ring, word, 2)) & ring.all_lit()
+    == ring.rotate(ring.step(word & ring.all_lit()), 1) by bits
+
+  rotation_keeps_fate(ring, after(ring, start, steps), steps % ring.lamps, 1)
+  turns_add(ring, after(ring, start, steps + 1), steps, 1)
 }

@@ -19,6 +19,11 @@ pub spec fn wrap(ring: Ring, place: Int) -> Int {
   }
 }
 
+// A pattern that's rotated by any number of places, even more than a whole turn.
+pub spec fn turned(ring: Ring, pattern: Pattern, places: Int) -> Pattern {
+  ring.rotate(pattern, max(places, 0) % ring.lamps)
+}
+
 // A rotated start goes through the same patterns, rotated. All the grouping rests on this.
 pub proof fn rotation_keeps_fate(ring: Ring, start: Pattern, places: Int, steps: Int) {
   require start <= ring.all_lit(), 0 <= places < ring.lamps
@@ -51,6 +56,17 @@ pub proof fn rotations_add(ring: Ring, pattern: Pattern, first: Int, second: Int
   }
 
   same_lamps_are_equal(ring, twice, together)
+}
+
+pub proof fn turns_add(ring: Ring, pattern: Pattern, first: Int, second: Int) {
+  require pattern <= ring.all_lit(), first >= 0, second >= 0
+  claim turned(ring, turned(ring, pattern, first), second) == turned(ring, pattern, first + second)
+
+  prove (first + second) % ring.lamps == wrap(ring, first % ring.lamps + second % ring.lamps) by {
+    cases ring.lamps
+  }
+
+  rotations_add(ring, pattern, first % ring.lamps, second % ring.lamps)
 }
 
 proof fn rotation_keeps_step(ring: Ring, pattern: Pattern, places: Int) {

@@ -1,6 +1,7 @@
 // Patterns side by side, one in each lane of a vector. These are for use inside a `simd fn`.
 import masks
 import ./ring { Pattern, Ring, max_lamps }
+import ./symmetry { after }
 
 pub const lanes = 32
 
@@ -10,6 +11,8 @@ pub type Vector = [Pattern; lanes]
 pub type Mask = u32
 
 pub inline fn load(items: [u32], at: Size) -> Vector {
+  claim at + lanes <= items.size and every k in 0..lanes { result[k] == items[at + k] }
+
   part = items[at..at + lanes]
   var vector: Vector = [0; lanes]
   for k in 0..lanes { vector[k] = part[k] }
@@ -43,8 +46,12 @@ pub inline fn each_lane<E>(mask: Mask, visit: fn(masks.Lane32) fails E) {
 }
 
 pub inline fn stepped(ring: Ring, patterns: Vector, steps: Size) -> Vector {
+  claim every k in 0..lanes { result[k] == after(ring, patterns[k], steps) }
+
   var now = patterns
-  for _ in 0..steps {
+  for done in 0..steps {
+    invariant every k in 0..lanes { now[k] == after(ring, patterns[k], done) }
+
     for k in 0..lanes { now[k] = ring.step(now[k]) }
   }
 
