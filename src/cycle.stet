@@ -2,9 +2,11 @@
 //
 // A rule treats every lamp alike. So once a pattern has come back rotated, which we call a lap, the
 // same lap repeats from there, and the rotations add up until they come full circle.
+part proofs/cycle
+
 import masks
 import ./ring { Lamps, Pattern, Ring, max_lamps }
-import ./symmetry { after, rotation_keeps_fate, rotations_add, steps_add, wrap }
+import ./symmetry { after, is_rotation, is_rotation_count, turned }
 
 pub data Cycle {
   pattern: Pattern,  // one of the patterns on it
@@ -18,33 +20,22 @@ pub data Lap { steps: Int, places: Int }
 // The pattern has to be on a cycle, or this never returns.
 pub fn Cycle.through(ring: Ring, pattern: Pattern) -> Cycle {
   require pattern <= ring.all_lit()
+  claim result.pattern == pattern and result.is_measured(ring)
 
-  // The pattern is back after the period, and no sooner.
-  claim result.pattern == pattern and result.period >= 1
-  claim after(ring, pattern, result.period) == pattern
-  claim every steps in 1..result.period { after(ring, pattern, steps) != pattern }
-
-  lap = lap_to(ring, pattern, pattern)
-  var laps = 1, period = lap.steps, now = ring.rotate(pattern, lap.places)
-  spec var places = lap.places
-  prove ring.rotate(pattern, 0) == pattern
-  while now != pattern {
-    invariant now == after(ring, pattern, period) and now == ring.rotate(pattern, places)
-
-    // Only the end of a lap can close the cycle, so skipping the steps between misses nothing.
-    invariant every steps in 1..period { after(ring, pattern, steps) != pattern }
-
-    proof next_lap(ring, pattern, lap, period, places)
-    spec places = wrap(ring, places + lap.places)
-    now = ring.rotate(now, lap.places)
-    period += lap.steps
-    laps += 1
-  }
-
-  Cycle { pattern, period, copies: ring.rotation_count(pattern) / laps }
+  Cycle.after_lap(ring, pattern, lap_to(ring, pattern, pattern))
 }
 
-// Measures the cycle through a pattern whose lap is known, and which has this many rotations.
+// Measures the cycle through a pattern whose lap is known.
+pub inline fn Cycle.after_lap(ring: Ring, pattern: Pattern, lap: Lap) -> Cycle {
+  proved require pattern <= ring.all_lit(), is_lap(ring, pattern, pattern, lap)
+  claim result.pattern == pattern and result.is_measured(ring)
+
+  rotations = ring.rotation_count(pattern)
+  proof laps_make_cycle(ring, pattern, rotations, lap)
+  Cycle.of_lap(pattern, rotations, lap)
+}
+
+// The same, for a pattern that's known to have this many rotations.
 pub inline fn Cycle.of_lap(pattern: Pattern, rotations: Lamps, lap: Lap) -> Cycle {
   require 0 <= lap.places < max_lamps
 
@@ -54,12 +45,40 @@ pub inline fn Cycle.of_lap(pattern: Pattern, rotations: Lamps, lap: Lap) -> Cycl
 
 // By a pattern's count of rotations, less one, and the places that a lap turns it: how many cycles
 // those rotations fall into, and how many are on each.
-const circuits: List<List<(u8, u8)>> = List.filled_by(max_lamps, less_one => {
+const circuits: Circuits = List.filled_by(max_lamps, less_one => {
   List.filled_by(max_lamps, places => {
     copies = (less_one + 1).gcd(places)
     (u8(copies), u8((less_one + 1) / copies))
   })
 })
+
+type Places = Int where 0 <= it < max_lamps
+
+// The build tries every entry, and the proofs rely on that.
+type Circuits = List<List<(u8, u8)>> where are_circuits(it)
+
+fn are_circuits(table: [List<(u8, u8)>]) -> Bool {
+  table.size == max_lamps and every less_one, row in table {
+    row.size == max_lamps
+      and every places, entry in row { is_circuit(less_one + 1, places, entry.0, entry.1) }
+  }
+}
+
+// Laps that each turn a pattern by `places` first bring it back after `laps` of them, and on the
+// way they turn it by just the multiples of `copies`.
+fn is_circuit(rotations: Lamps, places: Places, copies: Lamps, laps: Lamps) -> Bool {
+  copies >= 1
+    and laps >= 1
+    and rotations % copies == 0
+    and turn_after(laps, places, rotations) == 0
+    and (every done in 1..laps { turn_after(done, places, rotations) != 0 })
+    and every turn in 0..max_lamps {
+      (any done in 0..laps { turn_after(done, places, rotations) == turn % rotations })
+        == (turn % copies == 0)
+    }
+}
+
+fn turn_after(laps: Size, places: Places, rotations: Lamps) -> Int { laps * places % rotations }
 
 // Given a start that reaches one of this cycle's copies, returns a rotation that reaches this one.
 pub fn Cycle.aim(self, ring: Ring, start: Pattern) -> Pattern {
@@ -99,46 +118,32 @@ simd fn lap_to(ring: Ring, start: Pattern, target: Pattern) -> Lap {
   }
 }
 
-spec fn is_rotation(ring: Ring, pattern: Pattern, of: Pattern) -> Bool {
-  any places in 0..ring.lamps { pattern == ring.rotate(of, places) }
+pub spec fn Cycle.is_measured(self, ring: Ring) -> Bool {
+  @has_shortest_period(ring) and @has_its_copies(ring)
 }
 
-spec fn is_lap(ring: Ring, start: Pattern, target: Pattern, lap: Lap) -> Bool {
+// The pattern is back after the period, and no sooner.
+pub spec fn Cycle.has_shortest_period(self, ring: Ring) -> Bool {
+  @pattern <= ring.all_lit()
+    and @period >= 1
+    and after(ring, @pattern, @period) == @pattern
+    and every steps in 1..@period { after(ring, @pattern, steps) != @pattern }
+}
+
+// Rotating the pattern leads back onto its own cycle just at the multiples of `copies`.
+pub spec fn Cycle.has_its_copies(self, ring: Ring) -> Bool {
+  @copies >= 1 and ring.lamps % @copies == 0 and every places in 0..ring.lamps {
+    @has(ring, ring.rotate(@pattern, places)) == (places % @copies == 0)
+  }
+}
+
+pub spec fn Cycle.has(self, ring: Ring, pattern: Pattern) -> Bool {
+  any steps in 0..@period { after(ring, @pattern, steps) == pattern }
+}
+
+pub spec fn is_lap(ring: Ring, start: Pattern, target: Pattern, lap: Lap) -> Bool {
   lap.steps >= 1
     and 0 <= lap.places < ring.lamps
     and after(ring, start, lap.steps) == ring.rotate(target, lap.places)
     and every steps in 1..lap.steps { not is_rotation(ring, after(ring, start, steps), target) }
-}
-
-// From a rotation of the pattern, a lap rotates it further, and doesn't pass it on the way.
-proof fn next_lap(ring: Ring, pattern: Pattern, lap: Lap, done: Int, places: Int) {
-  require pattern <= ring.all_lit(), is_lap(ring, pattern, pattern, lap)
-  require done >= 0,
-    0 <= places < ring.lamps,
-    after(ring, pattern, done) == ring.rotate(pattern, places)
-  claim after(ring, pattern, done + lap.steps)
-    == ring.rotate(after(ring, pattern, done), lap.places)
-  claim after(ring, pattern, done + lap.steps)
-    == ring.rotate(pattern, wrap(ring, places + lap.places))
-  claim every steps in done + 1..done + lap.steps { after(ring, pattern, steps) != pattern }
-
-  steps_add(ring, pattern, done, lap.steps)
-  rotation_keeps_fate(ring, pattern, places, lap.steps)
-  rotations_add(ring, pattern, places, lap.places)
-  rotations_add(ring, pattern, lap.places, places)
-  prove every steps in done + 1..done + lap.steps { after(ring, pattern, steps) != pattern } by {
-    steps_add(ring, pattern, done, steps - done)
-
-    // If the pattern came up here, a rotation of it would have ended the first lap sooner.
-    rotation_keeps_fate(ring, pattern, places, steps - done)
-    rotation_goes_both_ways(ring, after(ring, pattern, steps - done), places)
-  }
-}
-
-proof fn rotation_goes_both_ways(ring: Ring, pattern: Pattern, places: Int) {
-  require pattern <= ring.all_lit(), 0 <= places < ring.lamps
-  claim is_rotation(ring, pattern, ring.rotate(pattern, places))
-
-  rotations_add(ring, pattern, places, wrap(ring, -places))
-  prove pattern == ring.rotate(ring.rotate(pattern, places), wrap(ring, -places))
 }

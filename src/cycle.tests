@@ -30,13 +30,3 @@ test "a start can be aimed at any copy of its cycle" (rule: u8, lamps: SmallRing
     }
   }
 }
-
-test "a lap gives the cycle that following it does" (rule: u8, lamps: SmallRing) {
-  ring = Ring { rule, lamps }
-  for at, fate in plain.fates(rule, lamps) {
-    if fate.lead_in > 0 { continue }
-    pattern = u32(at)
-    expect Cycle.of_lap(pattern, ring.rotation_count(pattern), lap_to(ring, pattern, pattern))
-      == Cycle.through(ring, pattern)
-  }
-}

@@ -1,4 +1,5 @@
 // A ring of lamps under an elementary rule. A whole pattern is one word, and is stepped at once.
+import ./symmetry { is_rotation_count }
 
 pub const max_lamps = 32
 
@@ -12,7 +13,11 @@ pub data Ring { rule: u8, lamps: Lamps }
 
 pub inline fn Ring.pattern_count(self) -> Int { 1 << @lamps }
 
-pub inline fn Ring.all_lit(self) -> Pattern { u32.max_value() >> (max_lamps - @lamps) }
+pub inline fn Ring.all_lit(self) -> Pattern {
+  claim result == @pattern_count() - 1
+
+  u32.max_value() >> (max_lamps - @lamps)
+}
 
 // Moves every lamp to the left, and those that fall off come back on the right.
 pub inline fn Ring.rotate(self, pattern: Pattern, places: Int) -> Pattern {
@@ -25,6 +30,8 @@ pub inline fn Ring.rotate(self, pattern: Pattern, places: Int) -> Pattern {
 
 // Returns how many different patterns the rotations of this one make, counting itself.
 pub fn Ring.rotation_count(self, pattern: Pattern) -> Lamps {
+  claim is_rotation_count(self, pattern, result)
+
   for places in 1..@lamps {
     if @rotate(pattern, places) == pattern { return places }
   }

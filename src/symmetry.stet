@@ -24,6 +24,17 @@ pub spec fn turned(ring: Ring, pattern: Pattern, places: Int) -> Pattern {
   ring.rotate(pattern, max(places, 0) % ring.lamps)
 }
 
+pub spec fn is_rotation(ring: Ring, pattern: Pattern, of: Pattern) -> Bool {
+  any places in 0..ring.lamps { pattern == ring.rotate(of, places) }
+}
+
+// The pattern is first itself again when it's rotated by this many places.
+pub spec fn is_rotation_count(ring: Ring, pattern: Pattern, count: Int) -> Bool {
+  1 <= count <= ring.lamps
+    and (count == ring.lamps or ring.rotate(pattern, count) == pattern)
+    and every places in 1..count { ring.rotate(pattern, places) != pattern }
+}
+
 // A rotated start goes through the same patterns, rotated. All the grouping rests on this.
 pub proof fn rotation_keeps_fate(ring: Ring, start: Pattern, places: Int, steps: Int) {
   require start <= ring.all_lit(), 0 <= places < ring.lamps
@@ -67,6 +78,54 @@ pub proof fn turns_add(ring: Ring, pattern: Pattern, first: Int, second: Int) {
   }
 
   rotations_add(ring, pattern, first % ring.lamps, second % ring.lamps)
+}
+
+// Two turns give the same pattern just if they differ by a multiple of its count of rotations.
+pub proof fn same_turns(ring: Ring, pattern: Pattern, count: Int, first: Int, second: Int) {
+  require pattern <= ring.all_lit(),
+    is_rotation_count(ring, pattern, count),
+    first >= 0,
+    second >= 0
+  claim (turned(ring, pattern, first) == turned(ring, pattern, second))
+    == (first % count == second % count)
+
+  turns_repeat(ring, pattern, count, first)
+  turns_repeat(ring, pattern, count, second)
+  (low, high) = (min(first % count, second % count), max(first % count, second % count))
+  prove turned(ring, pattern, low) == ring.rotate(pattern, low)
+    and turned(ring, pattern, high) == ring.rotate(pattern, high)
+  rotations_add(ring, pattern, low, wrap(ring, -low))
+  rotations_add(ring, pattern, high, wrap(ring, -low))
+  prove ring.rotate(pattern, 0) == pattern
+}
+
+proof fn turns_repeat(ring: Ring, pattern: Pattern, count: Int, places: Int) {
+  require pattern <= ring.all_lit(), is_rotation_count(ring, pattern, count), places >= 0
+  claim turned(ring, pattern, places) == turned(ring, pattern, places % count)
+  decreases places
+
+  if places >= count {
+    turns_repeat(ring, pattern, count, places - count)
+    prove ring.rotate(pattern, 0) == pattern
+    prove turned(ring, pattern, count) == pattern
+    turns_add(ring, pattern, count, places - count)
+    prove (places - count) % count == places % count
+  }
+}
+
+// If two patterns can be rotated to the same one, each is a rotation of the other.
+pub proof fn rotations_meet(ring: Ring, a: Pattern, a_places: Int, b: Pattern, b_places: Int) {
+  require a <= ring.all_lit(),
+    0 <= a_places < ring.lamps,
+    b <= ring.all_lit(),
+    0 <= b_places < ring.lamps
+  claim if ring.rotate(a, a_places) == ring.rotate(b, b_places) {
+    a == ring.rotate(b, wrap(ring, b_places - a_places)) and is_rotation(ring, a, b)
+  }
+
+  rotations_add(ring, a, a_places, wrap(ring, -a_places))
+  rotations_add(ring, b, b_places, wrap(ring, -a_places))
+  prove ring.rotate(a, 0) == a
 }
 
 proof fn rotation_keeps_step(ring: Ring, pattern: Pattern, places: Int) {

@@ -1,0 +1,152 @@
+// Why a lap gives a cycle's period and its copies. None of this runs.
+part of cycle
+
+proof fn laps_make_cycle(ring: Ring, pattern: Pattern, rotations: Lamps, lap: Lap) {
+  require pattern <= ring.all_lit(),
+    is_rotation_count(ring, pattern, rotations),
+    is_lap(ring, pattern, pattern, lap)
+  claim if Cycle.of_lap(pattern, rotations, lap) returns cycle { cycle.is_measured(ring) }
+
+  (copies, laps) = circuits[rotations - 1][lap.places]
+  prove is_circuit(rotations, lap.places, copies, laps)
+  if Cycle.of_lap(pattern, rotations, lap) returns cycle {
+    circuit_gives_period(ring, cycle, rotations, lap, copies, laps)
+    circuit_gives_copies(ring, cycle, rotations, lap, copies, laps)
+  }
+}
+
+proof fn circuit_gives_period(
+  ring: Ring,
+  cycle: Cycle,
+  rotations: Lamps,
+  lap: Lap,
+  copies: Lamps,
+  laps: Lamps,
+) {
+  require cycle.pattern <= ring.all_lit(),
+    is_rotation_count(ring, cycle.pattern, rotations),
+    is_lap(ring, cycle.pattern, cycle.pattern, lap)
+  require is_circuit(rotations, lap.places, copies, laps), cycle.period == lap.steps * laps
+  claim cycle.has_shortest_period(ring)
+
+  pattern = cycle.pattern
+  prove ring.rotate(pattern, 0) == pattern
+  meets_rotation(ring, pattern, rotations, lap, laps, 0, 0)
+  prove every steps in 1..cycle.period { after(ring, pattern, steps) != pattern } by {
+    quotient_bound(steps, lap.steps, laps)
+    done = steps / lap.steps
+    rest = steps % lap.steps
+    prove steps == done * lap.steps + rest
+    prove 0 <= done < laps and (rest != 0 or done != 0)
+    circuit_turns(rotations, lap.places, copies, laps, done, 0)
+    meets_rotation(ring, pattern, rotations, lap, done, rest, 0)
+  }
+}
+
+proof fn circuit_gives_copies(
+  ring: Ring,
+  cycle: Cycle,
+  rotations: Lamps,
+  lap: Lap,
+  copies: Lamps,
+  laps: Lamps,
+) {
+  require cycle.pattern <= ring.all_lit(),
+    is_rotation_count(ring, cycle.pattern, rotations),
+    is_lap(ring, cycle.pattern, cycle.pattern, lap)
+  require is_circuit(rotations, lap.places, copies, laps),
+    cycle.period == lap.steps * laps,
+    cycle.copies == copies
+  claim cycle.has_its_copies(ring)
+
+  pattern = cycle.pattern
+  symmetry.same_turns(ring, pattern, rotations, ring.lamps, 0)
+  prove ring.lamps % rotations == 0
+  prove ring.lamps % cycle.copies == 0 by { cases rotations }
+  prove every turn in 0..ring.lamps {
+    cycle.has(ring, ring.rotate(pattern, turn)) == (turn % cycle.copies == 0)
+  } by {
+    prove every steps in 0..cycle.period {
+      if after(ring, pattern, steps) == ring.rotate(pattern, turn) { turn % cycle.copies == 0 }
+    } by {
+      quotient_bound(steps, lap.steps, laps)
+      done = steps / lap.steps
+      rest = steps % lap.steps
+      prove steps == done * lap.steps + rest and 0 <= done < laps
+      meets_rotation(ring, pattern, rotations, lap, done, rest, turn)
+      circuit_turns(rotations, lap.places, copies, laps, done, turn)
+    }
+
+    prove every done in 0..laps {
+      if turn_after(done, lap.places, rotations) == turn % rotations {
+        cycle.has(ring, ring.rotate(pattern, turn))
+      }
+    } by {
+      meets_rotation(ring, pattern, rotations, lap, done, 0, turn)
+      prove 0 <= done * lap.steps < cycle.period
+    }
+  }
+}
+
+// A pattern meets one of its rotations only at the end of a lap, when the laps have turned it so
+// far.
+proof fn meets_rotation(
+  ring: Ring,
+  pattern: Pattern,
+  rotations: Lamps,
+  lap: Lap,
+  laps: Int,
+  rest: Int,
+  turn: Int,
+) {
+  require pattern <= ring.all_lit(),
+    is_rotation_count(ring, pattern, rotations),
+    is_lap(ring, pattern, pattern, lap)
+  require 0 <= laps <= max_lamps, 0 <= rest < lap.steps, 0 <= turn < ring.lamps
+  claim (after(ring, pattern, laps * lap.steps + rest) == ring.rotate(pattern, turn))
+    == (rest == 0 and turn_after(laps, lap.places, rotations) == turn % rotations)
+
+  laps_repeat(ring, pattern, lap, laps)
+  symmetry.steps_add(ring, pattern, laps * lap.steps, rest)
+  symmetry.rotation_keeps_fate(ring, pattern, laps * lap.places % ring.lamps, rest)
+  prove after(ring, pattern, laps * lap.steps + rest)
+    == turned(ring, after(ring, pattern, rest), laps * lap.places)
+  if rest == 0 {
+    symmetry.same_turns(ring, pattern, rotations, laps * lap.places, turn)
+  } else {
+    symmetry.rotations_meet(
+      ring,
+      after(ring, pattern, rest),
+      laps * lap.places % ring.lamps,
+      pattern,
+      turn,
+    )
+  }
+}
+
+proof fn laps_repeat(ring: Ring, pattern: Pattern, lap: Lap, laps: Int) {
+  require pattern <= ring.all_lit(), is_lap(ring, pattern, pattern, lap), laps >= 0
+  claim after(ring, pattern, laps * lap.steps) == turned(ring, pattern, laps * lap.places)
+
+  if laps > 0 {
+    laps_repeat(ring, pattern, lap, laps - 1)
+    symmetry.steps_add(ring, pattern, (laps - 1) * lap.steps, lap.steps)
+    symmetry.rotation_keeps_fate(ring, pattern, (laps - 1) * lap.places % ring.lamps, lap.steps)
+    symmetry.turns_add(ring, pattern, lap.places, (laps - 1) * lap.places)
+  } else {
+    prove ring.rotate(pattern, 0) == pattern
+  }
+}
+
+proof fn circuit_turns(
+  rotations: Lamps,
+  places: Places,
+  copies: Lamps,
+  laps: Lamps,
+  done: Int,
+  turn: Int,
+) {
+  require is_circuit(rotations, places, copies, laps), 0 <= done < laps, 0 <= turn < max_lamps
+  claim if done > 0 { turn_after(done, places, rotations) != 0 }
+  claim if turn_after(done, places, rotations) == turn % rotations { turn % copies == 0 }
+}
