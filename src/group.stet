@@ -1,7 +1,8 @@
 // What an atlas holds. A group is a cycle together with its rotated copies, which all have the same
 // period, count of starts and lead-ins.
 import ./cycle { Cycle }
-import ./ring { Pattern, Ring }
+import ./ring { Lamps, Pattern, Ring }
+import ./symmetry
 
 pub data Group {
   cycle: Cycle,      // the copy that has the group's smallest pattern, given by that pattern
@@ -11,6 +12,8 @@ pub data Group {
 
 // `starts` is how many reach any of the copies.
 pub fn Group.of(cycle: Cycle, starts: Int, lead_in: Int) -> Group {
+  claim result.starts() == starts and result.cycle == cycle and result.lead_in == lead_in
+
   if starts % cycle.copies != 0 { panic("rotated cycles have equally many starts") }
   Group { cycle, starts_each: starts / cycle.copies, lead_in }
 }
@@ -30,6 +33,33 @@ pub fn Group.single(self, ring: Ring, copy_number: Int) -> Group {
   // another one.
   pattern = ring.rotate(@cycle.pattern, copy_number)
   Group { ..self, cycle: Cycle { pattern, period: @cycle.period, copies: 1 } }
+}
+
+// Ungrouping loses no cycle and lists none twice: each rotation of the group's pattern is on just
+// one of the single cycles. They have the group's period, and equal shares of its starts.
+pub proof fn ungrouping_keeps_totals(ring: Ring, group: Group, number: Int, places: Int) {
+  require group.cycle.is_measured(ring), 0 <= number < group.cycle.copies, 0 <= places < ring.lamps
+  claim group.single(ring, number).cycle.has(ring, ring.rotate(group.cycle.pattern, places))
+    == (places % group.cycle.copies == number)
+  claim group.single(ring, number).cycle.has_shortest_period(ring)
+  claim group.single(ring, number).starts() * group.cycle.copies == group.starts()
+
+  (pattern, copies) = (group.cycle.pattern, group.cycle.copies)
+  prove copies <= ring.lamps
+  apart = symmetry.wrap(ring, places - number)
+  cycle.rotation_keeps_cycle(ring, group.cycle, number, ring.rotate(pattern, apart))
+  symmetry.rotations_add(ring, pattern, apart, number)
+  prove (apart % copies == 0) == (places % copies == number) by {
+    same_copy(ring.lamps, copies, number, places)
+  }
+}
+
+proof fn same_copy(lamps: Lamps, copies: Lamps, number: Int, places: Int) {
+  require lamps % copies == 0, 0 <= number < copies, 0 <= places < lamps
+  claim ((if places < number { places - number + lamps } else { places - number }) % copies == 0)
+      == (places % copies == number) by {
+    cases copies
+  }
 }
 
 // The patterns that have no predecessor.

@@ -150,3 +150,29 @@ proof fn circuit_turns(
   claim if done > 0 { turn_after(done, places, rotations) != 0 }
   claim if turn_after(done, places, rotations) == turn % rotations { turn % copies == 0 }
 }
+
+// A rotated cycle has the same period, and the same patterns, rotated.
+pub proof fn rotation_keeps_cycle(ring: Ring, cycle: Cycle, places: Int, pattern: Pattern) {
+  require cycle.has_shortest_period(ring), 0 <= places < ring.lamps, pattern <= ring.all_lit()
+
+  spec moved = Cycle {
+    pattern: ring.rotate(cycle.pattern, places),
+    period: cycle.period,
+    copies: 1,
+  }
+
+  claim moved.has_shortest_period(ring)
+  claim moved.has(ring, ring.rotate(pattern, places)) == cycle.has(ring, pattern)
+
+  prove ring.rotate(cycle.pattern, 0) == cycle.pattern and ring.rotate(pattern, 0) == pattern
+  prove every steps in 0..cycle.period + 1 {
+    (after(ring, moved.pattern, steps) == moved.pattern)
+        == (after(ring, cycle.pattern, steps) == cycle.pattern)
+      and (after(ring, moved.pattern, steps) == ring.rotate(pattern, places))
+        == (after(ring, cycle.pattern, steps) == pattern)
+  } by {
+    symmetry.rotation_keeps_fate(ring, cycle.pattern, places, steps)
+    symmetry.rotations_meet(ring, after(ring, cycle.pattern, steps), places, cycle.pattern, places)
+    symmetry.rotations_meet(ring, after(ring, cycle.pattern, steps), places, pattern, places)
+  }
+}
