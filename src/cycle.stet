@@ -17,12 +17,14 @@ pub data Cycle {
 // A pattern is first met after `steps` steps, rotated by `places`.
 pub data Lap { steps: Int, places: Int }
 
-// The pattern has to be on a cycle, or this never returns.
+// The pattern has to be on a cycle.
 pub fn Cycle.through(ring: Ring, pattern: Pattern) -> Cycle {
   require pattern <= ring.all_lit()
   claim result.pattern == pattern and result.is_measured(ring)
 
-  Cycle.after_lap(ring, pattern, lap_to(ring, pattern, pattern))
+  met = meeting(ring, pattern, pattern, ring.pattern_count())
+    else panic("the pattern is on a cycle")
+  Cycle.after_lap(ring, pattern, met.lap)
 }
 
 // Measures the cycle through a pattern whose lap is known.
@@ -80,10 +82,32 @@ fn is_circuit(rotations: Lamps, places: Places, copies: Lamps, laps: Lamps) -> B
 
 fn turn_after(laps: Size, places: Places, rotations: Lamps) -> Int { laps * places % rotations }
 
-// Given a start that reaches one of this cycle's copies, returns a rotation that reaches this one.
-pub fn Cycle.aim(self, ring: Ring, start: Pattern) -> Pattern {
-  lap = lap_to(ring, start, @pattern)
-  ring.rotate(start, (ring.lamps - lap.places) % ring.lamps)
+// Given a start that takes `lead_in` steps to reach one of this cycle's copies, returns a rotation
+// that reaches this one. Returns none if the start takes more steps or fewer, or ends elsewhere.
+pub fn Cycle.aim(self, ring: Ring, start: Pattern, lead_in: Size) -> Pattern? {
+  require start <= ring.all_lit(), @pattern <= ring.all_lit()
+  claim if @has_shortest_period(ring) and result is some(aimed) {
+    is_rotation(ring, aimed, start) and @is_reached(ring, aimed, lead_in)
+  }
+
+  var before = start, entry = start
+  for done in 0..lead_in {
+    invariant entry == after(ring, start, done) and before == after(ring, start, done - 1)
+
+    (before, entry) = (entry, ring.step(entry))
+  }
+
+  // The entry is on a cycle if this one comes to a rotation of it. And the pattern before isn't, if
+  // this one comes there from another.
+  back = try meeting(ring, @pattern, entry, @period)
+  if lead_in > 0 and back.previous == ring.rotate(before, back.lap.places) { return none }
+
+  onward = try meeting(ring, before, @pattern, @period)
+  proof if @has_shortest_period(ring) {
+    aim_is_right(ring, self, start, lead_in, back.lap, onward.lap)
+  }
+
+  ring.rotate(start, (ring.lamps - onward.lap.places) % ring.lamps)
 }
 
 // Visits the name of each necklace on the cycle through this name, ending with that one.
@@ -97,10 +121,15 @@ pub inline fn each_on_lap(ring: Ring, name: Pattern, visit: fn(Pattern)) {
   }
 }
 
-// Takes one step or more from `start`, until it meets a rotation of `target`.
-simd fn lap_to(ring: Ring, start: Pattern, target: Pattern) -> Lap {
+// The end of a lap, and the pattern that was a step before it.
+data Meeting { lap: Lap, previous: Pattern }
+
+// Takes one step or more from `start`, until it meets a rotation of `target` or has taken `limit`.
+simd fn meeting(ring: Ring, start: Pattern, target: Pattern, limit: Int) -> Meeting? {
   require target <= ring.all_lit()
-  claim is_lap(ring, start, target, result)
+  claim if result is some(met) {
+    is_lap(ring, start, target, met.lap) and met.previous == after(ring, start, met.lap.steps - 1)
+  }
 
   // The spare lanes repeat the first, so they're never the first to match.
   var rotations = [target; max_lamps]
@@ -108,14 +137,19 @@ simd fn lap_to(ring: Ring, start: Pattern, target: Pattern) -> Lap {
 
   prove ring.rotate(target, 0) == target
   var now = start, steps = 0
-  loop {
+  while steps < limit {
     invariant steps >= 0 and now == after(ring, start, steps)
 
+    previous = now
     now = ring.step(now)
     steps += 1
     matches = masks.bitmask_x32(k => rotations[k] == now)
-    if matches != 0 { return Lap { steps, places: masks.first_set_bit(matches) } }
+    if matches != 0 {
+      return Meeting { lap: Lap { steps, places: masks.first_set_bit(matches) }, previous }
+    }
   }
+
+  none
 }
 
 pub spec fn Cycle.is_measured(self, ring: Ring) -> Bool {
@@ -135,6 +169,12 @@ pub spec fn Cycle.has_its_copies(self, ring: Ring) -> Bool {
   @copies >= 1 and ring.lamps % @copies == 0 and every places in 0..ring.lamps {
     @has(ring, ring.rotate(@pattern, places)) == (places % @copies == 0)
   }
+}
+
+// The start is on the cycle after the lead-in, and no sooner.
+pub spec fn Cycle.is_reached(self, ring: Ring, start: Pattern, lead_in: Int) -> Bool {
+  @has(ring, after(ring, start, lead_in))
+    and every steps in 0..lead_in { not @has(ring, after(ring, start, steps)) }
 }
 
 pub spec fn Cycle.has(self, ring: Ring, pattern: Pattern) -> Bool {

@@ -25,8 +25,25 @@ test "a start can be aimed at any copy of its cycle" (rule: u8, lamps: SmallRing
   fates = plain.fates(rule, lamps)
   for start, fate in fates {
     for on_copy in plain.rotations(lamps, fate.cycle) {
-      aimed = Cycle.through(ring, u32(on_copy)).aim(ring, u32(start))
+      aimed = Cycle.through(ring, u32(on_copy)).aim(ring, u32(start), fate.lead_in)
+        else panic("it takes that long")
       expect fates[aimed] == plain.Fate { ..fate, cycle: fates[on_copy].cycle }
     }
+  }
+}
+
+test "a start isn't aimed with another lead-in, or at another group" (rule: u8, lamps: SmallRing) {
+  ring = Ring { rule, lamps }
+  fates = plain.fates(rule, lamps)
+  for start, fate in fates {
+    cycle = Cycle.through(ring, u32(fate.cycle))
+    for lead_in in [fate.lead_in - 1, fate.lead_in + 1, fate.lead_in + fate.period] {
+      if lead_in >= 0 { expect cycle.aim(ring, u32(start), lead_in) is none }
+    }
+
+    other = fates[(start + 1) % fates.size].cycle
+    is_a_copy = plain.rotations(lamps, other).any(rotated => fates[rotated].cycle == fate.cycle)
+    expect (Cycle.through(ring, u32(other)).aim(ring, u32(start), fate.lead_in) is not none)
+      == is_a_copy
   }
 }

@@ -46,7 +46,10 @@ pub fn write(ring: Ring, listing: Listing, add: fn([u8]) fails io.Error) {
 
 // Rotates a group's slowest start so that it reaches this row's cycle.
 fn aimed(ring: Ring, row: Group, slowest: Pattern) -> Pattern? {
-  if row.lead_in == 0 { none } else { row.cycle.aim(ring, slowest) }
+  if row.lead_in == 0 { return none }
+  start = row.cycle.aim(ring, slowest, row.lead_in)
+    else panic("a slowest start takes the longest lead-in")
+  start
 }
 
 fn summary(ring: Ring, totals: Totals, unreachable: Unreachable, slowest: Pattern?) -> Text {

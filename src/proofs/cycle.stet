@@ -176,3 +176,116 @@ pub proof fn rotation_keeps_cycle(ring: Ring, cycle: Cycle, places: Int, pattern
     symmetry.rotations_meet(ring, after(ring, cycle.pattern, steps), places, pattern, places)
   }
 }
+
+// What `aim` has seen shows that the start, turned back as far as it ends up turned, takes the
+// lead-in.
+proof fn aim_is_right(
+  ring: Ring,
+  cycle: Cycle,
+  start: Pattern,
+  lead_in: Int,
+  back: Lap,
+  onward: Lap,
+) {
+  spec before = after(ring, start, lead_in - 1)
+  spec entry = after(ring, start, lead_in)
+  spec places = (ring.lamps - onward.places) % ring.lamps
+
+  require cycle.has_shortest_period(ring), start <= ring.all_lit(), lead_in >= 0
+  require is_lap(ring, cycle.pattern, entry, back), is_lap(ring, before, cycle.pattern, onward)
+  require lead_in == 0
+    or after(ring, cycle.pattern, back.steps - 1) != ring.rotate(before, back.places)
+
+  claim cycle.is_reached(ring, ring.rotate(start, places), lead_in)
+
+  period = cycle.period
+  aimed = ring.rotate(start, places)
+  prove places == symmetry.wrap(ring, -onward.places)
+
+  // The entry comes back, and leads to the cycle.
+  keeps_returning(ring, cycle.pattern, period, back.steps)
+  returns_rotated(ring, entry, period, back.places)
+  returns_rotated(ring, entry, period, places)
+  distance = if lead_in == 0 { onward.steps } else { onward.steps - 1 }
+  symmetry.steps_add(ring, before, 1, distance)
+  prove after(ring, entry, distance) == ring.rotate(cycle.pattern, onward.places)
+  symmetry.rotation_keeps_fate(ring, entry, places, distance)
+  symmetry.rotations_add(ring, cycle.pattern, onward.places, places)
+  prove ring.rotate(cycle.pattern, 0) == cycle.pattern
+  is_on_cycle(ring, cycle, ring.rotate(entry, places), distance)
+  symmetry.rotation_keeps_fate(ring, start, places, lead_in)
+
+  // The pattern before doesn't come back, so nor does any earlier one.
+  if lead_in > 0 {
+    keeps_returning(ring, cycle.pattern, period, back.steps - 1)
+    symmetry.rotation_keeps_fate(ring, before, back.places, 1)
+    returns_by_one_way(
+      ring,
+      after(ring, cycle.pattern, back.steps - 1),
+      ring.rotate(before, back.places),
+      period,
+    )
+    returns_rotated(ring, before, period, back.places)
+    returns_rotated(ring, before, period, places)
+    symmetry.rotation_keeps_fate(ring, start, places, lead_in - 1)
+    prove not comes_back(ring, after(ring, aimed, lead_in - 1), period)
+    prove every steps in 0..lead_in { not cycle.has(ring, after(ring, aimed, steps)) } by {
+      prove every on in 0..period { comes_back(ring, after(ring, cycle.pattern, on), period) } by {
+        keeps_returning(ring, cycle.pattern, period, on)
+      }
+
+      keeps_returning(ring, after(ring, aimed, steps), period, lead_in - 1 - steps)
+      symmetry.steps_add(ring, aimed, steps, lead_in - 1 - steps)
+    }
+  }
+}
+
+spec fn comes_back(ring: Ring, pattern: Pattern, period: Int) -> Bool {
+  after(ring, pattern, period) == pattern
+}
+
+proof fn keeps_returning(ring: Ring, pattern: Pattern, period: Int, steps: Int) {
+  require period >= 0, steps >= 0
+  claim if comes_back(ring, pattern, period) {
+    comes_back(ring, after(ring, pattern, steps), period)
+  }
+
+  symmetry.steps_add(ring, pattern, steps, period)
+  symmetry.steps_add(ring, pattern, period, steps)
+}
+
+proof fn returns_rotated(ring: Ring, pattern: Pattern, period: Int, places: Int) {
+  require pattern <= ring.all_lit(), 0 <= places < ring.lamps
+  claim comes_back(ring, ring.rotate(pattern, places), period) == comes_back(ring, pattern, period)
+
+  symmetry.rotation_keeps_fate(ring, pattern, places, period)
+  symmetry.rotations_meet(ring, after(ring, pattern, period), places, pattern, places)
+  prove ring.rotate(pattern, 0) == pattern
+}
+
+// Of the patterns that step to the same one, at most one is on a cycle.
+proof fn returns_by_one_way(ring: Ring, a: Pattern, b: Pattern, period: Int) {
+  require period >= 1, after(ring, a, 1) == after(ring, b, 1)
+  claim if comes_back(ring, a, period) and comes_back(ring, b, period) { a == b }
+
+  symmetry.steps_add(ring, a, 1, period - 1)
+  symmetry.steps_add(ring, b, 1, period - 1)
+}
+
+// A pattern that comes back, and leads to a cycle, is on it.
+proof fn is_on_cycle(ring: Ring, cycle: Cycle, pattern: Pattern, steps: Int) {
+  require cycle.period >= 1, comes_back(ring, pattern, cycle.period)
+  require steps >= 0, after(ring, pattern, steps) == cycle.pattern
+  claim cycle.has(ring, pattern)
+  decreases steps
+
+  if steps > cycle.period {
+    symmetry.steps_add(ring, pattern, cycle.period, steps - cycle.period)
+    is_on_cycle(ring, cycle, pattern, steps - cycle.period)
+  } else if steps > 0 {
+    symmetry.steps_add(ring, pattern, steps, cycle.period - steps)
+    prove after(ring, cycle.pattern, cycle.period - steps) == pattern
+  } else {
+    prove after(ring, cycle.pattern, 0) == pattern
+  }
+}
