@@ -6,10 +6,15 @@ import ./batch { Batch }
 import ./group { Unreachable }
 import ./names { Names }
 import ./predecessors { Counter }
-import ./ring { Pattern, Ring }
+import ./ring { Pattern, Ring, has_no_predecessor }
 import ./vector { Mask }
 
-pub data Census { ring: Ring, names: Names, ancestry: Ancestry }
+pub type Census {
+  pub readonly ring: Ring,
+  pub readonly names: Names,
+  pub readonly ancestry: Ancestry,
+}
+  claim @ancestry.ring == @ring
 
 // Kinds of necklace, by how many predecessors each of their patterns has.
 pub table Kind | has_none: Bool | has_one: Bool | has_more: Bool {
@@ -19,6 +24,8 @@ pub table Kind | has_none: Bool | has_one: Bool | has_more: Bool {
 }
 
 pub fn Census.new(ring: Ring) -> Census {
+  claim result.ring == ring
+
   Census { ring, names: Names.new(ring), ancestry: Ancestry.new(ring) }
 }
 
@@ -64,9 +71,13 @@ pub simd fn Census.counted_in(self, part: Size, counter: Counter) -> (Batch, Bat
 }
 
 pub fn Census.unreachable(self) -> Unreachable {
+  claim if result.smallest is some(pattern) { has_no_predecessor(@ring, pattern) }
+
   counts = parallel.filled_by(@names.part_count(), part => @unreachable_in(part))
   first = counts.find_where(count => count > 0) else return Unreachable { count: 0, smallest: none }
-  Unreachable { count: counts.sum(), smallest: @names_in(first, :unreachable).items().min() }
+  smallest = @names_in(first, :unreachable).items().min() else panic("the part has some")
+  if not @ancestry.is_unreachable(smallest) { panic("an unreachable pattern has no predecessor") }
+  Unreachable { count: counts.sum(), smallest }
 }
 
 simd fn Census.select(self, part: Size, kind: Kind, choose: fn(Marks) -> Mask) -> Batch {

@@ -102,3 +102,7 @@ pub spec fn is_lit_next(ring: Ring, pattern: Pattern, lamp: Int) -> Bool {
 pub spec fn is_lit(pattern: Pattern, lamp: Int) -> Bool {
   0 <= lamp < max_lamps and (pattern >> lamp) & 1 == 1
 }
+
+pub spec fn has_no_predecessor(ring: Ring, pattern: Pattern) -> Bool {
+  every start: Pattern { start > ring.all_lit() or ring.step(start) != pattern }
+}

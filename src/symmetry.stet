@@ -1,5 +1,5 @@
 // Proofs that a rule can't tell how the ring is turned. None of this runs.
-import ./ring { Pattern, Ring, is_lit, is_lit_next, max_lamps }
+import ./ring { Pattern, Ring, has_no_predecessor, is_lit, is_lit_next, max_lamps }
 
 // Where a start is after some steps.
 pub spec fn after(ring: Ring, start: Pattern, steps: Int) -> Pattern {
@@ -44,6 +44,21 @@ pub proof fn rotation_keeps_fate(ring: Ring, start: Pattern, places: Int, steps:
   if steps > 0 {
     rotation_keeps_fate(ring, start, places, steps - 1)
     rotation_keeps_step(ring, after(ring, start, steps - 1), places)
+  }
+}
+
+pub proof fn rotation_keeps_predecessors(ring: Ring, pattern: Pattern, places: Int) {
+  require pattern <= ring.all_lit(), 0 <= places < ring.lamps
+  claim if has_no_predecessor(ring, ring.rotate(pattern, places)) {
+    has_no_predecessor(ring, pattern)
+  }
+
+  prove every start: Pattern {
+    if start <= ring.all_lit() {
+      ring.step(ring.rotate(start, places)) == ring.rotate(ring.step(start), places)
+    }
+  } by {
+    rotation_keeps_step(ring, start, places)
   }
 }
 
