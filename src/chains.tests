@@ -1,4 +1,5 @@
 import ./plain
+import ./ring { Ring }
 
 type SmallRing = Int where 3 <= it <= 9
 
@@ -8,7 +9,7 @@ test "it finds the plain version's groups that have a station" (
   run: SmallRing,
 ) {
   set_time_limit(120s)
-  ring = ring.Ring { rule, lamps }
+  ring = Ring { rule, lamps }
   stations = Stations.new(ring, min(run, lamps), plain.unreachable(rule, lamps).size > 0)
   expected = plain.groups(lamps, plain.fates(rule, lamps))
     .filter(group => group.ending.lead_in > 0 or group.ending.cycle < stations.waypoint_limit)

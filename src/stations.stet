@@ -15,12 +15,13 @@ pub const min_lamps = 3
 const max_word = 4
 
 pub type Stations {
-  ring: Ring,
+  pub readonly ring: Ring,
   pub readonly waypoint_limit: Pattern,  // Names are waypoints just if they're below this.
   pub readonly has_junctions: Bool,
   waypoint_run: DarkRun,
   screen: Screen?,
 } where ring.lamps >= min_lamps
+  claim @waypoint_run.ring == @ring and @waypoint_limit == 1 << (@ring.lamps - @waypoint_run.length)
 
 // Two words that no junction has, of three lamps or four. Most patterns have one of them, and
 // needn't be looked up. Each of their lamps is spread over a whole u32.
@@ -28,6 +29,7 @@ data Screen { words: [[u32; max_word]; 2], ignores_last: u32 }
 
 pub fn Stations.new(ring: Ring, waypoint_run: Run, has_junctions: Bool) -> Stations {
   require waypoint_run <= ring.lamps
+  claim result.ring == ring
 
   Stations {
     ring,
@@ -39,8 +41,16 @@ pub fn Stations.new(ring: Ring, waypoint_run: Run, has_junctions: Bool) -> Stati
 }
 
 pub inline fn Stations.waypoints(self, patterns: Vector) -> Mask {
+  claim every k in 0..lanes {
+    if is_waypoint(@ring, @waypoint_limit, patterns[k]) { has_bit32(result, k) }
+  }
+
   runs = @waypoint_run.starts(patterns)
   vector.lanes_where(k => runs[k] != 0)
+}
+
+pub spec fn is_waypoint(ring: Ring, limit: Pattern, pattern: Pattern) -> Bool {
+  pattern <= ring.all_lit() and any places in 0..ring.lamps { ring.rotate(pattern, places) < limit }
 }
 
 // Returns the lanes that may hold junctions.

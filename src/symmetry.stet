@@ -170,7 +170,7 @@ proof fn rotation_keeps_rule(ring: Ring, pattern: Pattern, places: Int, lamp: In
   rotation_moves_lamp(ring, pattern, places, wrap(ring, lamp - 1))
 }
 
-proof fn rotation_moves_lamp(ring: Ring, pattern: Pattern, places: Int, lamp: Int) {
+pub proof fn rotation_moves_lamp(ring: Ring, pattern: Pattern, places: Int, lamp: Int) {
   require pattern <= ring.all_lit(), 0 <= places < ring.lamps, 0 <= lamp < ring.lamps
   claim is_lit(ring.rotate(pattern, places), lamp)
     == is_lit(pattern, wrap(ring, lamp - places)) by bits
