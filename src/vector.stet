@@ -29,6 +29,7 @@ pub inline fn gathered(items: [u32], places: Vector) -> Vector {
 // Returns the first `count` lanes, or all of them if there are fewer.
 pub inline fn first_lanes(count: Int) -> Mask {
   require count > 0
+  claim every k in 0..lanes { has_bit32(result, k) == (k < count) } by bits
 
   u32.max_value() >> (lanes - min(count, lanes))
 }
@@ -37,12 +38,28 @@ pub inline fn lanes_where(is_wanted: fn(masks.Lane32) -> Bool) -> Mask {
   masks.bitmask_x32(is_wanted)
 }
 
+pub inline fn without(mask: Mask, lane: masks.Lane32) -> Mask {
+  claim every k in 0..lanes { has_bit32(result, k) == (has_bit32(mask, k) and k != lane) } by bits
+
+  mask & ~(u32(1) << lane)
+}
+
+// Removes the first lane from the mask, and returns it.
+pub inline fn take_first(edit mask: Mask) -> masks.Lane32 {
+  require mask != 0
+  claim has_bit32(old mask, result) by bits
+  claim every k in 0..lanes {
+    has_bit32(mask, k) == (has_bit32(old mask, k) and k != result)
+  } by bits
+
+  first = mask.trailing_zeros()
+  mask &= mask - 1
+  first
+}
+
 pub inline fn each_lane<E>(mask: Mask, visit: fn(masks.Lane32) fails E) {
   var rest = mask
-  while rest != 0 {
-    visit(rest.trailing_zeros())
-    rest &= rest - 1
-  }
+  while rest != 0 { visit(take_first(edit rest)) }
 }
 
 pub inline fn stepped(ring: Ring, patterns: Vector, steps: Size) -> Vector {
