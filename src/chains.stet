@@ -5,68 +5,62 @@
 // into pieces for threads to share. A cycle that has no station is left to src/strays.stet.
 import parallel
 import ./census { Census }
-import ./cycle { Cycle, Lap }
+import ./cycle { Cycle }
 import ./fates { Fates }
 import ./group { Group }
 import ./legs { Legs }
-import ./name_set { NameSet, Numbered }
+import ./name_set { Id, NameSet, Numbered }
 import ./ring { Pattern }
 import ./stations { Stations }
 
 pub data Found { group: Group, slowest: Pattern }
 
 // What the stations of one group add up to.
-data Basin {
-  starts: Int = 0,
-  lap_steps: Int = 0,
-  lap_places: Int = 0,
-  lead_in: u32 = 0,
-  slowest: Pattern = 0,
-}
+data Basin { starts: Int = 0, lead_in: u32 = 0, slowest: Pattern = 0 }
 
 // Returns the groups that have a station, in the order of their smallest patterns.
 pub fn groups(census: Census, stations: Stations) -> List<Found> {
+  claim every each in result { each.group.cycle.is_measured(stations.ring) }
+
   ring = census.ring
   (numbered, names) = Numbered.of(mark(census, stations))
-  Legs { links, steps, places } = take Legs.follow(census, stations, numbered, names)
-  fates = Fates.of(links, id => steps[id])
+  legs = Legs.follow(census, stations, numbered, names)
+  fates = Fates.of(legs.links, id => legs.steps[id])
 
   var basins = List.filled(fates.firsts.size, Basin {}), symmetric = census.names.symmetric[..]
-  for id, name in names {
+  for id, name in legs.names {
     edit basin = basins[fates.cycles[id]]
 
     // Only a junction can be more symmetric than its predecessor, so a leg's necklaces are alike.
     while symmetric[0] < name { symmetric = symmetric[1..] }
-    basin.starts += Int(steps[id])
+    basin.starts += Int(legs.steps[id])
       * if symmetric[0] == name { ring.rotation_count(name) } else { ring.lamps }
-    if fates.lead_in(id) == 0 {
-      basin.lap_steps += steps[id]
-      basin.lap_places += places[id]
-    } else if fates.lead_in(id) > basin.lead_in {
+    if fates.lead_in(id) > basin.lead_in {
       (basin.lead_in, basin.slowest) = (fates.lead_in(id), name)
     }
   }
 
   var found = parallel.filled_by(basins.size, number => {
-    var smallest = names[fates.firsts[number]]
-    if smallest >= stations.waypoint_limit {
-      cycle.each_on_lap(ring, copy smallest, name => { smallest = min(smallest, name) })
-    }
-
     basin = basins[number]
-    lap = Lap { steps: basin.lap_steps, places: basin.lap_places % ring.lamps }
-    group = Group.of(
-      Cycle.of_lap(smallest, ring.rotation_count(smallest), lap),
-      basin.starts,
-      basin.lead_in,
-    )
-    Found { group, slowest: if basin.lead_in == 0 { smallest } else { basin.slowest } }
+    group =
+      Group.of(cycle_through(legs, stations, fates.firsts[number]), basin.starts, basin.lead_in)
+    Found { group, slowest: if basin.lead_in == 0 { group.cycle.pattern } else { basin.slowest } }
   })
 
   // Those that have a waypoint are in order already, and come before the others.
-  in_order = fates.firsts.partition_point(id => names[id] < stations.waypoint_limit)
+  in_order = fates.firsts.partition_point(id => legs.names[id] < stations.waypoint_limit)
   found[in_order..].sort_by(each => each.group.cycle.pattern)
   found
+}
+
+// Measures a cycle from its smallest pattern, given its smallest station.
+fn cycle_through(legs: Legs, stations: Stations, first: Id) -> Cycle {
+  claim result.is_measured(legs.ring)
+
+  var smallest = legs.names[first]
+  if smallest < stations.waypoint_limit { return legs.cycle_through(first) }
+  cycle.each_on_lap(legs.ring, copy smallest, name => { smallest = min(smallest, name) })
+  Cycle.through(legs.ring, smallest)
 }
 
 fn mark(census: Census, stations: Stations) -> NameSet {

@@ -121,6 +121,37 @@ pub inline fn each_on_lap(ring: Ring, name: Pattern, visit: fn(Pattern)) {
   }
 }
 
+// A pattern's rotations, to be compared with another all at once.
+pub type Rotations {
+  pub readonly ring: Ring,
+  pub readonly of: Pattern,
+  lanes: [Pattern; max_lamps],
+}
+  claim every k in 0..max_lamps {
+    @lanes[k] == @ring.rotate(@of, if k < @ring.lamps { k } else { 0 })
+  }
+
+pub inline fn Rotations.new(ring: Ring, of: Pattern) -> Rotations {
+  claim result.ring == ring and result.of == of
+
+  // The spare lanes repeat the first, so they're never the first to match.
+  var lanes = [ring.rotate(of, 0); max_lamps]
+  for places in 0..ring.lamps { lanes[places] = ring.rotate(of, places) }
+  Rotations { ring, of, lanes }
+}
+
+// Returns the fewest places that give this pattern.
+pub inline fn Rotations.find(self, pattern: Pattern) -> Int? {
+  claim if result is some(places) {
+    0 <= places < @ring.lamps and pattern == @ring.rotate(@of, places)
+  } else {
+    not is_rotation(@ring, pattern, @of)
+  }
+
+  matches = masks.bitmask_x32(k => @lanes[k] == pattern)
+  if matches == 0 { none } else { masks.first_set_bit(matches) }
+}
+
 // The end of a lap, and the pattern that was a step before it.
 data Meeting { lap: Lap, previous: Pattern }
 
@@ -131,11 +162,7 @@ simd fn meeting(ring: Ring, start: Pattern, target: Pattern, limit: Int) -> Meet
     is_lap(ring, start, target, met.lap) and met.previous == after(ring, start, met.lap.steps - 1)
   }
 
-  // The spare lanes repeat the first, so they're never the first to match.
-  var rotations = [target; max_lamps]
-  for places in 0..ring.lamps { rotations[places] = ring.rotate(target, places) }
-
-  prove ring.rotate(target, 0) == target
+  rotations = Rotations.new(ring, target)
   var now = start, steps = 0
   while steps < limit {
     invariant steps >= 0 and now == after(ring, start, steps)
@@ -143,9 +170,8 @@ simd fn meeting(ring: Ring, start: Pattern, target: Pattern, limit: Int) -> Meet
     previous = now
     now = ring.step(now)
     steps += 1
-    matches = masks.bitmask_x32(k => rotations[k] == now)
-    if matches != 0 {
-      return Meeting { lap: Lap { steps, places: masks.first_set_bit(matches) }, previous }
+    if rotations.find(now) is some(places) {
+      return Meeting { lap: Lap { steps, places }, previous }
     }
   }
 

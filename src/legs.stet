@@ -1,7 +1,10 @@
 // Walks the chains from each station up to the next, many at a time.
+part proofs/legs
+
 import parallel
 import ./batch { Batch }
 import ./census { Census }
+import ./cycle { Cycle, Lap, Rotations }
 import ./drift { drifted }
 import ./name_set { Id, Numbered }
 import ./ring { Pattern, Ring }
@@ -12,36 +15,141 @@ import ./vector { Mask, Vector, lanes }
 const legs_in_part = 1 << 12
 
 // The chain from each station up to the next, which it meets rotated by some places.
-pub data Legs { links: List<Id>, steps: List<u32>, places: List<u8> }
+pub type Legs {
+  pub readonly ring: Ring,
+  waypoint_limit: Pattern,
+  pub readonly names: List<Pattern>,
+  pub readonly links: List<Id>,
+  pub readonly steps: List<u32>,
+  places: List<u8>,
+}
+  claim @links.size == @names.size and @steps.size == @names.size and @places.size == @names.size
+  claim every id, name in @names {
+    is_leg(@ring, @waypoint_limit, @names, name, @links[id], @steps[id], @places[id])
+  }
 
+// `names` are the stations, in the order of their ids.
 pub fn Legs.follow(
   census: Census,
   stations: Stations,
   take numbered: Numbered,
-  names: [Pattern],
+  take names: List<Pattern>,
 ) -> Legs {
+  claim result.ring == stations.ring
+
   count = names.size
   var links = List.filled(count, Id(0))
   var steps = List.filled(count, u32(0))
   var places = List.filled(count, u8(0))
   parallel.each_index(count.ceil_div(legs_in_part), part => {
-    edit some_steps = steps.chunk_up_to(part, legs_in_part)
-    arrivals =
-      Batch.of(walk(census, stations, names.chunk_up_to(part, legs_in_part), edit some_steps))
-    var next = copy arrivals
-    next.replace_with_names(census.ring)
-
-    // Each step of the walk drifted by a place.
-    turned = next.places_to(census.ring, arrivals)
-    for at, edit net in places.chunk_up_to(part, legs_in_part) {
-      net = u8((Int(turned.items()[at]) - some_steps[at]).floor_mod(census.ring.lamps))
+    invariant links.size == count and steps.size == count and places.size == count
+    invariant every id in 0..min(part * legs_in_part, count) {
+      is_leg(
+        stations.ring,
+        stations.waypoint_limit,
+        names,
+        names[id],
+        links[id],
+        steps[id],
+        places[id],
+      )
     }
 
-    numbered.replace_with_ids(edit next)
-    links.chunk_up_to(part, legs_in_part).copy_from(next.items())
+    starts = names.chunk_up_to(part, legs_in_part)
+    edit some_steps = steps.chunk_up_to(part, legs_in_part)
+    arrivals = walk(census, stations, starts, edit some_steps)
+    edit some_links = links.chunk_up_to(part, legs_in_part)
+    edit some_places = places.chunk_up_to(part, legs_in_part)
+    link(stations, numbered, names, starts, some_steps, arrivals, edit some_links, edit some_places)
   })
 
-  Legs { links, steps, places }
+  Legs { ring: stations.ring, waypoint_limit: stations.waypoint_limit, names, links, steps, places }
+}
+
+// Measures the cycle through a waypoint, a leg at a time. The waypoint has to be on a cycle.
+pub simd fn Legs.cycle_through(self, waypoint: Id) -> Cycle {
+  claim result.pattern == @names[waypoint] and result.is_measured(@ring)
+
+  (ring, name) = (@ring, @names[waypoint])
+  if name >= @waypoint_limit or name > ring.all_lit() { panic("the station is a waypoint") }
+  rotations = Rotations.new(ring, name)
+  var id = waypoint, steps = 0, places = 0
+  proof lap_begins(ring, name)
+  for _ in @names {
+    invariant id < @names.size and is_on_lap(ring, name, steps, places, @names[id])
+
+    proof lap_goes_on(
+      ring,
+      @waypoint_limit,
+      @names,
+      name,
+      steps,
+      places,
+      @names[id],
+      @links[id],
+      @steps[id],
+      @places[id],
+    )
+    (id, steps, places) = (@links[id], steps + @steps[id], places + @places[id])
+    if rotations.find(@names[id]) is some(turn) {
+      lap = Lap { steps, places: (turn + places) % ring.lamps }
+      proof symmetry.turns_add(ring, name, turn, places)
+      return Cycle.after_lap(ring, name, lap)
+    }
+  }
+
+  panic("the waypoint is on a cycle")
+}
+
+// Finds the station that each walk arrived at, and how it's rotated. The vector code that names and
+// numbers them isn't proved, so each answer is checked.
+fn link(
+  stations: Stations,
+  numbered: Numbered,
+  names: [Pattern],
+  starts: [Pattern],
+  steps: [u32],
+  arrivals: [Pattern],
+  edit links: [Id],
+  edit places: [u8],
+) {
+  require steps.size == starts.size,
+    arrivals.size == starts.size,
+    links.size == starts.size,
+    places.size == starts.size
+  proved require every at, start in starts { is_walked(stations, start, steps[at], arrivals[at]) }
+  claim every at, start in starts {
+    is_leg(stations.ring, stations.waypoint_limit, names, start, links[at], steps[at], places[at])
+  }
+
+  ring = stations.ring
+  var next = Batch.of(arrivals)
+  next.replace_with_names(ring)
+  turns = next.places_to(ring, Batch.of(arrivals))
+  numbered.replace_with_ids(edit next)
+  for at, id in next.items() { links[at] = id }
+  for at, arrival in arrivals {
+    invariant every done in 0..at {
+      is_leg(
+        ring,
+        stations.waypoint_limit,
+        names,
+        starts[done],
+        links[done],
+        steps[done],
+        places[done],
+      )
+    }
+
+    (name, turn) = (names[links[at]], Int(turns.items()[at]))
+    if steps[at] == 0 or name > ring.all_lit() or ring.rotate(name, turn) != arrival {
+      panic("a leg ends at the station that it's linked to")
+    }
+
+    // Each step of the walk drifted by a place.
+    places[at] = u8((turn - steps[at]).floor_mod(ring.lamps))
+    proof walk_is_leg(stations, names, starts[at], links[at], steps[at], turn, places[at])
+  }
 }
 
 // Drifts from each of these stations to the next. Returns the patterns that it arrives at, and
@@ -144,67 +252,27 @@ simd fn walk(
   arrivals
 }
 
-// The start has drifted to this pattern in so many steps, and passed no waypoint in between.
-spec fn is_walked(stations: Stations, start: Pattern, steps: Int, pattern: Pattern) -> Bool {
+// After so many steps the start is at the linked station, rotated, and has passed no waypoint.
+spec fn is_leg(
+  ring: Ring,
+  limit: Pattern,
+  names: [Pattern],
+  start: Pattern,
+  link: Id,
+  steps: Int,
+  places: Int,
+) -> Bool {
   opaque
-  if start > stations.ring.all_lit() { return true }
-  steps >= 0
-    and pattern == drifted(stations.ring, start, steps)
-    and passes_no_waypoint(stations.ring, stations.waypoint_limit, start, steps)
-}
-
-// The same, and it isn't at one now, unless it has only just set out.
-spec fn is_walking(stations: Stations, start: Pattern, steps: Int, pattern: Pattern) -> Bool {
-  opaque
-  if start > stations.ring.all_lit() { return true }
-  steps >= 0
-    and pattern == drifted(stations.ring, start, steps)
-    and passes_no_waypoint(stations.ring, stations.waypoint_limit, start, steps + 1)
+  link < names.size
+    and names[link] <= ring.all_lit()
+    and steps >= 1
+    and 0 <= places < ring.lamps
+    and if start <= ring.all_lit() {
+      after(ring, start, steps) == ring.rotate(names[link], places)
+        and passes_no_waypoint(ring, limit, start, steps)
+    }
 }
 
 spec fn passes_no_waypoint(ring: Ring, limit: Pattern, start: Pattern, steps: Int) -> Bool {
   every done in 1..steps { not is_waypoint(ring, limit, after(ring, start, done)) }
-}
-
-proof fn sets_out(stations: Stations, start: Pattern) {
-  claim is_walked(stations, start, 0, start) and is_walking(stations, start, 0, start)
-
-  prove if start <= stations.ring.all_lit() { stations.ring.rotate(start, 0) == start }
-}
-
-proof fn walks_on(stations: Stations, start: Pattern, steps: Int, before: Pattern, now: Pattern) {
-  spec ring = stations.ring
-
-  require is_walking(stations, start, steps, before),
-    now == drifted(ring, before & ring.all_lit(), 1)
-
-  claim is_walked(stations, start, steps + 1, now)
-  claim is_waypoint(ring, stations.waypoint_limit, now)
-    or is_walking(stations, start, steps + 1, now)
-
-  if start <= ring.all_lit() {
-    prove before & ring.all_lit() == before
-    symmetry.rotation_keeps_fate(ring, after(ring, start, steps), steps % ring.lamps, 1)
-    symmetry.turns_add(ring, after(ring, start, steps + 1), steps, 1)
-    prove now == drifted(ring, start, steps + 1)
-    stays_waypoint(
-      ring,
-      stations.waypoint_limit,
-      after(ring, start, steps + 1),
-      (steps + 1) % ring.lamps,
-    )
-  }
-}
-
-proof fn stays_waypoint(ring: Ring, limit: Pattern, pattern: Pattern, places: Int) {
-  require pattern <= ring.all_lit(), 0 <= places < ring.lamps
-  claim if is_waypoint(ring, limit, pattern) {
-    is_waypoint(ring, limit, ring.rotate(pattern, places))
-  }
-
-  prove every turn in 0..ring.lamps {
-    if ring.rotate(pattern, turn) < limit { is_waypoint(ring, limit, ring.rotate(pattern, places)) }
-  } by {
-    symmetry.rotations_add(ring, pattern, places, symmetry.wrap(ring, turn - places))
-  }
 }
