@@ -7,9 +7,10 @@ import parallel
 import ./census { Census }
 import ./chains { Found }
 import ./core { Core }
+import ./cycle { Cycle }
 import ./group { Group, Unreachable }
 import ./leap { choose_leap }
-import ./ring { Pattern, Ring }
+import ./ring { Pattern, Ring, has_no_predecessor }
 import ./rounds
 import ./slowest
 import ./stations { Stations, min_lamps }
@@ -20,24 +21,35 @@ const waypoint_run = 12
 
 const groups_in_part = 1024
 
-pub type Atlas { pub readonly unreachable: Unreachable, census: Census, method: Method }
+pub type Atlas {
+  pub readonly ring: Ring,
+  pub readonly unreachable: Unreachable,
+  census: Census,
+  method: Method,
+}
+  claim if @unreachable.smallest is some(pattern) { has_no_predecessor(@ring, pattern) }
+  claim if @method is :chains(chained) {
+    every each in chained.found { each.group.cycle.is_measured(@ring) }
+  }
 
 type Method = core(Core) | chains(Chained)
 
 data Chained { stations: Stations, found: List<Found>, has_few_strays: Bool }
 
 pub fn Atlas.new(ring: Ring) -> Atlas {
+  claim result.ring == ring
+
   census = Census.new(ring)
   unreachable = census.unreachable()
   if ring.lamps < min_lamps or unreachable.count > ring.pattern_count() / 16 {
-    return Atlas { unreachable, method: :core(Core.new(census, choose_leap(ring))), census }
+    return Atlas { ring, unreachable, method: :core(Core.new(census, choose_leap(ring))), census }
   }
 
   // There's a junction just if some pattern is unreachable, since there's one step from each.
   stations = Stations.new(ring, (ring.lamps / 2).clamp(3, waypoint_run), unreachable.count > 0)
   found = chains.groups(census, stations)
   has_few_strays = found.sum(each => each.group.starts()) > ring.pattern_count() / 2
-  Atlas { unreachable, census, method: :chains(Chained { stations, found, has_few_strays }) }
+  Atlas { ring, unreachable, census, method: :chains(Chained { stations, found, has_few_strays }) }
 }
 
 // The groups are divided into parts, so that several threads can go through them. Once some parts
@@ -87,7 +99,7 @@ pub fn Atlas.each_group<E>(self, visit: fn(Group, Pattern) fails E) {
 
 // Returns for each group the smallest start that has its lead-in, to whichever copy it leads.
 pub fn Atlas.slowest_starts(self, groups: [Group]) -> List<Pattern> {
-  names = groups.map(group => @census.ring.smallest_rotation(group.cycle.pattern))
+  names = groups.map(group => @ring.smallest_rotation(group.cycle.pattern))
   match @method {
     :core(core) => {
       numbers = names.map(name => core.basins.partition_point(basin => basin.smallest < name))
@@ -95,10 +107,30 @@ pub fn Atlas.slowest_starts(self, groups: [Group]) -> List<Pattern> {
     }
     :chains(chained) => List.filled_by(names.size, at => {
       if groups[at].lead_in == 0 { return names[at] }
-      number = chained.found.partition_point(each => each.group.cycle.pattern < names[at])
-      chained.found[number].slowest
+      each = chained.found_at(names[at]) else panic("a cycle with a lead-in has a junction")
+      each.slowest
     })
   }
+}
+
+// Measures the cycle through the smallest rotation of a pattern that's on one. The laps of those
+// that have a station can take millions of steps, so they aren't walked again.
+pub fn Atlas.measure(self, pattern: Pattern) -> Cycle {
+  claim result.is_measured(@ring)
+
+  name = @ring.smallest_rotation(pattern)
+  if @method is :chains(chained) and chained.found_at(name) is some(each) {
+    return each.group.cycle
+  }
+
+  Cycle.through(@ring, name)
+}
+
+fn Chained.found_at(self, name: Pattern) -> Found? {
+  claim if result is some(each) { @found.has(each) }
+
+  each = try @found.get(@found.partition_point(other => other.group.cycle.pattern < name))
+  if each.group.cycle.pattern == name { each } else { none }
 }
 
 // Merges the strays in among the groups that have a station.

@@ -135,8 +135,11 @@ pub inline fn Rotations.new(ring: Ring, of: Pattern) -> Rotations {
   claim result.ring == ring and result.of == of
 
   // The spare lanes repeat the first, so they're never the first to match.
-  var lanes = [ring.rotate(of, 0); max_lamps]
-  for places in 0..ring.lamps { lanes[places] = ring.rotate(of, places) }
+  var lanes = [of; max_lamps]
+  for k in 0..max_lamps {
+    lanes[k] = ring.rotate(of, if k < ring.lamps { k } else { 0 })
+  }
+
   Rotations { ring, of, lanes }
 }
 

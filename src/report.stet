@@ -2,9 +2,11 @@
 import io
 import parallel
 import ./atlas { Atlas }
-import ./group { Group, Unreachable }
+import ./cycle { Cycle }
+import ./group { Group }
 import ./ranking { Order, Top }
 import ./ring { Pattern, Ring }
+import ./row { Row }
 import ./survey { Survey }
 import ./totals { Totals }
 
@@ -20,41 +22,46 @@ pub fn write(ring: Ring, listing: Listing, add: fn([u8]) fails io.Error) {
   Survey { totals, leaders } = Survey.of(ring, atlas, top, order, listing.is_grouped)
 
   // Slowest starts take a search, so they're all asked for at once. The last is the summary's.
-  rows = leaders.best()
-  var wanted = copy rows
+  var wanted = leaders.best()
+  listed = wanted.size
   if totals.slowest is some(group) { wanted.push(group) }
   slowest = atlas.slowest_starts(wanted)
+  rows = parallel.filled_by(wanted.size, at => {
+    measured = atlas.measure(wanted[at].cycle.pattern)
+    checked(atlas.ring, measured, wanted[at], listing.is_grouped or at == listed, slowest[at])
+  })
 
   var table = Table.new(ring, totals)
-  add("{summary(ring, totals, atlas.unreachable, slowest.get(rows.size))}\n{table.heading()}")
+  add("{summary(atlas, totals, rows.get(listed))}\n{table.heading()}")
   if listing.rows is :all {
     atlas.each_group((group, start) => {
-      survey.each_row(
-        ring,
-        listing.is_grouped,
-        group,
-        row => add(table.row(row, aimed(ring, row, start))),
-      )
+      measured = atlas.measure(group.cycle.pattern)
+      survey.each_row(ring, listing.is_grouped, group, row => {
+        add(table.row(checked(atlas.ring, measured, row, listing.is_grouped, start)))
+      })
     })
   } else {
-    starts = parallel.filled_by(rows.size, at => aimed(ring, rows[at], slowest[at]))
-    for at, row in rows { add(table.row(row, starts[at])) }
+    for row in rows[..listed] { add(table.row(row)) }
   }
 
   add(table.ending(totals))
 }
 
-// Rotates a group's slowest start so that it reaches this row's cycle.
-fn aimed(ring: Ring, row: Group, slowest: Pattern) -> Pattern? {
-  if row.lead_in == 0 { return none }
-  start = row.cycle.aim(ring, slowest, row.lead_in)
-    else panic("a slowest start takes the longest lead-in")
-  start
+fn checked(ring: Ring, measured: Cycle, group: Group, is_grouped: Bool, slowest: Pattern) -> Row {
+  proved require measured.is_measured(ring)
+
+  Row.checked(ring, measured, group, is_grouped, slowest)
+    else panic("a row has its cycle's period and copies, and a start that takes its lead-in")
 }
 
-fn summary(ring: Ring, totals: Totals, unreachable: Unreachable, slowest: Pattern?) -> Text {
+// `slowest` is the row with the longest lead-in, unless that's 0.
+fn summary(atlas: Atlas, totals: Totals, slowest: Row?) -> Text {
+  (ring, unreachable) = (atlas.ring, atlas.unreachable)
+  longest = atlas.measure(totals.longest?.pattern else panic("there's a cycle"))
+  if totals.longest != longest { panic("the longest period is its cycle's") }
+
   example = unreachable.smallest.map(pattern => ", such as {ring.draw(pattern)}") else ""
-  from = slowest.map(pattern => ", from {ring.draw(pattern)}") else ""
+  from = slowest?.slowest.map(start => ", from {ring.draw(start.name)}") else ""
   """
     Rule {ring.rule} on a ring of {ring.lamps.with_noun("lamp", "lamps")}
 
@@ -63,8 +70,8 @@ fn summary(ring: Ring, totals: Totals, unreachable: Unreachable, slowest: Patter
     Unreachable      {count_and_share(ring, unreachable.count)}{example}
     End up frozen    {count_and_share(ring, totals.freezing)}
     Cycles           {totals.cycles.with_commas()}, or {totals.groups.with_commas()} with rotations grouped
-    Longest period   {steps(totals.longest_period)}
-    Longest lead-in  {steps(totals.longest_lead_in())}{from}
+    Longest period   {steps(longest.period)}
+    Longest lead-in  {steps(slowest?.group.lead_in else 0)}{from}
 
     """
 }
@@ -81,7 +88,7 @@ fn Table.new(ring: Ring, totals: Totals) -> Table {
     ("starts", totals.starts.with_commas()),
     ("cycles", totals.cycles.with_commas()),
     ("starts each", totals.starts.with_commas()),
-    ("period", totals.longest_period.with_commas()),
+    ("period", totals.longest_period().with_commas()),
     ("lead-in", totals.longest_lead_in().with_commas()),
     ("on the cycle", ring.draw(0)),
     ("slowest start", ring.draw(0)),
@@ -91,9 +98,11 @@ fn Table.new(ring: Ring, totals: Totals) -> Table {
 
 fn Table.heading(self) -> Text { "{@line(@columns.map(column => column.title))}\n" }
 
-fn Table.row(edit self, group: Group, slowest: Pattern?) -> Text {
+fn Table.row(edit self, row: Row) -> Text {
+  require row.ring == @ring
+
+  (group, cycle) = (row.group, row.group.cycle)
   @listed.add(group)
-  cycle = group.cycle
   cells = [
     share(@ring, group.starts()),
     group.starts().with_commas(),
@@ -102,7 +111,7 @@ fn Table.row(edit self, group: Group, slowest: Pattern?) -> Text {
     cycle.period.with_commas(),
     group.lead_in.with_commas(),
     @ring.draw(cycle.pattern),
-    slowest.map(start => @ring.draw(start)) else "-",
+    row.slowest.map(start => @ring.draw(start.aimed)) else "-",
   ]
   "{@line(cells)}\n"
 }

@@ -1,4 +1,5 @@
 // Figures for the whole ring, added up from its groups in any order.
+import ./cycle { Cycle }
 import ./group { Group }
 
 pub data Totals {
@@ -7,9 +8,11 @@ pub data Totals {
   freezing: Int = 0,  // the starts that end in a pattern which never changes
   cycles: Int = 0,
   groups: Int = 0,
-  longest_period: Int = 0,
+  longest: Cycle? = none,  // the one with the longest period
   slowest: Group? = none,  // the one with the longest lead-in, unless that's 0
 }
+
+pub fn Totals.longest_period(self) -> Int { @longest?.period else 0 }
 
 pub fn Totals.longest_lead_in(self) -> Int { @slowest?.lead_in else 0 }
 
@@ -20,7 +23,7 @@ pub inline fn Totals.add(edit self, group: Group, count: Size = 1) {
   if group.cycle.period == 1 { @freezing += count * group.starts() }
   @cycles += count * group.cycle.copies
   @groups += count
-  @longest_period = max(@longest_period, group.cycle.period)
+  @offer_longest(group.cycle)
   if group.lead_in > 0 { @offer_slowest(group) }
 }
 
@@ -30,11 +33,20 @@ pub fn Totals.join(edit self, other: Totals) {
   @freezing += other.freezing
   @cycles += other.cycles
   @groups += other.groups
-  @longest_period = max(@longest_period, other.longest_period)
+  if other.longest is some(cycle) { @offer_longest(cycle) }
   if other.slowest is some(group) { @offer_slowest(group) }
 }
 
 // A tie goes to the smaller pattern.
+inline fn Totals.offer_longest(edit self, cycle: Cycle) {
+  if @longest is some(held) and (-held.period, held.pattern) < (-cycle.period, cycle.pattern) {
+    return
+  }
+
+  @longest = cycle
+}
+
+// So does one here.
 inline fn Totals.offer_slowest(edit self, group: Group) {
   if @slowest is some(held)
       and (-held.lead_in, held.cycle.pattern) < (-group.lead_in, group.cycle.pattern) {
