@@ -52,8 +52,11 @@ pub fn Atlas.new(ring: Ring) -> Atlas {
   Atlas { ring, unreachable, census, method: :chains(Chained { stations, found, has_few_strays }) }
 }
 
-// The groups are divided into parts, so that several threads can go through them. Once some parts
-// account for every pattern the rest are empty, and are best skipped, since each takes a search.
+// Returns true if most patterns reach a station. The search for the other cycles is then likely to
+// find them all early, and to spend most of its time on empty parts.
+pub fn Atlas.has_few_strays(self) -> Bool { @method is :chains(chained) and chained.has_few_strays }
+
+// The groups are divided into parts, so that several threads can go through them.
 pub fn Atlas.part_count(self) -> Size {
   match @method {
     :core(core) => core.basins.size.ceil_div(groups_in_part)

@@ -40,6 +40,9 @@ pub fn write(ring: Ring, listing: Listing, add: fn([u8]) fails io.Error) {
         add(table.row(checked(atlas.ring, measured, row, listing.is_grouped, start)))
       })
     })
+
+    // The rows came from a second search, which skips nothing.
+    if not table.listed.agrees_with(totals) { panic("the rows add up to the totals") }
   } else {
     for row in rows[..listed] { add(table.row(row)) }
   }

@@ -11,6 +11,9 @@ import ./totals { Totals }
 pub data Survey { totals: Totals, leaders: Ranking }
 
 pub fn Survey.of(ring: Ring, atlas: Atlas, top: Top, order: Order, is_grouped: Bool) -> Survey {
+  // This is checked on every call.
+  claim result.totals.starts == ring.pattern_count()
+
   var whole = Survey { totals: Totals {}, leaders: Ranking.new(top, order) }
   rounds.each_while(atlas.part_count(), round => {
     parts = parallel.map(round, part => {
@@ -28,8 +31,9 @@ pub fn Survey.of(ring: Ring, atlas: Atlas, top: Top, order: Order, is_grouped: B
       whole.leaders.join(part.leaders)
     }
 
-    // Once every pattern is accounted for, the other parts have nothing to add.
-    whole.totals.starts < ring.pattern_count()
+    // Once every pattern is accounted for, the other parts have nothing to add. But a count that's
+    // too high could hide among them, so they're only skipped where that saves a long search.
+    not atlas.has_few_strays() or whole.totals.starts < ring.pattern_count()
   })
 
   if whole.totals.starts != ring.pattern_count() {

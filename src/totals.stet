@@ -16,6 +16,19 @@ pub fn Totals.longest_period(self) -> Int { @longest?.period else 0 }
 
 pub fn Totals.longest_lead_in(self) -> Int { @slowest?.lead_in else 0 }
 
+// Returns true if the two have the same figures, however their cycles were grouped.
+pub fn Totals.agrees_with(self, other: Totals) -> Bool {
+  (@starts, @on_cycles, @freezing, @cycles, @longest_period(), @longest_lead_in())
+    == (
+      other.starts,
+      other.on_cycles,
+      other.freezing,
+      other.cycles,
+      other.longest_period(),
+      other.longest_lead_in(),
+    )
+}
+
 // Adds this many groups that are alike, of which this one has the smallest pattern.
 pub inline fn Totals.add(edit self, group: Group, count: Size = 1) {
   @starts += count * group.starts()

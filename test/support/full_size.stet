@@ -1,6 +1,9 @@
 // Checks what can be known about a ring that's too large for the model.
 import ./printed { Row, Summary, check }
 
+// No rule whose search for cycles ends early has this many groups, on any ring.
+const most_rows = 200_000
+
 // Goes through every rule. Each runs on all cores, so they take turns.
 pub fn check_every_rule(lamps: Int) {
   var shapes = List<Shape>()
@@ -10,6 +13,10 @@ pub fn check_every_rule(lamps: Int) {
     (count, smallest) = unreachable(rule, lamps)
     check(arguments, "{count} unreachable patterns", report.summary.unreachable == count)
     check(arguments, "the smallest to be shown", report.summary.first_unreachable == smallest)
+    if count <= (1 << lamps) / 16 and report.summary.groups <= most_rows {
+      check_whole_search(rule, lamps, report.summary)
+    }
+
     shapes.push(Shape.of(report.summary, report.rows))
   }
 
@@ -19,6 +26,15 @@ pub fn check_every_rule(lamps: Int) {
       check("{twin} {lamps}", "the figures of rule {rule}: {shape}", shapes[twin] == shape)
     }
   }
+}
+
+// Under a rule that loses few patterns, the totals may come from a search that ended once they
+// added up. `--all` searches to the end.
+fn check_whole_search(rule: Int, lamps: Int, summary: Summary) {
+  arguments = "{rule} {lamps} --all"
+  rows = printed.run(arguments).rows
+  check(arguments, "{summary.groups} groups", rows.size == summary.groups)
+  check(arguments, "each pattern to be counted once", rows.sum(row => row.starts) == 1 << lamps)
 }
 
 // A report's figures, without its patterns.
