@@ -97,14 +97,7 @@ pub proof fn marks_are_sound(ancestry: Ancestry, head: Pattern, tail: Int, place
   moved = ring.rotate(pattern, ring.lamps - 1)
   family_is_in_a_row(ancestry, head, tail, u32(place + lane))
   paths_close(ancestry, moved)
-  (above, below) = ancestry.halves(moved)
-  prove ancestry.family(head).upper == ancestry.upper[above]
-  prove ancestry.family(head).lowers[place + lane] == ancestry.lower[below]
-  prove if ancestry.family(head).marks(place) returns marks {
-    has_bit32(marks.reached, lane) == (ancestry.upper[above] & ancestry.lower[below] != 0)
-  }
 
-  prove if ancestry.upper[above] & ancestry.lower[below] == 0 { has_no_predecessor(ring, moved) }
   symmetry.rotation_keeps_predecessors(ring, pattern, ring.lamps - 1)
 }
 
@@ -127,39 +120,16 @@ simd fn sketches(rule: u8, lamps: Int, stride: Int, first_pair: u32) -> List<Ske
   var table = List.filled((1 << lamps) + lanes, Sketch(0))
   table[0] = 0x8421
   for length in 0..lamps {
-    invariant table.size == (1 << lamps) + lanes
     invariant every word in 0..1 << length {
       table[word] == sketch_of(word, rule, length, stride, first_pair)
     }
 
     size = 1 << length
     for at in 0..size {
-      invariant table.size == (1 << lamps) + lanes
-      invariant every word in 0..size {
-        table[word] == sketch_of(word, rule, length, stride, first_pair)
-      }
-
-      invariant every word in size..size + at {
-        table[word] == sketch_of(word, rule, length + 1, stride, first_pair)
-      }
-
       table[size + at] = extended(table[at], rule, stride, first_pair)
     }
 
-    for at in 0..size {
-      invariant table.size == (1 << lamps) + lanes
-      invariant every word in 0..2 * size {
-        table[word] == sketch_of(
-          word,
-          rule,
-          if at <= word < size { length } else { length + 1 },
-          stride,
-          first_pair,
-        )
-      }
-
-      table[at] = extended(table[at], ~rule, stride, first_pair)
-    }
+    for at in 0..size { table[at] = extended(table[at], ~rule, stride, first_pair) }
   }
 
   table

@@ -18,7 +18,6 @@ pub simd fn advance(ring: Ring, edit patterns: Batch, steps: Size) {
   }
 
   for at in 0..patterns.size by lanes {
-    invariant patterns.size == old patterns.size
     invariant every i, start in (old patterns).items() {
       if i >= at {
         patterns.items()[i] == start
@@ -104,10 +103,6 @@ inline fn take_steps(
 
   for done in 0..steps {
     invariant every k in 0..lanes {
-      once[k] == rotated(ring, words[k], 1) and twice[k] == rotated(ring, words[k], 2)
-    }
-
-    invariant every k in 0..lanes {
       words[k] & ring.all_lit() == drifted(ring, (old words)[k] & ring.all_lit(), done)
     }
 
@@ -137,10 +132,6 @@ pub inline fn stepped(ring: Ring, patterns: Vector) -> Vector {
 
   var next: Vector = [0; lanes]
   for k in 0..lanes {
-    invariant if ring.lamps >= 2 {
-      every j in 0..k { next[j] == drifted(ring, patterns[j] & ring.all_lit(), 1) }
-    }
-
     pattern = patterns[k]
     proof if ring.lamps >= 2 { drifts_on(ring, pattern & ring.all_lit(), 0, pattern) }
     next[k] = next_lamps(ring.rule, pattern, rotated(ring, pattern, 1), rotated(ring, pattern, 2))

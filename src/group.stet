@@ -57,9 +57,7 @@ pub proof fn ungrouping_keeps_totals(ring: Ring, group: Group, number: Int, plac
 proof fn same_copy(lamps: Lamps, copies: Lamps, number: Int, places: Int) {
   require lamps % copies == 0, 0 <= number < copies, 0 <= places < lamps
   claim ((if places < number { places - number + lamps } else { places - number }) % copies == 0)
-      == (places % copies == number) by {
-    cases copies
-  }
+    == (places % copies == number)
 }
 
 // The patterns that have no predecessor.

@@ -42,7 +42,6 @@ pub fn Legs.follow(
   var steps = List.filled(count, u32(0))
   var places = List.filled(count, u8(0))
   parallel.each_index(count.ceil_div(legs_in_part), part => {
-    invariant links.size == count and steps.size == count and places.size == count
     invariant every id in 0..min(part * legs_in_part, count) {
       is_leg(
         stations.ring,
@@ -76,6 +75,7 @@ pub simd fn Legs.cycle_through(self, waypoint: Id) -> Cycle {
   var id = waypoint, steps = 0, places = 0
   proof lap_begins(ring, name)
   for _ in @names {
+    // The legs so far lead to this station, and none has met a rotation of the waypoint.
     invariant id < @names.size and is_on_lap(ring, name, steps, places, @names[id])
 
     proof lap_goes_on(
@@ -166,25 +166,20 @@ simd fn walk(
 
   ring = stations.ring
   var arrivals = copy starts
+
+  // Until it arrives, each start counts as having walked no steps.
   steps.fill(0)
   var patterns: Vector = [0; lanes], owners = [0; lanes], departures = [0; lanes]
-  for k, start in starts.first_items(lanes) {
-    invariant every j in 0..k { patterns[j] == starts[j] and owners[j] == j }
-
-    (patterns[k], owners[k]) = (start, k)
-  }
+  for k, start in starts.first_items(lanes) { (patterns[k], owners[k]) = (start, k) }
 
   prove every start in starts { is_walked(stations, start, 0, start) } by {
     sets_out(stations, start)
   }
 
   var busy = vector.first_lanes(starts.size), next = lanes, clock = 0
-  prove every k in 0..lanes {
-    if has_bit32(busy, k) { k < starts.size }
-  }
 
   while busy != 0 {
-    invariant arrivals.size == starts.size and next >= 0
+    // What's been written down is right, and each busy lane is on its way from its station.
     invariant every at, start in starts { is_walked(stations, start, steps[at], arrivals[at]) }
     invariant every k in 0..lanes {
       if has_bit32(busy, k) {
@@ -222,8 +217,6 @@ simd fn walk(
     for k in 0..lanes { patterns[k] = now[k] }
     var arrived = busy & (waypoints | junctions_among(census.ancestry, patterns, suspects))
     while arrived != 0 {
-      invariant arrivals.size == starts.size and next >= 0
-      invariant every at, start in starts { is_walked(stations, start, steps[at], arrivals[at]) }
       invariant every k in 0..lanes {
         if has_bit32(arrived, k) { has_bit32(busy, k) }
       }

@@ -80,17 +80,13 @@ pub proof fn rotations_add(ring: Ring, pattern: Pattern, first: Int, second: Int
   prove every lamp in 0..ring.lamps { is_lit(twice, lamp) == is_lit(together, lamp) } by {
     rotation_moves_lamp(ring, once, second, lamp)
   }
-
-  same_lamps_are_equal(ring, twice, together)
 }
 
 pub proof fn turns_add(ring: Ring, pattern: Pattern, first: Int, second: Int) {
   require pattern <= ring.all_lit(), first >= 0, second >= 0
   claim turned(ring, turned(ring, pattern, first), second) == turned(ring, pattern, first + second)
 
-  prove (first + second) % ring.lamps == wrap(ring, first % ring.lamps + second % ring.lamps) by {
-    cases ring.lamps
-  }
+  prove (first + second) % ring.lamps == wrap(ring, first % ring.lamps + second % ring.lamps)
 
   rotations_add(ring, pattern, first % ring.lamps, second % ring.lamps)
 }
@@ -107,8 +103,6 @@ pub proof fn same_turns(ring: Ring, pattern: Pattern, count: Int, first: Int, se
   turns_repeat(ring, pattern, count, first)
   turns_repeat(ring, pattern, count, second)
   (low, high) = (min(first % count, second % count), max(first % count, second % count))
-  prove turned(ring, pattern, low) == ring.rotate(pattern, low)
-    and turned(ring, pattern, high) == ring.rotate(pattern, high)
   rotations_add(ring, pattern, low, wrap(ring, -low))
   rotations_add(ring, pattern, high, wrap(ring, -low))
   prove ring.rotate(pattern, 0) == pattern
@@ -122,9 +116,7 @@ proof fn turns_repeat(ring: Ring, pattern: Pattern, count: Int, places: Int) {
   if places >= count {
     turns_repeat(ring, pattern, count, places - count)
     prove ring.rotate(pattern, 0) == pattern
-    prove turned(ring, pattern, count) == pattern
     turns_add(ring, pattern, count, places - count)
-    prove (places - count) % count == places % count
   }
 }
 

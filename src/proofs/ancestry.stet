@@ -64,8 +64,6 @@ proof fn paths_close(ancestry: Ancestry, pattern: Pattern) {
       start_leaves_path(ring, start, true, half, ring.lamps - half)
       start_leaves_path(ring, start, false, 0, half)
       prove pair_at(ring, start, ring.lamps) == pair_at(ring, start, 0)
-      bit = 4 * pair_at(ring, start, half) + pair_at(ring, start, 0)
-      prove has_bit32(upper, bit) and has_bit32(lower, bit)
     }
   }
 }
@@ -91,12 +89,7 @@ proof fn start_leaves_path(ring: Ring, start: Pattern, is_upper: Bool, low: Int,
     lamp = low + length - 1
     front_lamp(next, low, length)
     shorter = sketch_of(lamps_of(next, low, length - 1), ring.rule, length - 1, stride, first_pair)
-    fits = if is_lit(next, lamp) { ring.rule } else { ~ring.rule }
-    prove sketch_of(lamps_of(next, low, length), ring.rule, length, stride, first_pair)
-      == extended(shorter, fits, stride, first_pair)
     (front, inner) = (pair_at(ring, start, lamp + 1), pair_at(ring, start, lamp))
-    prove front % 2 == inner / 2
-    prove is_lit(next, lamp) == is_lit(u32(ring.rule), 2 * front + inner % 2)
     path_goes_on(
       shorter,
       ring.rule,
@@ -106,10 +99,6 @@ proof fn start_leaves_path(ring: Ring, start: Pattern, is_upper: Bool, low: Int,
       inner,
       pair_at(ring, start, low),
     )
-  } else {
-    prove has_path(0x8421, is_upper, pair_at(ring, start, low), pair_at(ring, start, low)) by {
-      cases pair_at(ring, start, low)
-    }
   }
 }
 

@@ -62,7 +62,6 @@ proof fn circuit_gives_copies(
   pattern = cycle.pattern
   symmetry.same_turns(ring, pattern, rotations, ring.lamps, 0)
   prove ring.lamps % rotations == 0
-  prove ring.lamps % cycle.copies == 0 by { cases rotations }
   prove every turn in 0..ring.lamps {
     cycle.has(ring, ring.rotate(pattern, turn)) == (turn % cycle.copies == 0)
   } by {
@@ -109,8 +108,6 @@ proof fn meets_rotation(
   laps_repeat(ring, pattern, lap, laps)
   symmetry.steps_add(ring, pattern, laps * lap.steps, rest)
   symmetry.rotation_keeps_fate(ring, pattern, laps * lap.places % ring.lamps, rest)
-  prove after(ring, pattern, laps * lap.steps + rest)
-    == turned(ring, after(ring, pattern, rest), laps * lap.places)
   if rest == 0 {
     symmetry.same_turns(ring, pattern, rotations, laps * lap.places, turn)
   } else {
@@ -205,15 +202,12 @@ proof fn aim_is_right(
   // The entry comes back, and leads to the cycle.
   keeps_returning(ring, cycle.pattern, period, back.steps)
   returns_rotated(ring, entry, period, back.places)
-  returns_rotated(ring, entry, period, places)
   distance = if lead_in == 0 { onward.steps } else { onward.steps - 1 }
   symmetry.steps_add(ring, before, 1, distance)
-  prove after(ring, entry, distance) == ring.rotate(cycle.pattern, onward.places)
   symmetry.rotation_keeps_fate(ring, entry, places, distance)
   symmetry.rotations_add(ring, cycle.pattern, onward.places, places)
   prove ring.rotate(cycle.pattern, 0) == cycle.pattern
   is_on_cycle(ring, cycle, ring.rotate(entry, places), distance)
-  symmetry.rotation_keeps_fate(ring, start, places, lead_in)
 
   // The pattern before doesn't come back, so nor does any earlier one.
   if lead_in > 0 {
@@ -251,7 +245,6 @@ proof fn keeps_returning(ring: Ring, pattern: Pattern, period: Int, steps: Int) 
   }
 
   symmetry.steps_add(ring, pattern, steps, period)
-  symmetry.steps_add(ring, pattern, period, steps)
 }
 
 proof fn returns_rotated(ring: Ring, pattern: Pattern, period: Int, places: Int) {
@@ -284,8 +277,5 @@ proof fn is_on_cycle(ring: Ring, cycle: Cycle, pattern: Pattern, steps: Int) {
     is_on_cycle(ring, cycle, pattern, steps - cycle.period)
   } else if steps > 0 {
     symmetry.steps_add(ring, pattern, steps, cycle.period - steps)
-    prove after(ring, cycle.pattern, cycle.period - steps) == pattern
-  } else {
-    prove after(ring, cycle.pattern, 0) == pattern
   }
 }

@@ -33,39 +33,18 @@ proof fn finds_run_at(run: DarkRun, pattern: Pattern, places: Int) {
   threes = runs_of_three(ring, pattern)
   prove every offset in 0..run.length { not is_lit(pattern, wrap(ring, top - offset)) } by {
     rotation_moves_lamp(ring, pattern, places, ring.lamps - 1 - offset)
-    high_lamp_is_dark(
-      ring.rotate(pattern, places),
-      ring.lamps - run.length,
-      ring.lamps - 1 - offset,
-    )
   }
 
   prove every offset in 0..run.length - 2 { is_lit(threes, wrap(ring, top - offset)) } by {
     prove not is_lit(pattern, wrap(ring, top - offset))
     prove not is_lit(pattern, wrap(ring, top - (offset + 1)))
     prove not is_lit(pattern, wrap(ring, top - (offset + 2)))
-    finds_three(ring, pattern, wrap(ring, top - offset))
   }
 
   prove is_lit(threes, wrap(ring, top - 0)) and is_lit(threes, wrap(ring, top - first))
   prove is_lit(threes, wrap(ring, top - second))
     and is_lit(threes, wrap(ring, top - (second + first)))
-  joins_runs(ring, run.shifts[0], first, threes, top)
-  joins_runs(ring, run.shifts[0], first, threes, wrap(ring, top - second))
   joins_runs(ring, run.shifts[1], second, run.shifts[0].lengthen(threes), top)
-}
-
-proof fn high_lamp_is_dark(pattern: Pattern, width: Int, lamp: Int) {
-  require 0 <= width <= lamp < max_lamps, pattern < 1 << width
-  claim not is_lit(pattern, lamp) by bits
-}
-
-proof fn finds_three(ring: Ring, pattern: Pattern, lamp: Int) {
-  require ring.lamps >= 3, pattern <= ring.all_lit(), 0 <= lamp < ring.lamps
-  require not is_lit(pattern, lamp),
-    not is_lit(pattern, wrap(ring, lamp - 1)),
-    not is_lit(pattern, wrap(ring, lamp - 2))
-  claim is_lit(runs_of_three(ring, pattern), lamp) by bits
 }
 
 proof fn joins_runs(ring: Ring, shift: Shift, places: Int, runs: u32, lamp: Int) {

@@ -82,7 +82,7 @@ proof fn walk_is_leg(
   claim is_leg(ring, stations.waypoint_limit, names, start, link, steps, places)
 
   if start <= ring.all_lit() {
-    prove places == symmetry.wrap(ring, turn - steps % ring.lamps) by { cases ring.lamps }
+    prove places == symmetry.wrap(ring, turn - steps % ring.lamps)
     symmetry.rotations_meet(ring, after(ring, start, steps), steps % ring.lamps, names[link], turn)
   }
 }
@@ -132,9 +132,6 @@ proof fn lap_goes_on(
   } by {
     now = after(ring, station, done - steps)
     symmetry.steps_add(ring, name, steps, done - steps)
-    symmetry.rotation_keeps_fate(ring, station, turn, done - steps)
-    prove after(ring, name, done) == ring.rotate(now, turn)
-    prove done == steps or not is_waypoint(ring, limit, now)
     rotation_of_waypoint(ring, limit, name, now, turn)
   }
 }
