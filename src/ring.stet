@@ -84,6 +84,11 @@ inline fn choose(by_lamp: Pattern, if_lit: Pattern, if_dark: Pattern) -> Pattern
 
 // Draws a lit lamp as # and a dark one as a period.
 pub fn Ring.draw(self, pattern: Pattern) -> Text {
+  claim result.size == @lamps
+  claim every at in 0..@lamps {
+    result.bytes[at] == if is_lit(pattern, @lamps - 1 - at) { '#' } else { '.' }
+  }
+
   var drawing = ""
   for lamp in reverse 0..@lamps {
     drawing.push(if (pattern >> lamp) & 1 == 1 { '#' } else { '.' })
