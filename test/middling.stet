@@ -13,12 +13,13 @@ const larger: List<(Int, Int)> = [
   (154, 21),
 
   // Peeled to a core, by a long leap and a short one. Rule 76 has so many groups that they're
-  // counted in fewer shares.
+  // counted in fewer shares, and rule 53 a core with lead-ins that's tagged in several chunks.
   (110, 24),
   (22, 22),
   (184, 22),
   (90, 22),
   (76, 23),
+  (53, 23),
 ]
 
 fn main() {
