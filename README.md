@@ -35,7 +35,8 @@ that end up frozen, and long periods in its top rows.
 | `tmp/main 110 8 --ungrouped` | give each rotated copy its own row |
 | `tmp/main 90 12 --all` | list every row, unranked |
 
-It exits with 2 for a wrong argument, and with 3 if the report couldn't be written.
+It exits with 2 for a wrong argument, with 3 if the report couldn't be written, and with 101 if one
+of its own checks fails.
 
 ## How it works
 Rotated starts have rotated fates, so it follows just one pattern of each set of rotations, called a
@@ -45,7 +46,8 @@ necklace (src/names.stet), 32 at a time. It marks those that have predecessors i
 - **If the rule loses many patterns,** it peels up to 30 layers at once, by marking where the
   necklaces are after that many steps (src/leap.stet). What's left is the core (src/core.stet).
 - **If it loses few,** the necklaces form long chains, and each is walked and then peeled as one link
-  (src/chains.stet). Cycles that no such link is on are found by a search (src/strays.stet).
+  (src/legs.stet, src/chains.stet). Cycles that no such link is on are found by a search
+  (src/strays.stet).
 
 Either is peeled until only cycles remain (src/peel.stet), and put back in reverse to give each
 necklace its cycle and its lead-in (src/fates.stet).
@@ -55,23 +57,57 @@ None of the 256 used more than 140 MB, which is 1.1 bits per pattern. On 31 and 
 over 1.6 s or 330 MB. Without AVX-512 it takes nearly twice as long.
 
 ## What's proved
-- A step with word operations does to every lamp what the rule says, on every ring. The busiest loops
-  use a quicker form of it that also rotates the pattern (src/drift.stet), which is only tested.
+These hold for every rule and ring. None says that a run ends, or ends without an error.
+
+- A step does to every lamp what the rule says, also where the ring closes. The quicker steps of the
+  busiest loops give the same patterns, rotated by a place for each step (src/drift.stet).
 - A rotated start goes through the same patterns, rotated.
-- If more than a sixteenth of the patterns are unreachable, the period that's measured for a pattern
-  brings it back, and no fewer steps do. Otherwise most periods are added up along the chains, or in
-  the search, which is only tested. So are finding the patterns that are on cycles, and printing
-  their periods.
+- When a pattern's cycle is measured, a step at a time or along the chains, the period brings it back
+  and no fewer steps do, and the count of rotated copies is right (src/cycle.stet, src/legs.stet).
+  Finding the cycles is only tested, and so are the periods that the search works out for cycles
+  which aren't shown.
+- Ungrouping such a cycle lists each of its copies once, with the same period, and shares the group's
+  starts evenly among them (src/group.stet). That a group has the right starts is only tested.
+- A pattern that the bitmaps mark as unreachable, by itself or with its whole family, has no
+  predecessor (src/ancestry.stet). That they miss none, and counting them, are only tested.
+- A drawing shows the pattern's lamps. The rest of the printing is only tested.
 
 ## What's checked on every run
-The starts of all the groups that were found add up to exactly the number of patterns, and a group's
-starts divide evenly among its copies. If not, the program stops with an error. The search for cycles
-ends once that number is reached, so the check would miss a count that's too high by just the starts
-of the cycles not yet found.
+If one of these fails, the program stops with an error. The first three checks are themselves proved
+to let nothing wrong through, and a row can't be made without passing its own (src/row.stet).
+
+- Each row's period is the shortest one for the pattern that's drawn, and its count of cycles is
+  right. The summary's longest period is some cycle's shortest. That no cycle has a longer one is
+  only tested.
+- Each slowest start that's shown is first on its cycle after just the stated lead-in, and in a row
+  that's the cycle which is drawn. That no start takes longer, also where a row shows none, is only
+  tested.
+- The unreachable pattern that's shown has no predecessor.
+- Each chain ends where its link says. The proof of the periods along the chains relies on this.
+- The starts of all the groups add up to exactly the number of patterns, and a group's starts divide
+  evenly among its copies. For a few rules, such as 30, 45 and 106, the search for cycles ends once
+  that number is reached. There this check would miss a count that's too high by just the starts of
+  the cycles not yet found, so the tests run their searches to the end.
+- `--all` always searches to the end, and its rows have to add up to the summary's starts, cycles,
+  patterns on a cycle and frozen starts, grouped or not. This check comes after the rows are printed.
 
 ## What's only tested
-The cycles, their counts of starts, the lead-ins and the unreachable patterns are compared with a
-plain version that follows every start: for every rule up to 8 lamps, and a sample up to 12. Each way
-of peeling is also compared with it by itself, on a sample of all the rules. So is the printed report,
-for a sample up to 8 lamps, with the same totals grouped and ungrouped. test/run.sh checks known
-figures and whole reports on 29 to 32 lamps. Time and memory were measured by hand.
+Which cycles there are, how many starts reach each, which lead-in and period are the longest, how many
+patterns are unreachable, the ranking, the printed text and the bound on memory.
+
+| Where | Rings | Checks |
+|-|-|-|
+| src/*.tests | every rule up to 8 lamps, and a sample up to 12 | whole maps, against a plain version that follows every start. Each way of peeling is also tried by itself, and the printed report on a sample |
+| test/middling.stet | every rule on 13 to 17 lamps, and 12 rings of 21 to 24 | the summary and the rows, against such a version: all of them, ranked in each order, and the first 500 ungrouped |
+| test/full_size.stet | every rule on 30 lamps | the unreachable patterns, by another method. The same figures as the rule's mirror image and its inverse. The same totals from a search to the end, where one ends early |
+| test/run.sh | about 30 runs on 29 to 32 lamps | known figures, and checksums of an earlier version's reports |
+| test/memory.stet | every rule on 29 lamps, and the hungriest on 30 to 32 or with long listings | a peak of at most four bits per pattern in resident memory |
+| slow/every_rule.stet | every rule on every ring | as test/middling.stet up to 24 lamps, and as test/full_size.stet above |
+
+Above 24 lamps, no test follows every start. Times were measured by hand.
+
+Run the scripts in test/ with `stet test --thorough --scripts`, which takes about half a minute. Without
+`--thorough` they take several minutes. The slow one takes about three, and has to be run by hand:
+
+    stet build && stet build slow/every_rule.stet -o tmp/every_rule
+    PROGRAM=tmp/main tmp/every_rule
