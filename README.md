@@ -98,7 +98,7 @@ patterns are unreachable, the ranking, the printed text and the bound on memory.
 | Where | Rings | Checks |
 |-|-|-|
 | src/*.tests | every rule up to 8 lamps, and a sample up to 12 | whole maps, against a plain version that follows every start. Each way of peeling is also tried by itself, and the printed report on a sample |
-| test/middling.stet | every rule on 13 to 17 lamps, and 12 rings of 21 to 24 | the summary and the rows, against such a version: all of them, ranked in each order, and the first 500 ungrouped |
+| test/middling.stet | every rule on 13 to 17 lamps, and 12 rings of 21 to 24 | the summary and the rows, against such a version: every group, and the leading rows in each order and ungrouped |
 | test/full_size.stet | every rule on 30 lamps | the unreachable patterns, by another method. The same figures as the rule's mirror image and its inverse. The same totals from a search to the end, where one ends early |
 | test/run.sh | about 30 runs on 29 to 32 lamps | known figures, and checksums of an earlier version's reports |
 | test/memory.stet | every rule on 29 lamps, and the hungriest on 30 to 32 or with long listings | a peak of at most four bits per pattern in resident memory |
