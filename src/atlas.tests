@@ -1,4 +1,7 @@
+import sim
+import tasks
 import ./plain
+import ./survey { Survey }
 
 fn expect_plain_answers(rule: u8, lamps: Int) {
   atlas = Atlas.new(Ring { rule, lamps })
@@ -44,4 +47,26 @@ test "the rules that lose few patterns agree with the plain version" {
   (rule, lamps) = each((45, 10), (45, 11), (154, 12), (150, 11), (170, 12), (15, 10))
   expect Atlas.new(Ring { rule: u8(rule), lamps }).method is :chains(_)
   expect_plain_answers(u8(rule), lamps)
+}
+
+// Returns true if a survey notices that the first group has been given this many starts too many.
+fn is_overcount_noticed(take atlas: Atlas, extra: Int) -> Bool {
+  :chains(chained) = edit atlas.method else panic("the rule loses few patterns")
+  edit group = chained.found[0].group
+  expect group.cycle.copies == 1
+  group.starts_each += extra
+
+  sim.allow_panics(1)
+  _ = tasks.isolated(() => Survey.of(atlas.ring, atlas, 0, :starts, true).totals) catch _ {
+    return true
+  }
+
+  false
+}
+
+// The search is slowest to reach this ring's group of 144 starts.
+test "a count that's too high can't stand in for a cycle that wasn't looked for" {
+  set_time_limit(120s)
+  atlas = Atlas.new(Ring { rule: 30, lamps: 18 })
+  expect not is_overcount_noticed(atlas, 0) and is_overcount_noticed(atlas, 144)
 }
