@@ -56,7 +56,7 @@ fn is_overcount_noticed(take atlas: Atlas, extra: Int) -> Bool {
   expect group.cycle.copies == 1
   group.starts_each += extra
 
-  sim.allow_panics(1)
+  sim.allow_panics(1000)
   _ = tasks.isolated(() => Survey.of(atlas.ring, atlas, 0, :starts, true).totals) catch _ {
     return true
   }
@@ -69,4 +69,20 @@ test "a count that's too high can't stand in for a cycle that wasn't looked for"
   set_time_limit(120s)
   atlas = Atlas.new(Ring { rule: 30, lamps: 18 })
   expect not is_overcount_noticed(atlas, 0) and is_overcount_noticed(atlas, 144)
+}
+
+test "a count that's too high is noticed, wherever the search has got to when it adds up" {
+  set_time_limit(120s)
+  atlas = Atlas.new(Ring { rule: u8(each(86, 45, 106)), lamps: 18 })
+  var unsearched = 0
+  for part in reverse 1..atlas.part_count() {
+    before = unsearched
+    atlas.each_series_in(part, (first, patterns) => {
+      unsearched += first.starts() * patterns.size
+    })
+
+    if unsearched > before { expect is_overcount_noticed(atlas, unsearched) }
+  }
+
+  expect unsearched > 0
 }
