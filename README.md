@@ -85,11 +85,9 @@ to let nothing wrong through, and a row can't be made without passing its own (s
 - The unreachable pattern that's shown has no predecessor.
 - Each chain ends where its link says. The proof of the periods along the chains relies on this.
 - The starts of all the groups add up to exactly the number of patterns, and a group's starts divide
-  evenly among its copies. For a few rules, such as 30, 45 and 106, the search for cycles ends once
-  that number is reached. There this check would miss a count that's too high by just the starts of
-  the cycles not yet found, so the tests run their searches to the end.
-- `--all` always searches to the end, and its rows have to add up to the summary's starts, cycles,
-  patterns on a cycle and frozen starts, grouped or not. This check comes after the rows are printed.
+  evenly among its copies. This wouldn't notice starts that were counted for the wrong group.
+- The rows of `--all` have to add up to the summary's starts, cycles, patterns on a cycle and frozen
+  starts, grouped or not. This check comes after the rows are printed.
 
 ## What's only tested
 Which cycles there are, how many starts reach each, which lead-in and period are the longest, how many
@@ -99,7 +97,7 @@ patterns are unreachable, the ranking, the printed text and the bound on memory.
 |-|-|-|
 | src/*.tests | every rule up to 8 lamps, and a sample up to 12 | whole maps, against a plain version that follows every start. Each way of peeling is also tried by itself, and the printed report on a sample |
 | test/middling.stet | every rule on 13 to 17 lamps, and 12 rings of 21 to 24 | the summary and the rows, against such a version: every group, and the leading rows in each order and ungrouped |
-| test/full_size.stet | every rule on 30 lamps | the unreachable patterns, by another method. The same figures as the rule's mirror image and its inverse. The same totals from a search to the end, where one ends early |
+| test/full_size.stet | every rule on 30 lamps | the unreachable patterns, by another method. The same figures as the rule's mirror image and its inverse. The same totals from `--all`, if the rule loses few patterns and has at most 200,000 groups |
 | test/run.sh | about 30 runs on 29 to 32 lamps | known figures, and checksums of an earlier version's reports |
 | test/memory.stet | every rule on 29 lamps, and the hungriest on 30 to 32 or with long listings | a peak of at most four bits per pattern in resident memory |
 | slow/every_rule.stet | every rule on every ring | as test/middling.stet up to 24 lamps, and as test/full_size.stet above |

@@ -34,7 +34,7 @@ pub type Atlas {
 
 type Method = core(Core) | chains(Chained)
 
-data Chained { stations: Stations, found: List<Found>, has_few_strays: Bool }
+data Chained { stations: Stations, found: List<Found> }
 
 pub fn Atlas.new(ring: Ring) -> Atlas {
   claim result.ring == ring
@@ -48,13 +48,8 @@ pub fn Atlas.new(ring: Ring) -> Atlas {
   // There's a junction just if some pattern is unreachable, since there's one step from each.
   stations = Stations.new(ring, (ring.lamps / 2).clamp(3, waypoint_run), unreachable.count > 0)
   found = chains.groups(census, stations)
-  has_few_strays = found.sum(each => each.group.starts()) > ring.pattern_count() / 2
-  Atlas { ring, unreachable, census, method: :chains(Chained { stations, found, has_few_strays }) }
+  Atlas { ring, unreachable, census, method: :chains(Chained { stations, found }) }
 }
-
-// Returns true if most patterns reach a station. The search for the other cycles is then likely to
-// find them all early, and to spend most of its time on empty parts.
-pub fn Atlas.has_few_strays(self) -> Bool { @method is :chains(chained) and chained.has_few_strays }
 
 // The groups are divided into parts, so that several threads can go through them.
 pub fn Atlas.part_count(self) -> Size {
@@ -77,12 +72,8 @@ pub inline fn Atlas.each_series_in(self, part: Size, visit: fn(Group, [Pattern])
     :chains(chained) if part == 0 => for each in chained.found {
       visit(each.group, [each.group.cycle.pattern])
     }
-    :chains(chained) => {
-      // Rare strays tend to have large names, which are also the quickest to search.
-      searched = if chained.has_few_strays { @part_count() - 1 - part } else { part - 1 }
-      for series in strays.series_in(@census, chained.stations, searched) {
-        visit(Group.alone(series.first), series.patterns)
-      }
+    :chains(chained) => for series in strays.series_in(@census, chained.stations, part - 1) {
+      visit(Group.alone(series.first), series.patterns)
     }
   }
 }
@@ -139,7 +130,7 @@ fn Chained.found_at(self, name: Pattern) -> Found? {
 // Merges the strays in among the groups that have a station.
 fn Chained.each_group<E>(self, census: Census, visit: fn(Group, Pattern) fails E) {
   var rest = @found[..]
-  rounds.each_while(census.names.part_count(), parts => {
+  rounds.each(census.names.part_count(), parts => {
     for cycles in parallel.map(parts, part => strays.cycles_in(census, @stations, part)) {
       for cycle in cycles {
         while rest.first() is some(each) and each.group.cycle.pattern < cycle.pattern {
@@ -150,8 +141,6 @@ fn Chained.each_group<E>(self, census: Census, visit: fn(Group, Pattern) fails E
         visit(Group.alone(cycle), cycle.pattern)
       }
     }
-
-    true
   })
 
   for each in rest { visit(each.group, each.slowest) }

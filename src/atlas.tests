@@ -64,7 +64,7 @@ fn is_overcount_noticed(take atlas: Atlas, extra: Int) -> Bool {
   false
 }
 
-// The search is slowest to reach this ring's group of 144 starts.
+// This ring has a stray group of 144 starts.
 test "a count that's too high can't stand in for a cycle that wasn't looked for" {
   set_time_limit(120s)
   atlas = Atlas.new(Ring { rule: 30, lamps: 18 })

@@ -52,13 +52,12 @@ pub fn landings(ring: Ring, take names: Batch, leap: Leap) -> Batch {
 // the threads only read the bitmap, and the few that are new are added between rounds.
 pub fn mark_landings(census: Census, leap: Leap) -> NameSet {
   var marked = NameSet.new(census.ring)
-  rounds.each_while(census.names.part_count(), parts => {
+  rounds.each(census.names.part_count(), parts => {
     found = parallel.map(parts, part => {
       unmarked(marked, landings(census.ring, census.names_in(part, :reachable), leap))
     })
 
     for names in found { marked.add_all(names) }
-    true
   })
 
   marked

@@ -41,7 +41,7 @@ pub fn write(ring: Ring, listing: Listing, add: fn([u8]) fails io.Error) {
       })
     })
 
-    // The rows came from a second search, which skips nothing.
+    // The rows came from a second search.
     if not table.listed.agrees_with(totals) { panic("the rows add up to the totals") }
   } else {
     for row in rows[..listed] { add(table.row(row)) }

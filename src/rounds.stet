@@ -4,7 +4,15 @@
 const smallest = 4
 const largest = 64
 
-// Visits rounds of the numbers below `count`, in order, for as long as `visit` returns true.
+// Visits rounds of the numbers below `count`, in order.
+pub inline fn each<E>(count: Size, visit: fn([Size]) fails E) {
+  each_while(count, round => {
+    visit(round)
+    true
+  })
+}
+
+// The same, for as long as `visit` returns true.
 pub inline fn each_while<E>(count: Size, visit: fn([Size]) -> Bool fails E) {
   var done = 0
   while done < count {

@@ -14,8 +14,9 @@ pub fn Survey.of(ring: Ring, atlas: Atlas, top: Top, order: Order, is_grouped: B
   // This is checked on every call.
   claim result.totals.starts == ring.pattern_count()
 
+  // It goes on even once the starts add up, or a count that's too high could hide other cycles.
   var whole = Survey { totals: Totals {}, leaders: Ranking.new(top, order) }
-  rounds.each_while(atlas.part_count(), round => {
+  rounds.each(atlas.part_count(), round => {
     parts = parallel.map(round, part => {
       var totals = Totals {}, leaders = whole.leaders.challengers()
       atlas.each_series_in(part, (first, patterns) => {
@@ -30,10 +31,6 @@ pub fn Survey.of(ring: Ring, atlas: Atlas, top: Top, order: Order, is_grouped: B
       whole.totals.join(part.totals)
       whole.leaders.join(part.leaders)
     }
-
-    // Once every pattern is accounted for, the other parts have nothing to add. But a count that's
-    // too high could hide among them, so they're only skipped where that saves a long search.
-    not atlas.has_few_strays() or whole.totals.starts < ring.pattern_count()
   })
 
   if whole.totals.starts != ring.pattern_count() {

@@ -1,5 +1,5 @@
-// A survey takes the groups in series and out of order, and stops early. 18 lamps make enough parts
-// for several rounds.
+// A survey takes the groups in series and out of order. 18 lamps make enough parts for several
+// rounds.
 test "a survey finds what going through every group in order does" {
   set_time_limit(120s)
   (rule, order, is_grouped) = each(

@@ -1,7 +1,7 @@
 // Checks what can be known about a ring that's too large for the model.
 import ./printed { Row, Summary, check }
 
-// No rule whose search for cycles ends early has this many groups, on any ring.
+// Longer listings would take too long to read back.
 const most_rows = 200_000
 
 // Goes through every rule. Each runs on all cores, so they take turns.
@@ -28,8 +28,7 @@ pub fn check_every_rule(lamps: Int) {
   }
 }
 
-// Under a rule that loses few patterns, the totals may come from a search that ended once they
-// added up. `--all` searches to the end.
+// Under a rule that loses few patterns, `--all` searches for the cycles a second time.
 fn check_whole_search(rule: Int, lamps: Int, summary: Summary) {
   arguments = "{rule} {lamps} --all"
   rows = printed.run(arguments).rows
