@@ -80,8 +80,8 @@ to let nothing wrong through, and a row can't be made without passing its own (s
   right. The summary's longest period is some cycle's shortest. That no cycle has a longer one is
   only tested.
 - Each slowest start that's shown is first on its cycle after just the stated lead-in, and in a row
-  that's the cycle which is drawn. That no start takes longer, also where a row shows none, is only
-  tested.
+  that's the cycle which is drawn. The row counts enough starts for that cycle and that lead-in, and
+  shows none only if it counts no start off the cycle. That no start takes longer is only tested.
 - The unreachable pattern that's shown has no predecessor.
 - Each chain ends where its link says. The proof of the periods along the chains relies on this.
 - The starts of all the groups add up to exactly the number of patterns, and a group's starts divide

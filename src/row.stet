@@ -23,6 +23,11 @@ pub type Row {
     @group.lead_in == 0
   }
 
+  // Its starts include the cycle's own patterns and those on the slowest start's way there. It has
+  // no lead-in only if it counts no others.
+  claim @group.starts_each >= @group.cycle.period + @group.lead_in
+  claim if @slowest is none { @group.starts_each == @group.cycle.period }
+
 // A slowest start of a group, and the rotation of it that reaches a row's own cycle.
 pub data Slowest { name: Pattern, aimed: Pattern }
 
@@ -43,6 +48,9 @@ pub fn Row.checked(
   if not (if is_grouped { group.cycle == measured } else { is_copy(ring, group.cycle, measured) }) {
     return none
   }
+
+  off_cycle = group.starts_each - group.cycle.period
+  if off_cycle < group.lead_in or (off_cycle > 0 and group.lead_in == 0) { return none }
 
   if group.lead_in == 0 { return Row { ring, group, is_grouped, slowest: none } }
   aimed = try group.cycle.aim(ring, slowest, group.lead_in)

@@ -38,3 +38,12 @@ test "a row whose start is quicker, slower or ends elsewhere is refused" {
   expect checked(Group { ..whole, lead_in: 1 }, true, 0b0001) is none
   expect checked(whole, true, 0b0101) is none
 }
+
+test "a row is refused if its count of starts doesn't fit its lead-in" {
+  expect checked(Group { ..whole, lead_in: 0 }, true, 0b0111) is none
+  expect checked(Group { ..whole, starts_each: 3 }, true, 0b0001) is none
+  expect checked(Group { ..whole, starts_each: 1, lead_in: 0 }, true, 0b0111) is none
+
+  // The cycle's two patterns and the two on the way there are the fewest that fit.
+  expect checked(Group { ..whole, starts_each: 4 }, true, 0b0001) is not none
+}
