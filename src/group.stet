@@ -35,6 +35,14 @@ pub fn Group.single(self, ring: Ring, copy_number: Int) -> Group {
   Group { ..self, cycle: Cycle { pattern, period: @cycle.period, copies: 1 } }
 }
 
+// Returns every copy, in order.
+pub fn Group.ungrouped(self, ring: Ring) -> List<Group> {
+  claim result.size == @cycle.copies
+  claim every number, each in result { each == @single(ring, number) }
+
+  List.filled_by(@cycle.copies, number => @single(ring, number))
+}
+
 // Ungrouping loses no cycle and lists none twice: each rotation of the group's pattern is on just
 // one of the single cycles. They have the group's period, and equal shares of its starts.
 pub proof fn ungrouping_keeps_totals(ring: Ring, group: Group, number: Int, places: Int) {

@@ -44,7 +44,7 @@ pub inline fn each_row<E>(ring: Ring, is_grouped: Bool, group: Group, visit: fn(
   if is_grouped {
     visit(group)
   } else {
-    for number in 0..group.cycle.copies { visit(group.single(ring, number)) }
+    for single in group.ungrouped(ring) { visit(single) }
   }
 }
 
