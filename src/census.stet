@@ -42,10 +42,13 @@ pub fn Census.names_in(self, part: Size, kind: Kind) -> Batch {
 }
 
 pub fn Census.symmetric_in(self, part: Size, kind: Kind) -> List<Pattern> {
-  @names.symmetric_in(part).filter(name => match predecessors.count(@ring, name) {
-    0 => kind.has_none
-    1 => kind.has_one
-    else => kind.has_more
+  claim if kind == :unreachable {
+    every name in result { has_no_predecessor(@ring, name) }
+  }
+
+  @names.symmetric_in(part).filter(name => {
+    if @ancestry.is_unreachable(name) { return kind.has_none }
+    if @ancestry.is_junction(name) { kind.has_more } else { kind.has_one }
   })
 }
 
