@@ -84,6 +84,7 @@ to let nothing wrong through, and a row can't be made without passing its own (s
   shows none only if it counts no start off the cycle. That no start takes longer is only tested.
 - The unreachable pattern that's shown has no predecessor.
 - Each chain ends where its link says. The proof of the periods along the chains relies on this.
+- Each necklace that's looked up in the core is really there.
 - The starts of all the groups add up to exactly the number of patterns, and a group's starts divide
   evenly among its copies. This wouldn't notice starts that were counted for the wrong group.
 - The rows of `--all` have to add up to the summary's starts, cycles, patterns on a cycle and frozen

@@ -45,8 +45,7 @@ pub fn NameSet.add_all(edit self, names: [Pattern]) {
 // Returns the lanes whose names are in the set.
 pub inline fn NameSet.has(self, names: Vector) -> Mask {
   slots = @slots(names)
-  bits = @gather(@places(slots), 0)
-  vector.lanes_where(k => (bits[k] >> (slots[k] & 31)) & 1 != 0)
+  marked_lanes(@gather(@places(slots), 0), slots)
 }
 
 // Returns the members' names too, in order.
@@ -77,13 +76,15 @@ pub simd fn Numbered.replace_with_ids(self, edit names: Batch) {
     slots = @set.slots(names.vector(at))
     places = @set.places(slots)
     bits = @set.gather(places, 0)
+    in_use = names.in_use(at)
+    if in_use & ~marked_lanes(bits, slots) != 0 { panic("a name that's numbered is a member") }
+
     var ids = @set.gather(places, 1)
     for k in 0..lanes {
       ids[k] += u32((bits[k] & ~(u32.max_value() <<% (slots[k] & 31))).count_ones())
     }
 
     // The spare lanes get an id too, so that it's safe to look them up.
-    in_use = names.in_use(at)
     for k in 0..lanes {
       ids[k] = if (in_use >> k) & 1 == 1 { ids[k] } else { 0 }
     }
@@ -132,6 +133,11 @@ inline fn NameSet.gather(self, places: Vector, offset: u32) -> Vector {
   var words: Vector = [0; lanes]
   for k in 0..lanes { words[k] = @words[places[k] | offset] }
   words
+}
+
+// Returns the lanes whose slots are marked, given the word that each slot is in.
+inline fn marked_lanes(words: Vector, slots: Vector) -> Mask {
+  vector.lanes_where(k => (words[k] >> (slots[k] & 31)) & 1 != 0)
 }
 
 inline fn place_in_page(slot: u32) -> u32 { 2 * ((slot & ((1 << page_bits) - 1)) >> 5) }

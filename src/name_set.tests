@@ -1,3 +1,6 @@
+import sim
+import tasks
+
 type MiddlingRing = Int where 1 <= it <= 24
 
 test "a set has just the names that were added, and numbers them in order" (
@@ -19,10 +22,26 @@ test "a set has just the names that were added, and numbers them in order" (
   thirds = List.filled_by(in_order.size / 3, k => Id(3 * k + 2))
   expect numbered.names_of(thirds) == thirds.map(id => in_order[id])
   members = numbered.set.has(names)
-  var ids = Batch.of(names)
+  for k, name in names { expect (members >> k) & 1 == Int(added.has(name)) }
+  var ids = Batch.of(added)
   numbered.replace_with_ids(edit ids)
-  for k, name in names {
-    expect (members >> k) & 1 == Int(added.has(name))
-    if added.has(name) { expect in_order[ids.items()[k]] == name }
+  expect ids.items().map(id => in_order[id]) == added
+}
+
+test "a name that isn't a member doesn't get its neighbor's id" {
+  var set = NameSet.new(Ring { rule: 0, lamps: 4 })
+  set.add_all([0b0001, 0b0101])
+  (numbered, _) = Numbered.of(set)
+  name = u32(each(0b0000, 0b0011, 0b0101, 0b1111))
+
+  sim.allow_panics(1)
+  id = tasks.isolated(() => {
+    var names = Batch.of([0b0001, name])
+    numbered.replace_with_ids(edit names)
+    names.items().last()
+  }) catch _ {
+    none
   }
+
+  expect id == if name == 0b0101 { Id(1) } else { none }
 }
