@@ -98,15 +98,18 @@ patterns are unreachable, the ranking, the printed text and the bound on memory.
 |-|-|-|
 | src/*.tests | every rule up to 8 lamps, and a sample up to 12 | whole maps, against a plain version that follows every start. Each way of peeling is also tried by itself, and the printed report on a sample |
 | test/middling.stet | every rule on 13 to 17 lamps, and 12 rings of 21 to 24 | the summary and the rows, against such a version: every group, and the leading rows in each order and ungrouped |
+| test/large.stet | four rules on 28 lamps | the summary and up to 10,000 leading rows, against a plain version that follows every necklace |
 | test/full_size.stet | every rule on 30 lamps | the unreachable patterns, by another method. The same figures as the rule's mirror image and its inverse. The same totals from `--all`, if the rule loses few patterns and has at most 200,000 groups |
 | test/run.sh | about 30 runs on 29 to 32 lamps | known figures, and checksums of an earlier version's reports |
 | test/memory.stet | every rule on 29 lamps, and the hungriest on 30 to 32 or with long listings | a peak of at most four bits per pattern in resident memory |
 | slow/every_rule.stet | every rule on every ring | as test/middling.stet up to 24 lamps, and as test/full_size.stet above |
+| slow/large_rings.stet | every rule on 25 lamps, 13 rules on 30, and two each on 31 and 32 | as test/large.stet |
 
-Above 24 lamps, no test follows every start. Times were measured by hand.
+For other rings of more than 24 lamps, no test works out each cycle's starts by itself. Times were measured by hand.
 
 Run the scripts in test/ with `stet test --thorough --scripts`, which takes about half a minute. Without
-`--thorough` they take several minutes. The slow one takes about three, and has to be run by hand:
+`--thorough` they take several minutes. Those in slow/ take 3 and 7 minutes and up to 5 GB, and have
+to be run by hand, as in:
 
     stet build && stet build slow/every_rule.stet -o tmp/every_rule
     PROGRAM=tmp/main tmp/every_rule

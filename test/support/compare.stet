@@ -1,5 +1,5 @@
 // Compares the built program's reports with the model.
-import ./model { Ending, Model }
+import ./model { Ending, Model, smallest_rotation }
 import ./printed { Row, Summary, check }
 
 const top = 500
@@ -35,7 +35,11 @@ fn compare_report(model: Model, options: Str, summary: Summary, rows: [Row]) {
   check(arguments, "{rows.size} rows", report.rows.size == rows.size)
   for at, row in report.rows {
     check(arguments, "a slowest start in {row}", shows_slowest(model, row))
-    unaimed = Row { ..row, slowest: row.slowest.map(start => smallest_rotation(model, start)) }
+    unaimed = Row {
+      ..row,
+      slowest: row.slowest.map(start => smallest_rotation(model.lamps, start)),
+    }
+
     check(arguments, "{rows[at]}", unaimed == rows[at])
   }
 }
@@ -113,8 +117,4 @@ fn summary_of(model: Model, groups: [Row]) -> Summary {
     longest_lead_in: endings.map(ending => ending.lead_in).max() else panic("there's a cycle"),
     slowest: slowest.slowest,
   }
-}
-
-fn smallest_rotation(model: Model, pattern: Int) -> Int {
-  model.rotations(pattern).min() else panic("a ring has a lamp")
 }

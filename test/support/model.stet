@@ -34,7 +34,7 @@ pub fn Model.new(rule: Int, lamps: Int) -> Model {
 
   var is_reached = List.filled(1 << lamps, false), trail = List<u32>()
   for start in 0..1 << lamps {
-    is_reached[model.step(start)] = true
+    is_reached[step(rule, lamps, start)] = true
     model.follow(start, edit trail)
 
     fate = model.fates[start]
@@ -52,18 +52,7 @@ pub fn Model.fate(self, start: Int) -> Fate { @fates[start] }
 
 // Returns every rotation of the pattern, with repeats.
 pub fn Model.rotations(self, pattern: Int) -> List<Int> {
-  List.filled_by(@lamps, places => {
-    doubled = pattern << places
-    doubled % (1 << @lamps) + (doubled >> @lamps)
-  })
-}
-
-fn Model.step(self, pattern: Int) -> Int {
-  // Each end of the ring gets a copy of the lamp at the other.
-  padded = ((pattern & 1) << (@lamps + 1)) | (pattern << 1) | (pattern >> (@lamps - 1))
-  var next = 0
-  for lamp in 0..@lamps { next |= ((@rule >> ((padded >> lamp) & 7)) & 1) << lamp }
-  next
+  List.filled_by(@lamps, places => rotated(@lamps, pattern, places))
 }
 
 // Steps until it meets a pattern that was seen before, and gives a fate to all on the way.
@@ -72,7 +61,7 @@ fn Model.follow(edit self, start: Int, edit trail: List<u32>) {
   while @fates[now].ending == unseen {
     @fates[now].ending = on_trail
     trail.push(now)
-    now = u32(@step(now))
+    now = u32(step(@rule, @lamps, now))
   }
 
   if @fates[now].ending == on_trail {
@@ -92,4 +81,23 @@ fn Model.follow(edit self, start: Int, edit trail: List<u32>) {
     fate.lead_in += 1
     @fates[pattern] = fate
   }
+}
+
+pub fn step(rule: Int, lamps: Int, pattern: Int) -> Int {
+  // Each end of the ring gets a copy of the lamp at the other.
+  padded = ((pattern & 1) << (lamps + 1)) | (pattern << 1) | (pattern >> (lamps - 1))
+  var next = 0
+  for lamp in 0..lamps { next |= ((rule >> ((padded >> lamp) & 7)) & 1) << lamp }
+  next
+}
+
+pub fn rotated(lamps: Int, pattern: Int, places: Int) -> Int {
+  doubled = pattern << places
+  (doubled & ((1 << lamps) - 1)) | (doubled >> lamps)
+}
+
+pub fn smallest_rotation(lamps: Int, pattern: Int) -> Int {
+  var smallest = pattern
+  for places in 1..lamps { smallest = min(smallest, rotated(lamps, pattern, places)) }
+  smallest
 }
