@@ -36,7 +36,7 @@ that end up frozen, and long periods in its top rows.
 | `tmp/main 90 12 --all` | list every row, unranked |
 
 It exits with 2 for a wrong argument, with 3 if the report couldn't be written, and with 101 if one
-of its own checks fails.
+of its own checks fails. If its reader stops early, as `| head` does, it ends quietly with 141.
 
 ## How it works
 Rotated starts have rotated fates, so it follows just one pattern of each set of rotations, called a

@@ -77,8 +77,22 @@ done <<END
 1114400447 106 30 --top 100000 --sort period
 END
 
+expect_exit() {
+  [ "$(cat code)" = "$1" ] || { echo "$2: expected exit code $1, but got $(cat code)"; exit 1; }
+}
+
+# Lists more than a pipe can hold.
+list_rows() {
+  code=0
+  "$PROGRAM" 204 20 --all 2> err || code=$?
+  echo "$code" > code
+}
+
 # A report that can't be written isn't a success.
-if [ -w /dev/full ] && "$PROGRAM" 204 16 --all > /dev/full 2> err; then
-  echo "the report was lost, but the exit code was 0"
-  exit 1
+if [ -w /dev/full ]; then
+  list_rows > /dev/full
+  expect_exit 3 "a full disk"
 fi
+
+list_rows | head -n 1 > out
+expect_exit 141 "a closed pipe"
