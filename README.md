@@ -53,8 +53,9 @@ Either is peeled until only cycles remain (src/peel.stet), and put back in rever
 necklace its cycle and its lead-in (src/fates.stet).
 
 On 30 lamps and four cores with AVX-512, half the rules took under 0.05 s and the slowest about 0.5.
-None of the 256 used more than 140 MB, which is 1.1 bits per pattern. On 31 and 32 lamps, none took
-over 1.6 s or 330 MB. Without AVX-512 it takes nearly twice as long.
+None of the 256 used more than 140 MiB, which is 1.1 bits per pattern. On 31 and 32 lamps, none took
+over 1.6 s or 330 MiB. Those are for the default report, and `--all` takes up to 440 MiB. Without
+AVX-512 it takes nearly twice as long.
 
 ## What's proved
 These hold for every rule and ring. None says that a run ends, or ends without an error.
@@ -69,7 +70,8 @@ These hold for every rule and ring. None says that a run ends, or ends without a
 - Ungrouping such a cycle lists each of its copies once, with the same period, and shares the group's
   starts evenly among them (src/group.stet). That a group has the right starts is only tested.
 - A pattern that the bitmaps mark as unreachable, by itself or with its whole family, has no
-  predecessor (src/ancestry.stet). That they miss none, and counting them, are only tested.
+  predecessor (src/ancestry.stet). That they miss none is only tested, and so are going through the
+  families and counting what's marked.
 - A drawing shows the pattern's lamps. The rest of the printing is only tested.
 
 ## What's checked on every run
@@ -105,7 +107,8 @@ patterns are unreachable, the ranking, the printed text and the bound on memory.
 | slow/every_rule.stet | every rule on every ring | as test/middling.stet up to 24 lamps, and as test/full_size.stet above |
 | slow/large_rings.stet | every rule on 25 lamps, 13 rules on 30, and two each on 31 and 32 | as test/large.stet |
 
-For other rings of more than 24 lamps, no test works out each cycle's starts by itself. Times were measured by hand.
+For other rings of more than 24 lamps, no test works out each cycle's starts by itself. The scripts
+only try the vector code that the machine picks. Times were measured by hand.
 
 Run the scripts in test/ with `stet test --thorough --scripts`, which takes about half a minute. Without
 `--thorough` they take several minutes. Those in slow/ take 3 and 7 minutes and up to 5 GB, and have
