@@ -110,8 +110,8 @@ patterns are unreachable, the ranking, the printed text and the bound on memory.
 For other rings of more than 24 lamps, no test works out each cycle's starts by itself. The scripts
 only try the vector code that the machine picks. Times were measured by hand.
 
-Run the scripts in test/ with `stet test --thorough --scripts`, which takes about half a minute. Without
-`--thorough` they take several minutes. Those in slow/ take 3 and 7 minutes and up to 5 GB, and have
+Run the scripts in test/ with `stet test --thorough --scripts`, which takes about a minute. Without
+`--thorough` they take several minutes. Those in slow/ take about six each and up to 5 GB, and have
 to be run by hand, as in:
 
     stet build && stet build slow/every_rule.stet -o tmp/every_rule
