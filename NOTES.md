@@ -1,13 +1,7 @@
 # Notes
 
 ## Open questions
-- **Which rules?** The spec says only "a cell rule". We take the 256 elementary rules, by Wolfram's
-  numbers: a lamp is lit or dark, and sees itself and its two neighbors.
-- **How large is "about thirty"?** We take rings of 1 to 32 lamps.
-- **How many is "a few bits per state"?** We take it to mean at most four, plus a fixed amount that
-  doesn't grow with the ring. That's a few MiB, or about 25 with `--top 100000`.
-- **How literally is it to "peel away the transient ones"?** We take it that many may go at once, as
-  several layers or as a whole chain, and that a cycle which nothing leads into needs no peeling.
+None.
 
 ## Rules that must always hold
 1. A step does to every lamp what my rule says, also where the ring closes.
@@ -17,7 +11,13 @@
 5. Grouping rotated cycles together never changes the totals.
 6. The start that's shown for a longest lead-in takes just that long to reach that cycle, and no
    start takes longer.
-7. Memory stays at a few bits per pattern, whatever the rule.
+7. Memory stays at a few bits per pattern, whatever the rule, and however many rules are compared.
+   That's at most four bits, plus a fixed amount that doesn't grow with the ring: a few MiB, or about
+   25 with `--top 100000`.
+8. Every stated beat is the shortest one.
+9. A rule's frozen, sliding, brief and lively starts add up to exactly the number of patterns.
+10. A comparison gives every rule that it lists, twins included, the figures of that rule's own
+    report.
 
 ## Other rules
 - A pattern on a cycle counts as a start that reaches it, with a lead-in of 0. A cycle that nothing
@@ -34,5 +34,25 @@
   summary shows it unrotated, for the first group that has the longest lead-in.
 - Rows that tie are ranked by more starts, and then by the smaller pattern. With `--all`, groups come
   in the order of their smallest patterns, and with `--ungrouped` too, a group's copies stay together.
-- `--top` is at most 100,000, and `--all` can't be ranked, since either could break rule 7.
+- `--top` is at most 100,000, and one rule's `--all` can't be ranked, not even by `--sort beat`,
+  since either could break rule 7.
 - Shares are rounded down, so only every pattern is 100.00%. A tiny share is `<0.01%`, not 0.00%.
+- The search for cycles always runs to the end, even once the starts add up.
+- A beat is the fewest steps, at least one, after which a cycle's pattern is back, in place or
+  rotated. A copy has its group's beat.
+- A start is frozen if its cycle's period is 1, and sliding if only the beat is. Otherwise it's lively
+  if the beat is at or above the bar, and brief if it's below. `--lively` sets the bar, from 2 to
+  1,000,000,000, in place of 20.
+- One rule's report shows beats only with `--lively` or `--sort beat`. The `beat` column is as wide as
+  its heading or the ring's longest beat, even if that row isn't listed.
+- Rules are twins if swapping left with right, lit with dark, or both, turns one into the other. Those
+  that are compared share a row, under the smallest. One that `--rules` doesn't name appears nowhere.
+- An item of `--rules` is written as RULE is, with no spaces. Order and repeats don't matter. If the
+  option is given twice, the last list counts, as for any option.
+- Compared rules rank by more lively starts, then more brief, then more sliding, then the smaller
+  rule. `--sort beat` and `--sort lead-in` first rank by the longest of those. `--all` is ranked too.
+- A comparison's first and last lines count rules, twins included, and `--top` counts rows. Each
+  column is as wide as its heading or its widest listed entry.
+- Comparing takes no longer than running those rules' reports in turn.
+- `--rules` and `--sort lively` are refused without `compare`. `--ungrouped`, `--sort starts`,
+  `--sort period`, and `--all` together with `--top`, are refused with it.
