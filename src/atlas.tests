@@ -17,6 +17,7 @@ fn expect_plain_answers(rule: u8, lamps: Int) {
     expect atlas.slowest_starts([group]) == [slowest]
     copies = Set.of(plain.rotations(lamps, cycle.pattern).map(rotated => fates[rotated].cycle))
     expect copies.size == cycle.copies and copies.keys().min() == Int(cycle.pattern)
+    expect copies.all(name => plain.beat(rule, lamps, name) == cycle.beat)
     expect copies.has(fates[slowest].cycle) and fates[slowest].lead_in == lead_in
     for name in copies {
       endings.push(plain.Ending { cycle: name, period: cycle.period, starts: starts_each, lead_in })

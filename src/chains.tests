@@ -16,6 +16,7 @@ test "it finds the plain version's groups that have a station" (
 
   found = groups(Census.new(ring), stations).map(each => {
     Group { cycle, starts_each, lead_in } = each.group
+    expect cycle.beat == plain.beat(rule, lamps, cycle.pattern)
     ending = plain.Ending {
       cycle: cycle.pattern,
       period: cycle.period,

@@ -11,6 +11,7 @@ import ./symmetry { after, is_rotation, is_rotation_count, turned }
 pub data Cycle {
   pattern: Pattern,  // one of the patterns on it
   period: Int,
+  beat: Int,    // the steps of a lap, after which the pattern is back, in place or rotated
   copies: Int,  // how many different cycles its rotations make, counting itself
 }
 
@@ -42,7 +43,7 @@ pub inline fn Cycle.of_lap(pattern: Pattern, rotations: Lamps, lap: Lap) -> Cycl
   require 0 <= lap.places < max_lamps
 
   (copies, laps) = circuits[rotations - 1][lap.places]
-  Cycle { pattern, period: lap.steps * laps, copies }
+  Cycle { pattern, period: lap.steps * laps, beat: lap.steps, copies }
 }
 
 // By a pattern's count of rotations, less one, and the places that a lap turns it: how many cycles
@@ -182,7 +183,7 @@ simd fn meeting(ring: Ring, start: Pattern, target: Pattern, limit: Int) -> Meet
 }
 
 pub spec fn Cycle.is_measured(self, ring: Ring) -> Bool {
-  @has_shortest_period(ring) and @has_its_copies(ring)
+  @has_shortest_period(ring) and @has_shortest_beat(ring) and @has_its_copies(ring)
 }
 
 // The pattern is back after the period, and no sooner.
@@ -191,6 +192,15 @@ pub spec fn Cycle.has_shortest_period(self, ring: Ring) -> Bool {
     and @period >= 1
     and after(ring, @pattern, @period) == @pattern
     and every steps in 1..@period { after(ring, @pattern, steps) != @pattern }
+}
+
+// The pattern is back after the beat, in place or rotated, and no sooner.
+pub spec fn Cycle.has_shortest_beat(self, ring: Ring) -> Bool {
+  @beat >= 1
+    and is_rotation(ring, after(ring, @pattern, @beat), @pattern)
+    and every steps in 1..@beat {
+      not is_rotation(ring, after(ring, @pattern, steps), @pattern)
+    }
 }
 
 // Rotating the pattern leads back onto its own cycle just at the multiples of `copies`.

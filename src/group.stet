@@ -1,5 +1,5 @@
 // What an atlas holds. A group is a cycle together with its rotated copies, which all have the same
-// period, count of starts and lead-ins.
+// period, beat, count of starts and lead-ins.
 import ./cycle { Cycle }
 import ./ring { Lamps, Pattern, Ring }
 import ./symmetry
@@ -32,7 +32,7 @@ pub fn Group.single(self, ring: Ring, copy_number: Int) -> Group {
   // Rotating by the number of copies leads back to the same cycle, so each smaller number gives
   // another one.
   pattern = ring.rotate(@cycle.pattern, copy_number)
-  Group { ..self, cycle: Cycle { pattern, period: @cycle.period, copies: 1 } }
+  Group { ..self, cycle: Cycle { ..@cycle, pattern, copies: 1 } }
 }
 
 // Returns every copy, in order.
@@ -44,18 +44,20 @@ pub fn Group.ungrouped(self, ring: Ring) -> List<Group> {
 }
 
 // Ungrouping loses no cycle and lists none twice: each rotation of the group's pattern is on just
-// one of the single cycles. They have the group's period, and equal shares of its starts.
+// one of the single cycles. They have the group's period and beat, and equal shares of its starts.
 pub proof fn ungrouping_keeps_totals(ring: Ring, group: Group, number: Int, places: Int) {
   require group.cycle.is_measured(ring), 0 <= number < group.cycle.copies, 0 <= places < ring.lamps
   claim group.single(ring, number).cycle.has(ring, ring.rotate(group.cycle.pattern, places))
     == (places % group.cycle.copies == number)
   claim group.single(ring, number).cycle.has_shortest_period(ring)
+  claim group.single(ring, number).cycle.has_shortest_beat(ring)
   claim group.single(ring, number).starts() * group.cycle.copies == group.starts()
 
   (pattern, copies) = (group.cycle.pattern, group.cycle.copies)
   prove copies <= ring.lamps
   apart = symmetry.wrap(ring, places - number)
   cycle.rotation_keeps_cycle(ring, group.cycle, number, ring.rotate(pattern, apart))
+  cycle.rotation_keeps_beat(ring, group.cycle, number)
   symmetry.rotations_add(ring, pattern, apart, number)
   prove (apart % copies == 0) == (places % copies == number) by {
     same_copy(ring.lamps, copies, number, places)

@@ -45,6 +45,15 @@ pub fn fate(start: Int, next: fn(Int) -> Int) -> Fate {
   Fate { cycle, period: seen_at.size - lead_in, lead_in }
 }
 
+// Returns the fewest steps, at least one, after which a pattern on a cycle is back, in place or
+// rotated.
+pub fn beat(rule: Int, lamps: Int, pattern: Int) -> Int {
+  rotated = rotations(lamps, pattern)
+  var steps = 1, now = step(rule, lamps, pattern)
+  while not rotated.has(now) { (steps, now) = (steps + 1, step(rule, lamps, now)) }
+  steps
+}
+
 // Returns every cycle, in the order of their names.
 pub fn endings(all_fates: [Fate]) -> List<Ending> {
   var by_cycle = Map<Int, Ending>()

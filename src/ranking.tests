@@ -2,7 +2,7 @@ import ./cycle { Cycle }
 
 // With so few values, there are many ties.
 type Few = Int where 1 <= it <= 3
-data Figures { period: Few, copies: Few, starts_each: Few, lead_in: Few }
+data Figures { period: Few, beat: Few, copies: Few, starts_each: Few, lead_in: Few }
 
 test "it keeps what sorting all the groups would put first" (
   all_figures: List<Figures>,
@@ -11,8 +11,8 @@ test "it keeps what sorting all the groups would put first" (
 ) {
   var ranking = Ranking.new(top % 8, order), groups = List<Group>()
   for at, figures in all_figures {
-    Figures { period, copies, starts_each, lead_in } = figures
-    cycle = Cycle { pattern: u32(at), period, copies }
+    Figures { period, beat, copies, starts_each, lead_in } = figures
+    cycle = Cycle { pattern: u32(at), period, beat, copies }
     groups.push(Group { cycle, starts_each, lead_in })
     ranking.offer(groups[at])
   }

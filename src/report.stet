@@ -54,7 +54,7 @@ fn checked(ring: Ring, measured: Cycle, group: Group, is_grouped: Bool, slowest:
   proved require measured.is_measured(ring)
 
   Row.checked(ring, measured, group, is_grouped, slowest)
-    else panic("a row has its cycle's period and copies, and a lead-in that fits its starts")
+    else panic("a row has its cycle's period, beat and copies, and a lead-in that fits its starts")
 }
 
 // `slowest` is the row with the longest lead-in, unless that's 0.

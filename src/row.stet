@@ -11,8 +11,8 @@ pub type Row {
   pub readonly is_grouped: Bool,
   pub readonly slowest: Slowest?,
 }
-  // The period is the shortest, and a group's count of cycles is right.
-  claim @group.cycle.has_shortest_period(@ring)
+  // The period and the beat are the shortest, and a group's count of cycles is right.
+  claim @group.cycle.has_shortest_period(@ring) and @group.cycle.has_shortest_beat(@ring)
   claim if @is_grouped { @group.cycle.has_its_copies(@ring) } else { @group.cycle.copies == 1 }
 
   // A row with a lead-in has a start that takes just that long to reach the cycle that's drawn.
@@ -58,10 +58,16 @@ pub fn Row.checked(
 }
 
 simd fn is_copy(ring: Ring, single: Cycle, of: Cycle) -> Bool {
-  proved require of.has_shortest_period(ring)
-  claim if result { single.has_shortest_period(ring) and single.copies == 1 }
+  proved require of.has_shortest_period(ring), of.has_shortest_beat(ring)
+  claim if result {
+    single.has_shortest_period(ring) and single.has_shortest_beat(ring) and single.copies == 1
+  }
 
   places = Rotations.new(ring, of.pattern).find(single.pattern) else return false
   proof cycle.rotation_keeps_cycle(ring, of, places, of.pattern)
-  places < of.copies and single.period == of.period and single.copies == 1
+  proof cycle.rotation_keeps_beat(ring, of, places)
+  places < of.copies
+    and single.period == of.period
+    and single.beat == of.beat
+    and single.copies == 1
 }

@@ -3,7 +3,7 @@
 const small = Ring { rule: 110, lamps: 4 }
 
 const whole = Group {
-  cycle: Cycle { pattern: 0b0111, period: 2, copies: 2 },
+  cycle: Cycle { pattern: 0b0111, period: 2, beat: 1, copies: 2 },
   starts_each: 6,
   lead_in: 2,
 }
@@ -29,8 +29,14 @@ test "a row with a wrong cycle is refused" {
     (0b0011, 2, 1, false),
   )
 
-  cycle = Cycle { pattern: u32(pattern), period, copies }
+  cycle = Cycle { pattern: u32(pattern), period, beat: 1, copies }
   expect checked(Group { ..whole, cycle }, is_grouped, 0b0001) is none
+}
+
+test "a row with a wrong beat is refused, even one after which its pattern is back" {
+  (group, is_grouped) = each((whole, true), (whole.single(small, 1), false))
+  cycle = Cycle { ..group.cycle, beat: each(0, 2) }
+  expect checked(Group { ..group, cycle }, is_grouped, 0b0001) is none
 }
 
 test "a row whose start is quicker, slower or ends elsewhere is refused" {

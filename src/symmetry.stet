@@ -135,6 +135,22 @@ pub proof fn rotations_meet(ring: Ring, a: Pattern, a_places: Int, b: Pattern, b
   prove ring.rotate(a, 0) == a
 }
 
+// Rotating two patterns alike doesn't change whether one is a rotation of the other.
+pub proof fn rotation_keeps_rotations(ring: Ring, a: Pattern, b: Pattern, places: Int) {
+  require a <= ring.all_lit(), b <= ring.all_lit(), 0 <= places < ring.lamps
+  claim is_rotation(ring, ring.rotate(a, places), ring.rotate(b, places)) == is_rotation(ring, a, b)
+
+  prove every turn in 0..ring.lamps {
+    (ring.rotate(a, places) == ring.rotate(ring.rotate(b, places), turn))
+      == (a == ring.rotate(b, turn))
+  } by {
+    rotations_add(ring, b, places, turn)
+    rotations_add(ring, b, turn, places)
+    rotations_meet(ring, a, places, ring.rotate(b, turn), places)
+    prove ring.rotate(ring.rotate(b, turn), 0) == ring.rotate(b, turn)
+  }
+}
+
 proof fn rotation_keeps_step(ring: Ring, pattern: Pattern, places: Int) {
   require pattern <= ring.all_lit(), 0 <= places < ring.lamps
   claim ring.step(ring.rotate(pattern, places)) == ring.rotate(ring.step(pattern), places)

@@ -1,7 +1,7 @@
 import ./ring { Ring }
 
 const pair = Group {
-  cycle: Cycle { pattern: 0b0111, period: 2, copies: 2 },
+  cycle: Cycle { pattern: 0b0111, period: 2, beat: 1, copies: 2 },
   starts_each: 6,
   lead_in: 2,
 }
@@ -21,7 +21,7 @@ test "a group agrees with its copies, but not if one is lost or listed twice" {
 }
 
 test "a count that's too high doesn't pass for a cycle that wasn't found" {
-  stray = Group.alone(Cycle { pattern: 0b0001, period: 2, copies: 1 })
+  stray = Group.alone(Cycle { pattern: 0b0001, period: 2, beat: 1, copies: 1 })
   overcounted = totals_of([Group { ..pair, starts_each: 7 }])
   expect overcounted.starts == totals_of([pair, stray]).starts
   expect not overcounted.agrees_with(totals_of([pair, stray]))

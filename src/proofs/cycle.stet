@@ -148,6 +148,27 @@ proof fn circuit_turns(
   claim if turn_after(done, places, rotations) == turn % rotations { turn % copies == 0 }
 }
 
+// A rotated cycle has the same beat.
+pub proof fn rotation_keeps_beat(ring: Ring, cycle: Cycle, places: Int) {
+  require cycle.pattern <= ring.all_lit(), cycle.has_shortest_beat(ring), 0 <= places < ring.lamps
+
+  spec moved = ring.rotate(cycle.pattern, places)
+  claim Cycle { ..cycle, pattern: moved }.has_shortest_beat(ring)
+
+  prove every steps in 1..cycle.beat + 1 {
+    is_rotation(ring, after(ring, moved, steps), moved)
+      == is_rotation(ring, after(ring, cycle.pattern, steps), cycle.pattern)
+  } by {
+    symmetry.rotation_keeps_fate(ring, cycle.pattern, places, steps)
+    symmetry.rotation_keeps_rotations(
+      ring,
+      after(ring, cycle.pattern, steps),
+      cycle.pattern,
+      places,
+    )
+  }
+}
+
 // A rotated cycle has the same period, and the same patterns, rotated.
 pub proof fn rotation_keeps_cycle(ring: Ring, cycle: Cycle, places: Int, pattern: Pattern) {
   require cycle.has_shortest_period(ring), 0 <= places < ring.lamps, pattern <= ring.all_lit()
@@ -155,6 +176,7 @@ pub proof fn rotation_keeps_cycle(ring: Ring, cycle: Cycle, places: Int, pattern
   spec moved = Cycle {
     pattern: ring.rotate(cycle.pattern, places),
     period: cycle.period,
+    beat: cycle.beat,
     copies: 1,
   }
 
