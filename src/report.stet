@@ -4,6 +4,7 @@ import parallel
 import ./atlas { Atlas }
 import ./cycle { Cycle }
 import ./group { Group }
+import ./liveliness { default_bar }
 import ./ranking { Order, Top }
 import ./ring { Pattern, Ring }
 import ./row { Row }
@@ -19,7 +20,7 @@ pub type Rows = leading(Top, Order) | all
 pub fn write(ring: Ring, listing: Listing, add: fn([u8]) fails io.Error) {
   atlas = Atlas.new(ring)
   (top, order) = if listing.rows is :leading(count, by) { (count, by) } else { (0, Order.starts) }
-  Survey { totals, leaders } = Survey.of(ring, atlas, top, order, listing.is_grouped)
+  Survey { totals, leaders } = Survey.of(ring, atlas, default_bar, top, order, listing.is_grouped)
 
   // Slowest starts take a search, so they're all asked for at once. The last is the summary's.
   var wanted = leaders.best()
@@ -71,7 +72,7 @@ fn summary(atlas: Atlas, totals: Totals, slowest: Row?) -> Text {
     Patterns         {ring.pattern_count().with_commas()}
     On a cycle       {count_and_share(ring, totals.on_cycles)}
     Unreachable      {count_and_share(ring, unreachable.count)}{example}
-    End up frozen    {count_and_share(ring, totals.freezing)}
+    End up frozen    {count_and_share(ring, totals.kinds.frozen)}
     Cycles           {totals.cycles.with_commas()}, or {totals.groups.with_commas()} with rotations grouped
     Longest period   {steps(longest.period)}
     Longest lead-in  {steps(slowest?.group.lead_in else 0)}{from}
@@ -80,7 +81,7 @@ fn summary(atlas: Atlas, totals: Totals, slowest: Row?) -> Text {
 }
 
 // Writes a row at a time, and counts what it has listed.
-type Table { ring: Ring, columns: List<Column>, listed: Totals = Totals {} }
+type Table { ring: Ring, columns: List<Column>, listed: Totals }
 
 data Column { title: Text, width: Int }
 
@@ -96,7 +97,7 @@ fn Table.new(ring: Ring, totals: Totals) -> Table {
     ("on the cycle", ring.draw(0)),
     ("slowest start", ring.draw(0)),
   ].map(((title, widest)) => Column { title, width: max(title.size, widest.size) })
-  Table { ring, columns }
+  Table { ring, columns, listed: Totals.new(totals.bar) }
 }
 
 fn Table.heading(self) -> Text { "{@line(@columns.map(column => column.title))}\n" }

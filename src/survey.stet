@@ -3,6 +3,7 @@ import parallel
 import ./atlas { Atlas }
 import ./cycle { Cycle }
 import ./group { Group }
+import ./liveliness { Bar }
 import ./ranking { Order, Ranking, Top }
 import ./ring { Pattern, Ring }
 import ./rounds
@@ -10,15 +11,23 @@ import ./totals { Totals }
 
 pub data Survey { totals: Totals, leaders: Ranking }
 
-pub fn Survey.of(ring: Ring, atlas: Atlas, top: Top, order: Order, is_grouped: Bool) -> Survey {
+pub fn Survey.of(
+  ring: Ring,
+  atlas: Atlas,
+  bar: Bar,
+  top: Top,
+  order: Order,
+  is_grouped: Bool,
+) -> Survey {
   // This is checked on every call.
   claim result.totals.starts == ring.pattern_count()
+  claim result.totals.kinds.total() == ring.pattern_count()
 
   // It goes on even once the starts add up, or a count that's too high could hide other cycles.
-  var whole = Survey { totals: Totals {}, leaders: Ranking.new(top, order) }
+  var whole = Survey { totals: Totals.new(bar), leaders: Ranking.new(top, order) }
   rounds.each(atlas.part_count(), round => {
     parts = parallel.map(round, part => {
-      var totals = Totals {}, leaders = whole.leaders.challengers()
+      var totals = Totals.new(bar), leaders = whole.leaders.challengers()
       atlas.each_series_in(part, (first, patterns) => {
         totals.add(first, patterns.size)
         offer_rows(edit leaders, ring, is_grouped, first, patterns)

@@ -13,12 +13,12 @@ test "a survey finds what going through every group in order does" {
 
   ring = Ring { rule: u8(rule), lamps: 18 }
   atlas = Atlas.new(ring)
-  var totals = Totals {}, leaders = Ranking.new(25, order)
+  var totals = Totals.new(20), leaders = Ranking.new(25, order)
   atlas.each_group((group, _) => {
     totals.add(group)
     each_row(ring, is_grouped, group, row => leaders.offer(row))
   })
 
-  survey = Survey.of(ring, atlas, 25, order, is_grouped)
+  survey = Survey.of(ring, atlas, 20, 25, order, is_grouped)
   expect survey.totals == totals and survey.leaders.best() == leaders.best()
 }

@@ -7,7 +7,7 @@ const pair = Group {
 }
 
 fn totals_of(groups: [Group]) -> Totals {
-  var totals = Totals {}
+  var totals = Totals.new(20)
   for group in groups { totals.add(group) }
   totals
 }
@@ -25,4 +25,22 @@ test "a count that's too high doesn't pass for a cycle that wasn't found" {
   overcounted = totals_of([Group { ..pair, starts_each: 7 }])
   expect overcounted.starts == totals_of([pair, stray]).starts
   expect not overcounted.agrees_with(totals_of([pair, stray]))
+}
+
+fn with_beat(period: Int, beat: Int) -> Group {
+  Group.alone(Cycle { pattern: 0b0001, period, beat, copies: 1 })
+}
+
+test "each start is counted for one kind, and the longest beat needn't have the longest period" {
+  var totals = totals_of([with_beat(1, 1), with_beat(57, 19)])
+  totals.join(totals_of([with_beat(30, 1), with_beat(20, 20)]))
+  totals.add(with_beat(21, 21), 3)
+  expect totals.kinds == Kinds { frozen: 1, sliding: 30, brief: 57, lively: 83 }
+  expect totals.longest_beat() == 21 and totals.longest_period() == 57
+}
+
+test "totals don't agree if only a kind or the longest beat differs" {
+  totals = totals_of([with_beat(40, 20), with_beat(4, 2)])
+  expect not totals.agrees_with(totals_of([with_beat(40, 20), with_beat(4, 1)]))
+  expect not totals.agrees_with(totals_of([with_beat(40, 40), with_beat(4, 2)]))
 }
