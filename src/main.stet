@@ -1,6 +1,7 @@
 // fates RULE LAMPS [OPTIONS]
 import cli
 import io
+import ./liveliness { Bar, default_bar }
 import ./ranking { Order, Top }
 import ./report { Listing, Rows }
 import ./ring { Lamps, Ring }
@@ -15,13 +16,15 @@ data Options {
   sort: Order?,     // rank the rows by this in place of starts
   all: Bool,        // list every row, unranked
   ungrouped: Bool,  // give each rotated copy of a cycle its own row
+  lively: Bar?,     // show beats, and call a beat lively from this many steps in place of 20
 } where not all or (top is none and sort is none), "--all can't be used with --top or --sort"
 
 Options is cli.Cli { rule as "RULE", lamps as "LAMPS", sort as "--sort" }
 
 fn Options.listing(self) -> Listing {
   rows: Rows = if @all { :all } else { :leading(@top else default_top, @sort else :starts) }
-  Listing { rows, is_grouped: not @ungrouped }
+  bar: Bar? = if @sort == :beat { @lively else default_bar } else { @lively }
+  Listing { rows, is_grouped: not @ungrouped, bar }
 }
 
 fn main() -> u8 {

@@ -68,15 +68,141 @@ test "a number that's out of range is refused" with scenarios {
 }
 
 test "--all isn't ranked, and says so" with scenarios {
-  arguments = each("30 8 --all --top 3", "30 8 --all --sort period")
+  arguments = each("30 8 --all --top 3", "30 8 --all --sort period", "30 8 --all --sort beat")
   stderr = "fates: --all can't be used with --top or --sort (see --help)\n"
   with_tool(() => {
     expect run_command(arguments) == CommandResult { exit_code: 2, stderr }
   })
 }
 
+test "--lively adds the kinds of start and the beats" with scenarios {
+  stdout = """
+    Rule 110 on a ring of 14 lamps
+
+    Patterns         16,384
+    On a cycle       337 (2.05%)
+    Unreachable      8,647 (52.77%), such as .............#
+    End up frozen    67 (0.40%)
+    End up sliding   8,442 (51.52%)
+    End up brief     1,183 (7.22%)
+    End up lively    6,692 (40.84%), with a beat of 13 steps or more
+    Cycles           15, or 6 with rotations grouped
+    Longest period   91 steps
+    Longest beat     13 steps
+    Longest lead-in  38 steps, from ...#...#.##..#
+
+      share  starts  cycles  starts each  period  beat  lead-in    on the cycle   slowest start
+     51.52%   8,442       2        4,221       7     1       38  ...#..##.#####  #..#.##..#....
+     40.84%   6,692       2        3,346      91    13       38  .......#.#####  #..#...#...#.#
+      3.93%     644       7           92      12     6        8  ......####..##  .#..#.##...#..
+      2.26%     371       1          371      14     2       10  ...#.##...#.##  ..##....#..#..
+      1.43%     235       3  not listed
+    100.00%  16,384      15  in all
+
+    """
+  with_tool(() => {
+    expect run_command("110 14 --top 4 --lively 13") == CommandResult { stdout }
+  })
+}
+
+test "--sort beat shows beats too, and a copy has its group's" with scenarios {
+  stdout = """
+    Rule 30 on a ring of 12 lamps
+
+    Patterns         4,096
+    On a cycle       431 (10.52%)
+    Unreachable      280 (6.83%), such as ..........##
+    End up frozen    244 (5.95%)
+    End up sliding   12 (0.29%)
+    End up brief     12 (0.29%)
+    End up lively    3,828 (93.45%), with a beat of 20 steps or more
+    Cycles           12, or 5 with rotations grouped
+    Longest period   102 steps
+    Longest beat     34 steps
+    Longest lead-in  126 steps, from ....###...##
+
+      share  starts  cycles  starts each  period  beat  lead-in  on the cycle  slowest start
+     23.36%     957       1          957     102    34      126  ........#..#   ...##....###
+     23.36%     957       1          957     102    34      126  .......#..#.   ..##....###.
+     23.36%     957       1          957     102    34      126  ......#..#..   .##....###..
+     23.36%     957       1          957     102    34      126  .....#..#...   ##....###...
+      0.29%      12       1           12       8     2        1  ...#...#...#   .##..##..##.
+      6.25%     256       7  not listed
+    100.00%   4,096      12  in all
+
+    """
+  with_tool(() => {
+    expect run_command("30 12 --sort beat --ungrouped --top 5") == CommandResult { stdout }
+  })
+}
+
+test "--all shows beats, and at the lowest bar nothing is brief" with scenarios {
+  stdout = """
+    Rule 110 on a ring of 8 lamps
+
+    Patterns         256
+    On a cycle       45 (17.57%)
+    Unreachable      102 (39.84%), such as .......#
+    End up frozen    20 (7.81%)
+    End up sliding   20 (7.81%)
+    End up brief     0 (0.00%)
+    End up lively    216 (84.37%), with a beat of 2 steps or more
+    Cycles           6, or 4 with rotations grouped
+    Longest period   16 steps
+    Longest beat     4 steps
+    Longest lead-in  7 steps, from .....#.#
+
+      share  starts  cycles  starts each  period  beat  lead-in  on the cycle  slowest start
+      7.81%      20       1           20       1     1        3      ........       ..#..###
+     84.37%     216       2          108      16     4        7      ...#..##       .#.#....
+      3.12%       8       1            8       8     1        0      ..#.####              -
+      4.68%      12       2            6       2     1        2      .###.###       ...#...#
+    100.00%     256       6  in all
+
+    """
+  with_tool(() => {
+    expect run_command("110 8 --all --lively 2") == CommandResult { stdout }
+  })
+}
+
+// Checks that nothing is printed but one line of error, which names the option.
+fn expect_refusal(arguments: Str, option: Str) {
+  result = run_command(arguments)
+  expect result.exit_code == 2 and result.stdout == ""
+  expect result.stderr.lines().size == 1 and result.stderr.contains(option)
+}
+
+test "the bar goes from 2 to a billion" with scenarios {
+  with_tool(() => {
+    for bar in ["1", "0", "-2", "1000000001", "99999999999999999999", "2.5", "many", ""] {
+      expect_refusal("30 8 --lively {bar}", "--lively")
+    }
+
+    expect run_command("30 8 --lively 1000000000").stdout
+      .contains("End up lively    0 (0.00%), with a beat of 1,000,000,000 steps or more\n")
+  })
+}
+
+test "the beat column is as wide as the longest beat, even if that isn't listed" with scenarios {
+  set_time_limit(120s)
+  with_tool(() => {
+    lines = run_command("45 15 --lively 20 --top 0").stdout.lines().map(line => "{line}")
+    expect lines[11] == "Longest beat     1,364 steps"
+    expect lines[14].contains("  period   beat  lead-in  ")
+  })
+}
+
 // A row of the table, read back from what was printed.
-data Row { starts: Int, cycles: Int, each: Int, period: Int, lead_in: Int, on: Int, slowest: Int? }
+data Row {
+  starts: Int,
+  cycles: Int,
+  each: Int,
+  period: Int,
+  beat: Int?,
+  lead_in: Int,
+  on: Int,
+  slowest: Int?,
+}
 
 data Printed { summary: List<Text>, rows: List<Row>, last_line: Text }
 
@@ -90,28 +216,46 @@ fn printed(arguments: Str) -> Printed {
   result = run_command(arguments)
   expect result.exit_code == 0 and result.stderr == ""
   lines = result.stdout.lines()
+  heading = lines.find_where(line => line.contains("share")) else panic("there's a table")
   var rows = List<Row>()
-  for line in lines[11..] {
-    words = line.words().list()
+  for line in lines[heading + 1..] {
+    var words = line.words().list()
+    beat: Int? = if words.size == 9 { number(words.remove(5)) } else { none }
     [_, starts, cycles, each, period, lead_in, on, slowest] = words else continue
     rows.push(Row {
       starts: number(starts),
       cycles: number(cycles),
       each: number(each),
       period: number(period),
+      beat,
       lead_in: number(lead_in),
       on: pattern(on),
       slowest: if slowest == "-" { none } else { pattern(slowest) },
     })
   }
 
-  Printed { summary: lines[..9].map(line => "{line}"), rows, last_line: lines[lines.size - 1] }
+  Printed {
+    summary: lines[..heading].map(line => "{line}"),
+    rows,
+    last_line: lines[lines.size - 1],
+  }
 }
 
 // Returns a word from the figures on a line of the summary.
 fn Printed.word(self, label: Str, at: Int) -> Text {
   line = @summary.first_where(line => line.starts_with(label)) else panic("no such line")
   "{line[label.size..].words().list()[at]}"
+}
+
+fn Printed.figures(self) -> plain.Figures {
+  plain.Figures {
+    lively: number(@word("End up lively", 0)),
+    brief: number(@word("End up brief", 0)),
+    sliding: number(@word("End up sliding", 0)),
+    frozen: number(@word("End up frozen", 0)),
+    beat: number(@word("Longest beat", 0)),
+    lead_in: number(@word("Longest lead-in", 0)),
+  }
 }
 
 type SmallRing = Int where 1 <= it <= 8
@@ -162,6 +306,28 @@ test "all that's printed agrees with the plain version, grouped or not" (rule: u
   })
 }
 
+type LowBar = Int where 2 <= it <= 6
+
+test "the beats and the kinds agree with the plain version, and change nothing else" (
+  rule: u8,
+  lamps: SmallRing,
+  bar: LowBar,
+  is_grouped: Bool,
+) with scenarios {
+  set_time_limit(120s)
+  expected = plain.figures(rule, lamps, bar)
+  arguments = "{rule} {lamps} --all {if is_grouped { "" } else { "--ungrouped" }}"
+  with_tool(() => {
+    report = printed("{arguments} --lively {bar}")
+    expect report.figures() == expected
+    for row in report.rows { expect row.beat == plain.beat(rule, lamps, row.on) }
+
+    without = printed(arguments)
+    expect without.rows == report.rows.map(row => Row { ..row, beat: none })
+    expect without.summary.all(line => report.summary.has(line))
+  })
+}
+
 test "the leading rows are the highest of all the rows" (
   rule: u8,
   lamps: SmallRing,
@@ -172,9 +338,14 @@ test "the leading rows are the highest of all the rows" (
   set_time_limit(120s)
   arguments = "{rule} {lamps} {if is_grouped { "" } else { "--ungrouped" }}"
   with_tool(() => {
-    var rows = printed("{arguments} --all").rows.sorted_by(row => (-row.starts, row.on))
+    beats = if order == :beat { "--lively 20" } else { "" }
+    var rows = printed("{arguments} --all {beats}").rows.sorted_by(row => (-row.starts, row.on))
     if order == :period { rows.sort_by(row => -row.period) }
     if order == :lead_in { rows.sort_by(row => -row.lead_in) }
+    if order == :beat {
+      rows.sort_by(row => -(row.beat else panic("beats are shown")))
+    }
+
     sort = order.name.replace("_", "-")
     expect printed("{arguments} --top {top % 16} --sort {sort}").rows == rows.first_items(top % 16)
     if order == :starts { expect printed(arguments).rows == rows.first_items(10) }

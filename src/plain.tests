@@ -54,6 +54,21 @@ pub fn beat(rule: Int, lamps: Int, pattern: Int) -> Int {
   steps
 }
 
+// How many starts are of each kind, and the longest beat and lead-in.
+pub data Figures { lively: Int, brief: Int, sliding: Int, frozen: Int, beat: Int, lead_in: Int }
+
+pub fn figures(rule: Int, lamps: Int, bar: Int) -> Figures {
+  all = endings(fates(rule, lamps)).map(ending => (ending, beat(rule, lamps, ending.cycle)))
+  Figures {
+    lively: all.sum(((it, steps)) => if steps >= bar { it.starts } else { 0 }),
+    brief: all.sum(((it, steps)) => if 2 <= steps < bar { it.starts } else { 0 }),
+    sliding: all.sum(((it, steps)) => if steps == 1 and it.period > 1 { it.starts } else { 0 }),
+    frozen: all.sum(((it, _)) => if it.period == 1 { it.starts } else { 0 }),
+    beat: all.map(((_, steps)) => steps).max() else panic("there's a cycle"),
+    lead_in: all.map(((it, _)) => it.lead_in).max() else panic("there's a cycle"),
+  }
+}
+
 // Returns every cycle, in the order of their names.
 pub fn endings(all_fates: [Fate]) -> List<Ending> {
   var by_cycle = Map<Int, Ending>()

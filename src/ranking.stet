@@ -4,7 +4,7 @@ import ./group { Group }
 // The limit keeps a ranking to a few megabytes.
 pub type Top = Int where 0 <= it <= 100_000
 
-pub type Order = starts | period | lead_in
+pub type Order = starts | period | lead_in | beat
 
 // A smaller place is higher in the ranking.
 type Place = (Int, Int, u32)
@@ -57,6 +57,7 @@ inline fn place(order: Order, group: Group) -> Place {
     :starts => group.starts()
     :period => group.cycle.period
     :lead_in => group.lead_in
+    :beat => group.cycle.beat
   }
 
   (-score, -group.starts(), group.cycle.pattern)

@@ -21,6 +21,7 @@ test "it keeps what sorting all the groups would put first" (
   groups.sort_by(group => -group.starts_each * group.cycle.copies)
   if order == :period { groups.sort_by(group => -group.cycle.period) }
   if order == :lead_in { groups.sort_by(group => -group.lead_in) }
+  if order == :beat { groups.sort_by(group => -group.cycle.beat) }
   expect ranking.best() == groups.first_items(top % 8)
 
   // It's the same if the later groups are ranked apart, and then joined.

@@ -4,15 +4,16 @@ import parallel
 import ./atlas { Atlas }
 import ./cycle { Cycle }
 import ./group { Group }
-import ./liveliness { default_bar }
+import ./liveliness { Bar, default_bar }
 import ./ranking { Order, Top }
 import ./ring { Pattern, Ring }
 import ./row { Row }
 import ./survey { Survey }
 import ./totals { Totals }
 
-// Which rows the table has, and whether each is a group or a single cycle.
-pub data Listing { rows: Rows, is_grouped: Bool }
+// Which rows the table has, and whether each is a group or a single cycle. Beats are shown only
+// if there's a bar.
+pub data Listing { rows: Rows, is_grouped: Bool, bar: Bar? }
 
 // Sorting all the rows would take too much memory, so they come in the atlas's order.
 pub type Rows = leading(Top, Order) | all
@@ -20,7 +21,8 @@ pub type Rows = leading(Top, Order) | all
 pub fn write(ring: Ring, listing: Listing, add: fn([u8]) fails io.Error) {
   atlas = Atlas.new(ring)
   (top, order) = if listing.rows is :leading(count, by) { (count, by) } else { (0, Order.starts) }
-  Survey { totals, leaders } = Survey.of(ring, atlas, default_bar, top, order, listing.is_grouped)
+  (bar, shows_beats) = (listing.bar else default_bar, listing.bar is not none)
+  Survey { totals, leaders } = Survey.of(ring, atlas, bar, top, order, listing.is_grouped)
 
   // Slowest starts take a search, so they're all asked for at once. The last is the summary's.
   var wanted = leaders.best()
@@ -32,8 +34,8 @@ pub fn write(ring: Ring, listing: Listing, add: fn([u8]) fails io.Error) {
     checked(atlas.ring, measured, wanted[at], listing.is_grouped or at == listed, slowest[at])
   })
 
-  var table = Table.new(ring, totals)
-  add("{summary(atlas, totals, rows.get(listed))}\n{table.heading()}")
+  var table = Table.new(ring, totals, shows_beats)
+  add("{summary(atlas, totals, rows.get(listed), shows_beats)}\n{table.heading()}")
   if listing.rows is :all {
     atlas.each_group((group, start) => {
       measured = atlas.measure(group.cycle.pattern)
@@ -59,35 +61,55 @@ fn checked(ring: Ring, measured: Cycle, group: Group, is_grouped: Bool, slowest:
 }
 
 // `slowest` is the row with the longest lead-in, unless that's 0.
-fn summary(atlas: Atlas, totals: Totals, slowest: Row?) -> Text {
+fn summary(atlas: Atlas, totals: Totals, slowest: Row?, shows_beats: Bool) -> Text {
   (ring, unreachable) = (atlas.ring, atlas.unreachable)
   longest = atlas.measure(totals.longest?.pattern else panic("there's a cycle"))
   if totals.longest != longest { panic("the longest period is its cycle's") }
 
   example = unreachable.smallest.map(pattern => ", such as {ring.draw(pattern)}") else ""
   from = slowest?.slowest.map(start => ", from {ring.draw(start.name)}") else ""
+  kinds = if shows_beats { moving_kinds(ring, totals) } else { "" }
+  beat = if shows_beats {
+    "\nLongest beat     {steps(survey.liveliest(atlas, totals).beat)}"
+  } else {
+    ""
+  }
+
   """
     Rule {ring.rule} on a ring of {ring.lamps.with_noun("lamp", "lamps")}
 
     Patterns         {ring.pattern_count().with_commas()}
     On a cycle       {count_and_share(ring, totals.on_cycles)}
     Unreachable      {count_and_share(ring, unreachable.count)}{example}
-    End up frozen    {count_and_share(ring, totals.kinds.frozen)}
+    End up frozen    {count_and_share(ring, totals.kinds.frozen)}{kinds}
     Cycles           {totals.cycles.with_commas()}, or {totals.groups.with_commas()} with rotations grouped
-    Longest period   {steps(longest.period)}
+    Longest period   {steps(longest.period)}{beat}
     Longest lead-in  {steps(slowest?.group.lead_in else 0)}{from}
 
     """
 }
 
+// The lines that follow the frozen starts.
+fn moving_kinds(ring: Ring, totals: Totals) -> Text {
+  """
+
+    End up sliding   {count_and_share(ring, totals.kinds.sliding)}
+    End up brief     {count_and_share(ring, totals.kinds.brief)}
+    End up lively    {count_and_share(ring, totals.kinds.lively)}, with a beat of {steps(totals.bar)} or more
+    """
+}
+
 // Writes a row at a time, and counts what it has listed.
-type Table { ring: Ring, columns: List<Column>, listed: Totals }
+type Table { ring: Ring, columns: List<Column>, shows_beats: Bool, listed: Totals }
 
 data Column { title: Text, width: Int }
 
+// If it's shown, the beat comes after the period.
+const beat_column = 5
+
 // The totals give each column's widest number, so the rows needn't be kept to measure them.
-fn Table.new(ring: Ring, totals: Totals) -> Table {
-  columns = [
+fn Table.new(ring: Ring, totals: Totals, shows_beats: Bool) -> Table {
+  var widest: List<(Text, Text)> = [
     ("share", share(ring, totals.starts)),
     ("starts", totals.starts.with_commas()),
     ("cycles", totals.cycles.with_commas()),
@@ -96,8 +118,13 @@ fn Table.new(ring: Ring, totals: Totals) -> Table {
     ("lead-in", totals.longest_lead_in().with_commas()),
     ("on the cycle", ring.draw(0)),
     ("slowest start", ring.draw(0)),
-  ].map(((title, widest)) => Column { title, width: max(title.size, widest.size) })
-  Table { ring, columns, listed: Totals.new(totals.bar) }
+  ]
+  if shows_beats {
+    widest.insert(beat_column, ("beat", totals.longest_beat().with_commas()))
+  }
+
+  columns = widest.map(((title, entry)) => Column { title, width: max(title.size, entry.size) })
+  Table { ring, columns, shows_beats, listed: Totals.new(totals.bar) }
 }
 
 fn Table.heading(self) -> Text { "{@line(@columns.map(column => column.title))}\n" }
@@ -107,7 +134,7 @@ fn Table.row(edit self, row: Row) -> Text {
 
   (group, cycle) = (row.group, row.group.cycle)
   @listed.add(group)
-  cells = [
+  var cells: List<Text> = [
     share(@ring, group.starts()),
     group.starts().with_commas(),
     cycle.copies.with_commas(),
@@ -117,6 +144,7 @@ fn Table.row(edit self, row: Row) -> Text {
     @ring.draw(cycle.pattern),
     row.slowest.map(start => @ring.draw(start.aimed)) else "-",
   ]
+  if @shows_beats { cells.insert(beat_column, cycle.beat.with_commas()) }
   "{@line(cells)}\n"
 }
 

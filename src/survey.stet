@@ -49,6 +49,16 @@ pub fn Survey.of(
   whole
 }
 
+// Returns the cycle with the longest beat. A series' beat comes from unproved code, so it's
+// checked.
+pub fn liveliest(atlas: Atlas, totals: Totals) -> Cycle {
+  claim result.has_shortest_beat(atlas.ring) and result.beat == totals.longest_beat()
+
+  measured = atlas.measure(totals.liveliest?.pattern else panic("there's a cycle"))
+  if totals.liveliest != measured { panic("the longest beat is its cycle's") }
+  measured
+}
+
 pub inline fn each_row<E>(ring: Ring, is_grouped: Bool, group: Group, visit: fn(Group) fails E) {
   if is_grouped {
     visit(group)

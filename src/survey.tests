@@ -8,6 +8,7 @@ test "a survey finds what going through every group in order does" {
     (106, Order.period, true),
     (154, Order.starts, false),
     (170, Order.period, true),
+    (150, Order.beat, false),
     (76, Order.lead_in, true),
   )
 
