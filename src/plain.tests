@@ -19,6 +19,23 @@ pub fn step(rule: Int, lamps: Int, pattern: Int) -> Int {
   next
 }
 
+// Returns a rule's twins in rising order, counting itself. On three lamps a step shows all of a
+// rule, so it looks for the rules that take swapped patterns to swapped patterns there.
+pub fn twins(rule: Int) -> List<Int> {
+  swaps = [
+    [0, 1, 2, 3, 4, 5, 6, 7],
+    [0, 4, 2, 6, 1, 5, 3, 7],
+    [7, 6, 5, 4, 3, 2, 1, 0],
+    [7, 3, 5, 1, 6, 2, 4, 0],
+  ]
+
+  List.filled_by(256, other => other).filter(other => swaps.any(swapped => {
+    every pattern in 0..8 {
+      step(other, 3, swapped[pattern]) == swapped[step(rule, 3, pattern)]
+    }
+  }))
+}
+
 // Returns every rotation of the pattern, with repeats.
 pub fn rotations(lamps: Int, pattern: Int) -> List<Int> {
   List.filled_by(lamps, places => {
