@@ -1,6 +1,9 @@
 // fates RULE LAMPS [OPTIONS]
+// fates compare LAMPS [OPTIONS]
 import cli
 import io
+import ./comparison
+import ./comparison_report { Request }
 import ./liveliness { Bar, default_bar }
 import ./ranking { Order, Top }
 import ./report { Listing, Rows }
@@ -9,28 +12,80 @@ import ./ring { Lamps, Ring }
 const default_top = 10
 
 // Maps where every pattern on a ring of lamps ends up.
+//
+// To choose a rule, compare them, and then look into one:
+// fates compare 14
+// fates 45 14 --sort beat
+//
+// A cycle's beat is the fewest steps after which its pattern is back, in place or rotated.
+// A start is lively if the cycle that it reaches has a beat of 20 or more, or as --lively says.
 data Options {
-  rule: u8,         // the elementary rule, by Wolfram's number from 0 to 255
-  lamps: Lamps,     // how many lamps the ring has, from 1 to 32
-  top: Top?,        // list this many rows in place of 10
-  sort: Order?,     // rank the rows by this in place of starts
-  all: Bool,        // list every row, unranked
-  ungrouped: Bool,  // give each rotated copy of a cycle its own row
-  lively: Bar?,     // show beats, and call a beat lively from this many steps in place of 20
-} where not all or (top is none and sort is none), "--all can't be used with --top or --sort"
+  rule: u8?,      // the elementary rule, by Wolfram's number from 0 to 255
+  lamps: Lamps?,  // how many lamps the ring has, from 1 to 32
+  command: Command?,
+  top: Top?,  // list this many rows in place of 10
+  // rank one rule's rows by this in place of starts, or compared rules in place of lively
+  sort: Sort?,
+  all: Bool,        // list every row, unranked for one rule
+  ungrouped: Bool,  // give each rotated copy of one rule's cycles its own row
+  lively: Bar?,     // show beats, and call them lively from this many steps
+}
 
-Options is cli.Cli { rule as "RULE", lamps as "LAMPS", sort as "--sort" }
+Options is cli.Cli {
+  rule as "RULE", lamps as "LAMPS", command as "COMMAND", sort as "--sort"
+}
+
+type Command =
+  | compare(lamps: Lamps)  // rank the rules by how many starts stay lively
+
+// What a sort means for one rule's rows and for a comparison's, if it can be used there.
+table Sort | of_cycles: Order? | of_rules: comparison.Order? {
+  starts   | :starts           | none
+  period   | :period           | none
+  lead_in  | :lead_in          | :lead_in
+  beat     | :beat             | :beat
+  lively   | none              | :lively
+}
+
+type Job = one_rule(Ring, Listing) | many_rules(Request)
+
+fn Options.job(self) -> Job {
+  if @command is some(:compare(lamps)) { return :many_rules(@request(lamps)) }
+  (some(rule), some(lamps)) =
+    (@rule, @lamps) else fail refusal("too few arguments for RULE LAMPS: expected 2")
+  :one_rule(Ring { rule, lamps }, @listing())
+}
 
 fn Options.listing(self) -> Listing {
-  rows: Rows = if @all { :all } else { :leading(@top else default_top, @sort else :starts) }
-  bar: Bar? = if @sort == :beat { @lively else default_bar } else { @lively }
+  order = (@sort else :starts).of_cycles else fail refusal("--sort lively needs compare")
+  if @all and (@top is not none or @sort is not none) {
+    fail refusal("--all can't be used with --top or --sort")
+  }
+
+  rows: Rows = if @all { :all } else { :leading(@top else default_top, order) }
+  bar: Bar? = if order == :beat { @lively else default_bar } else { @lively }
   Listing { rows, is_grouped: not @ungrouped, bar }
 }
 
+fn Options.request(self, lamps: Lamps) -> Request {
+  order = (@sort else :lively).of_rules
+    else fail refusal("--sort has to be lively, beat or lead-in with compare")
+  if @ungrouped { fail refusal("--ungrouped can't be used with compare") }
+  if @all and @top is not none { fail refusal("--all can't be used with --top") }
+
+  rules = List.filled_by(256, rule => u8(rule))
+  top: Top? = if @all { none } else { @top else default_top }
+  Request { lamps, rules, bar: @lively else default_bar, order, top }
+}
+
+fn refusal(message: LogLine) -> cli.Error { cli.invalid("fates", message) }
+
 fn main() -> u8 {
-  options = cli.read<Options>("fates") catch e { return cli.report(e) }
-  ring = Ring { rule: options.rule, lamps: options.lamps }
-  io.with_stdout(add => report.write(ring, options.listing(), add)) catch e {
+  job = cli.read<Options>("fates").job() catch e { return cli.report(e) }
+  io.with_stdout(add => match job {
+    :one_rule(ring, listing) => report.write(ring, listing, add)
+    :many_rules(request) => add(comparison_report.text(request))
+  }) catch e {
     return io.report(3, "fates: the report is incomplete: {e}")
   }
 

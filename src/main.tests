@@ -351,3 +351,63 @@ test "the leading rows are the highest of all the rows" (
     if order == :starts { expect printed(arguments).rows == rows.first_items(10) }
   })
 }
+
+test "compare ranks all the rules, and lists ten rows" with scenarios {
+  set_time_limit(120s)
+  stdout = """
+    256 rules on a ring of 14 lamps, with 16,384 patterns
+    Lively means a beat of 20 steps or more
+
+    rule   share  lively   brief  sliding  frozen  longest beat  longest lead-in  twins
+      45  98.69%  16,170     214        0       0           267              312  75 89 101
+     106  91.17%  14,938     602      842       2            64              153  120 169 225
+      30  84.33%  13,818   2,548       14       4           102              127  86 135 149
+       3   0.00%       0  16,356       28       0             2                1  17 63 119
+     105   0.00%       0  16,354       30       0            14                0  -
+      25   0.00%       0  16,349       35       0             3               17  61 67 103
+      41   0.00%       0  16,333       51       0             7               31  97 107 121
+      62   0.00%       0  16,331        0      53             3               21  118 131 145
+      26   0.00%       0  16,324       56       4             8               11  82 167 181
+      60   0.00%       0  16,324       56       4            14                2  102 153 195
+
+    Rules listed: 37 of 256
+
+    """
+  with_tool(() => { expect run_command("compare 14") == CommandResult { stdout } })
+}
+
+test "a comparison with no rows is only as wide as its headings" with scenarios {
+  stdout = """
+    256 rules on a ring of 1 lamp, with 2 patterns
+    Lively means a beat of 1,000 steps or more
+
+    rule  share  lively  brief  sliding  frozen  longest beat  longest lead-in  twins
+
+    Rules listed: 0 of 256
+
+    """
+  with_tool(() => {
+    expect run_command("--top 0 compare 1 --lively 1000") == CommandResult { stdout }
+  })
+}
+
+test "an option that doesn't fit the command is refused by its name" with scenarios {
+  with_tool(() => {
+    expect_refusal("30 8 --sort lively", "--sort")
+    expect_refusal("compare 8 --sort starts", "--sort")
+    expect_refusal("compare 8 --sort period", "--sort")
+    expect_refusal("compare 8 --ungrouped", "--ungrouped")
+    expect_refusal("compare 8 --all --top 3", "--all can't be used with --top")
+    expect_refusal("compare 8 --top 100001", "--top")
+    for bar in [1, 1_000_000_001] { expect_refusal("compare 8 --lively {bar}", "--lively") }
+    for lamps in ["", "0", "33", "30 8"] { expect_refusal("compare {lamps}", "LAMPS") }
+  })
+}
+
+test "the help shows how to compare, and then look into one rule" with scenarios {
+  with_tool(() => {
+    result = run_command("--help")
+    expect result.exit_code == 0
+    expect result.stdout.contains("fates compare 14\nfates 45 14 --sort beat\n")
+  })
+}

@@ -169,7 +169,7 @@ fn Table.line(self, cells: [Text]) -> Text {
   line
 }
 
-fn steps(count: Int) -> Text {
+pub fn steps(count: Int) -> Text {
   "{count.with_commas()} {if count == 1 { "step" } else { "steps" }}"
 }
 
@@ -178,7 +178,7 @@ fn count_and_share(ring: Ring, count: Int) -> Text {
 }
 
 // Rounds down, so that 100.00% means every pattern. Likewise, 0.00% means none.
-fn share(ring: Ring, count: Int) -> Text {
+pub fn share(ring: Ring, count: Int) -> Text {
   hundredths = count * 10_000 / ring.pattern_count()
   if hundredths == 0 and count > 0 { return "<0.01%" }
   "{hundredths / 100}.{(hundredths % 100).zero_pad(2)}%"
