@@ -26,13 +26,14 @@ data Options {
   top: Top?,  // list this many rows in place of 10
   // rank one rule's rows by this in place of starts, or compared rules in place of lively
   sort: Sort?,
-  all: Bool,        // list every row, unranked for one rule
-  ungrouped: Bool,  // give each rotated copy of one rule's cycles its own row
-  lively: Bar?,     // show beats, and call them lively from this many steps
+  all: Bool,         // list every row, unranked for one rule
+  ungrouped: Bool,   // give each rotated copy of one rule's cycles its own row
+  lively: Bar?,      // show beats, and call them lively from this many steps
+  rules: RuleList?,  // compare only these, as in 30,45,110
 }
 
 Options is cli.Cli {
-  rule as "RULE", lamps as "LAMPS", command as "COMMAND", sort as "--sort"
+  rule as "RULE", lamps as "LAMPS", command as "COMMAND", sort as "--sort", rules as "--rules LIST"
 }
 
 type Command =
@@ -47,6 +48,23 @@ table Sort | of_cycles: Order? | of_rules: comparison.Order? {
   lively   | none              | :lively
 }
 
+data RuleList { rules: List<u8> }
+
+RuleList is Shown {
+  fn text(self) -> Text { @rules.map(rule => "{rule}").join(",") }
+}
+
+RuleList is FromText {
+  misfit = "must be rules from 0 to 255, with commas between them"
+
+  // An empty text is refused too, since it splits into one empty item.
+  fn read(text: Str) -> RuleList? {
+    var rules = List<u8>()
+    for item in text.split(',') { rules.push(try u8.of(try item.to_int())) }
+    RuleList { rules }
+  }
+}
+
 type Job = one_rule(Ring, Listing) | many_rules(Request)
 
 fn Options.job(self) -> Job {
@@ -58,6 +76,7 @@ fn Options.job(self) -> Job {
 
 fn Options.listing(self) -> Listing {
   order = (@sort else :starts).of_cycles else fail refusal("--sort lively needs compare")
+  if @rules is not none { fail refusal("--rules needs compare") }
   if @all and (@top is not none or @sort is not none) {
     fail refusal("--all can't be used with --top or --sort")
   }
@@ -73,7 +92,7 @@ fn Options.request(self, lamps: Lamps) -> Request {
   if @ungrouped { fail refusal("--ungrouped can't be used with compare") }
   if @all and @top is not none { fail refusal("--all can't be used with --top") }
 
-  rules = List.filled_by(256, rule => u8(rule))
+  rules = @rules?.rules else List.filled_by(256, rule => u8(rule))
   top: Top? = if @all { none } else { @top else default_top }
   Request { lamps, rules, bar: @lively else default_bar, order, top }
 }

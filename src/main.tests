@@ -411,3 +411,102 @@ test "the help shows how to compare, and then look into one rule" with scenarios
     expect result.stdout.contains("fates compare 14\nfates 45 14 --sort beat\n")
   })
 }
+
+test "--all is still ranked in a comparison, and may be sorted" with scenarios {
+  stdout = """
+    8 rules on a ring of 10 lamps, with 1,024 patterns
+    Lively means a beat of 5 steps or more
+
+    rule   share  lively  brief  sliding  frozen  longest beat  longest lead-in  twins
+      45  96.67%     990     34        0       0            43               16  -
+     110  74.21%     760    130        0     134             5                9  137
+     184   0.00%       0      0    1,022       2             1                4  -
+       0   0.00%       0      0        0   1,024             1                1  -
+      51   0.00%       0    992       32       0             2                0  -
+     170   0.00%       0      0    1,022       2             1                0  -
+     204   0.00%       0      0        0   1,024             1                0  -
+
+    Rules listed: 8 of 8
+
+    """
+  with_tool(() => {
+    expect run_command(
+      "compare 10 --rules 0,204,170,51,110,137,184,45 --all --sort lead-in --lively 5"
+    ) == CommandResult { stdout }
+  })
+}
+
+test "one rule on one lamp is worded in the singular" with scenarios {
+  stdout = """
+    1 rule on a ring of 1 lamp, with 2 patterns
+    Lively means a beat of 2 steps or more
+
+    rule    share  lively  brief  sliding  frozen  longest beat  longest lead-in  twins
+      51  100.00%       2      0        0       0             2                0  -
+
+    Rules listed: 1 of 1
+
+    """
+  with_tool(() => {
+    expect run_command("compare 1 --rules 51 --lively 2") == CommandResult { stdout }
+  })
+}
+
+test "--rules needs compare, and a list of nothing but rules" with scenarios {
+  with_tool(() => {
+    expect_refusal("30 8 --rules 30", "--rules")
+    expect_refusal("compare 8 --rules", "--rules")
+    expect_refusal("compare 8 --rules 30,256", "--rules")
+    for list in ["", ",", "30,", ",30", "30,,45", "-1", "thirty", "30-45", "99999999999999999999"] {
+      expect_refusal("compare 8 --rules={list}", "--rules")
+    }
+  })
+}
+
+type SomeRules = List<u8> where 1 <= it.size <= 4
+
+test "a comparison gives the named rules, and no others, the figures of their own reports" (
+  chosen: SomeRules,
+  lamps: SmallRing,
+  bar: LowBar,
+) with scenarios {
+  set_time_limit(120s)
+
+  // Each brings one of its twins, or is repeated.
+  named = chosen.flat_map(rule => {
+    twins = plain.twins(rule)
+    [Int(rule), twins[lamps % twins.size]]
+  })
+
+  distinct = Set.of(named).keys().sorted()
+  list = named.map(rule => "{rule}").join(",")
+  with_tool(() => {
+    stdout = run_command("compare {lamps} --rules {list} --lively {bar}").stdout
+    lines = stdout.lines()
+    expect lines[0].starts_with("{distinct.size} rule")
+    expect lines[lines.size - 1] == "Rules listed: {distinct.size} of {distinct.size}"
+
+    var listed = List<Int>()
+    for line in lines[4..lines.size - 2] {
+      words = line.words().list()
+      figures = plain.Figures {
+        lively: number(words[2]),
+        brief: number(words[3]),
+        sliding: number(words[4]),
+        frozen: number(words[5]),
+        beat: number(words[6]),
+        lead_in: number(words[7]),
+      }
+
+      rules = ([words[0]] + words[8..].filter(word => word != "-")).map(word => number(word))
+      expect rules == plain.twins(rules[0]).filter(rule => named.has(rule))
+      for rule in rules {
+        expect printed("{rule} {lamps} --lively {bar}").figures() == figures
+      }
+
+      listed.extend(rules)
+    }
+
+    expect listed.sorted() == distinct
+  })
+}

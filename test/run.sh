@@ -77,6 +77,21 @@ done <<END
 1114400447 106 30 --top 100000 --sort period
 END
 
+# Twins share a row only if they're named, however often and in whatever order.
+run compare 30 --rules 193,30,2,73,149,30,124,86
+diff - out <<END
+7 rules on a ring of 30 lamps, with 1,073,741,824 patterns
+Lively means a beat of 20 steps or more
+
+rule   share         lively        brief        sliding     frozen  longest beat  longest lead-in  twins
+  30  99.96%  1,073,375,745      365,820            195         64        24,951          147,781  86 149
+  73  32.18%    345,565,170  725,503,718      2,612,950     59,986           360              271  -
+ 124   7.74%     83,191,305  990,545,144              0      5,375            59              561  193
+   2   0.00%              0            0  1,071,881,325  1,860,499             1                1  -
+
+Rules listed: 7 of 7
+END
+
 expect_exit() {
   [ "$(cat code)" = "$1" ] || { echo "$2: expected exit code $1, but got $(cat code)"; exit 1; }
 }
@@ -96,3 +111,22 @@ fi
 
 list_rows | head -n 1 > out
 expect_exit 141 "a closed pipe"
+
+# A comparison fits in a pipe, so its reader has to be gone before it starts.
+compare_rules() {
+  code=0
+  "$PROGRAM" compare 8 2> err || code=$?
+  echo "$code" > code
+}
+
+if [ -w /dev/full ]; then
+  compare_rules > /dev/full
+  expect_exit 3 "a comparison on a full disk"
+fi
+
+rm -f pipe
+mkfifo pipe
+exec 3<> pipe 4> pipe 3<&-
+compare_rules >&4
+rm pipe
+expect_exit 141 "a comparison in a closed pipe"
