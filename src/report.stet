@@ -100,31 +100,27 @@ fn moving_kinds(ring: Ring, totals: Totals) -> Text {
 }
 
 // Writes a row at a time, and counts what it has listed.
-type Table { ring: Ring, columns: List<Column>, shows_beats: Bool, listed: Totals }
+type Table { ring: Ring, columns: List<Column>, listed: Totals }
 
-data Column { title: Text, width: Int }
-
-// If it's shown, the beat comes after the period.
-const beat_column = 5
+data Column { title: Text, width: Int, is_shown: Bool }
 
 // The totals give each column's widest number, so the rows needn't be kept to measure them.
 fn Table.new(ring: Ring, totals: Totals, shows_beats: Bool) -> Table {
-  var widest: List<(Text, Text)> = [
+  columns = [
     ("share", share(ring, totals.starts)),
     ("starts", totals.starts.with_commas()),
     ("cycles", totals.cycles.with_commas()),
     ("starts each", totals.starts.with_commas()),
     ("period", totals.longest_period().with_commas()),
+    ("beat", totals.longest_beat().with_commas()),
     ("lead-in", totals.longest_lead_in().with_commas()),
     ("on the cycle", ring.draw(0)),
     ("slowest start", ring.draw(0)),
-  ]
-  if shows_beats {
-    widest.insert(beat_column, ("beat", totals.longest_beat().with_commas()))
-  }
+  ].map(((title, widest)) => {
+    Column { title, width: max(title.size, widest.size), is_shown: shows_beats or title != "beat" }
+  })
 
-  columns = widest.map(((title, entry)) => Column { title, width: max(title.size, entry.size) })
-  Table { ring, columns, shows_beats, listed: Totals.new(totals.bar) }
+  Table { ring, columns, listed: Totals.new(totals.bar) }
 }
 
 fn Table.heading(self) -> Text { "{@line(@columns.map(column => column.title))}\n" }
@@ -134,17 +130,17 @@ fn Table.row(edit self, row: Row) -> Text {
 
   (group, cycle) = (row.group, row.group.cycle)
   @listed.add(group)
-  var cells: List<Text> = [
+  cells = [
     share(@ring, group.starts()),
     group.starts().with_commas(),
     cycle.copies.with_commas(),
     group.starts_each.with_commas(),
     cycle.period.with_commas(),
+    cycle.beat.with_commas(),
     group.lead_in.with_commas(),
     @ring.draw(cycle.pattern),
     row.slowest.map(start => @ring.draw(start.aimed)) else "-",
   ]
-  if @shows_beats { cells.insert(beat_column, cycle.beat.with_commas()) }
   "{@line(cells)}\n"
 }
 
@@ -162,8 +158,11 @@ fn Table.sum_line(self, starts: Int, cycles: Int, label: Str) -> Text {
 fn Table.line(self, cells: [Text]) -> Text {
   var line = ""
   for at, cell in cells {
+    column = @columns[at]
+    if not column.is_shown { continue }
     if at > 0 { line.add("  ") }
-    line.add(cell.pad_start(@columns[at].width))
+    for _ in cell.size..column.width { line.push(' ') }
+    line.add(cell)
   }
 
   line
