@@ -8,10 +8,12 @@ import masks
 import ./ring { Lamps, Pattern, Ring, max_lamps }
 import ./symmetry { after, is_rotation, is_rotation_count, turned }
 
+// A listing holds millions of these, so the beat shares a word with the pattern. It fits, since a
+// lap meets no necklace twice.
 pub data Cycle {
   pattern: Pattern,  // one of the patterns on it
+  beat: u32,         // the steps of a lap, after which the pattern is back, in place or rotated
   period: Int,
-  beat: Int,    // the steps of a lap, after which the pattern is back, in place or rotated
   copies: Int,  // how many different cycles its rotations make, counting itself
 }
 
@@ -43,7 +45,7 @@ pub inline fn Cycle.of_lap(pattern: Pattern, rotations: Lamps, lap: Lap) -> Cycl
   require 0 <= lap.places < max_lamps
 
   (copies, laps) = circuits[rotations - 1][lap.places]
-  Cycle { pattern, period: lap.steps * laps, beat: lap.steps, copies }
+  Cycle { pattern, period: lap.steps * laps, beat: u32(lap.steps), copies }
 }
 
 // By a pattern's count of rotations, less one, and the places that a lap turns it: how many cycles

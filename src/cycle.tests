@@ -9,7 +9,7 @@ test "it measures every cycle as the plain version does" (rule: u8, lamps: Small
     copies = Set.of(plain.rotations(lamps, pattern).map(rotated => fates[rotated].cycle)).size
     beat = plain.beat(rule, lamps, pattern)
     expect Cycle.through(Ring { rule, lamps }, u32(pattern))
-      == Cycle { pattern: u32(pattern), period: fate.period, beat, copies }
+      == Cycle { pattern: u32(pattern), period: fate.period, beat: u32(beat), copies }
   }
 }
 

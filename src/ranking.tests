@@ -12,7 +12,7 @@ test "it keeps what sorting all the groups would put first" (
   var ranking = Ranking.new(top % 8, order), groups = List<Group>()
   for at, figures in all_figures {
     Figures { period, beat, copies, starts_each, lead_in } = figures
-    cycle = Cycle { pattern: u32(at), period, beat, copies }
+    cycle = Cycle { pattern: u32(at), period, beat: u32(beat), copies }
     groups.push(Group { cycle, starts_each, lead_in })
     ranking.offer(groups[at])
   }
@@ -21,7 +21,7 @@ test "it keeps what sorting all the groups would put first" (
   groups.sort_by(group => -group.starts_each * group.cycle.copies)
   if order == :period { groups.sort_by(group => -group.cycle.period) }
   if order == :lead_in { groups.sort_by(group => -group.lead_in) }
-  if order == :beat { groups.sort_by(group => -group.cycle.beat) }
+  if order == :beat { groups.sort_by(group => -Int(group.cycle.beat)) }
   expect ranking.best() == groups.first_items(top % 8)
 
   // It's the same if the later groups are ranked apart, and then joined.

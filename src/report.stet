@@ -136,7 +136,7 @@ fn Table.row(edit self, row: Row) -> Text {
     cycle.copies.with_commas(),
     group.starts_each.with_commas(),
     cycle.period.with_commas(),
-    cycle.beat.with_commas(),
+    Int(cycle.beat).with_commas(),
     group.lead_in.with_commas(),
     @ring.draw(cycle.pattern),
     row.slowest.map(start => @ring.draw(start.aimed)) else "-",

@@ -27,7 +27,7 @@ fn expect_plain_strays(rule: u8, lamps: Int, waypoint_run: Int) {
     .map(group => Cycle {
       pattern: u32(group.ending.cycle),
       period: group.ending.period,
-      beat: plain.beat(rule, lamps, group.ending.cycle),
+      beat: u32(plain.beat(rule, lamps, group.ending.cycle)),
       copies: group.copies,
     })
 

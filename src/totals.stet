@@ -89,7 +89,8 @@ inline fn Totals.offer_longest(edit self, cycle: Cycle) {
 
 // So does one here.
 inline fn Totals.offer_liveliest(edit self, cycle: Cycle) {
-  if @liveliest is some(held) and (-held.beat, held.pattern) < (-cycle.beat, cycle.pattern) {
+  if @liveliest is some(held)
+      and (-Int(held.beat), held.pattern) < (-Int(cycle.beat), cycle.pattern) {
     return
   }
 

@@ -27,7 +27,7 @@ test "a count that's too high doesn't pass for a cycle that wasn't found" {
   expect not overcounted.agrees_with(totals_of([pair, stray]))
 }
 
-fn with_beat(period: Int, beat: Int) -> Group {
+fn with_beat(period: Int, beat: u32) -> Group {
   Group.alone(Cycle { pattern: 0b0001, period, beat, copies: 1 })
 }
 
