@@ -1,6 +1,7 @@
 // Compares the built program's reports with the model.
+import ./beats { ranked_by_beat, summary_of_beats, with_beats }
 import ./model { Ending, Model, smallest_rotation }
-import ./printed { Row, Summary, check }
+import ./printed { Beats, Row, Summary, check }
 
 const top = 500
 
@@ -26,12 +27,23 @@ pub fn compare(rule: Int, lamps: Int) {
     ranked.sorted_by(row => -row.period).first_items(top),
   )
   compare_ungrouped(model, summary)
+
+  timed = with_beats(rule, lamps, groups)
+  compare_report(model, "--all --lively 4", summary, timed, summary_of_beats(timed, 4))
+  compare_report(
+    model,
+    "--top {top} --sort beat",
+    summary,
+    ranked_by_beat(timed).first_items(top),
+    summary_of_beats(timed, 20),
+  )
 }
 
-fn compare_report(model: Model, options: Str, summary: Summary, rows: [Row]) {
+fn compare_report(model: Model, options: Str, summary: Summary, rows: [Row], beats: Beats? = none) {
   arguments = "{model.rule} {model.lamps} {options}"
   report = printed.run(arguments)
   check(arguments, "{summary}", report.summary == summary)
+  check(arguments, beats.map(it => "{it}") else "no beats", report.beats == beats)
   check(arguments, "{rows.size} rows", report.rows.size == rows.size)
   for at, row in report.rows {
     check(arguments, "a slowest start in {row}", shows_slowest(model, row))

@@ -91,6 +91,15 @@ pub fn step(rule: Int, lamps: Int, pattern: Int) -> Int {
   next
 }
 
+// Returns the fewest steps, at least one, after which a pattern on a cycle is back, in place or
+// rotated.
+pub fn beat(rule: Int, lamps: Int, pattern: Int) -> Int {
+  name = smallest_rotation(lamps, pattern)
+  var steps = 1, now = step(rule, lamps, pattern)
+  while smallest_rotation(lamps, now) != name { (steps, now) = (steps + 1, step(rule, lamps, now)) }
+  steps
+}
+
 pub fn rotated(lamps: Int, pattern: Int, places: Int) -> Int {
   doubled = pattern << places
   (doubled & ((1 << lamps) - 1)) | (doubled >> lamps)

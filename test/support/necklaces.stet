@@ -2,8 +2,9 @@
 // of each set of rotations, which src/symmetry.stet proves is enough, and calls none of the
 // program's code.
 import cores
+import ./beats { ranked_by_beat, summary_of_beats, with_beats }
 import ./model { rotated, smallest_rotation, step }
-import ./printed { Row, Summary, check }
+import ./printed { Printed, Row, Summary, check }
 
 // The smallest pattern of each set, in order, and where each stretch of patterns begins among them.
 type Necklaces { lamps: Int, names: List<u32> = [], firsts: List<u32> = [] }
@@ -47,8 +48,19 @@ fn compare(all: Necklaces, rule: Int) {
   }
 
   check(arguments, "{summary}", report.summary == summary)
-  ranked = rows.sorted_by(row => -row.starts)
-  check(arguments, "{min(rows.size, top)} rows", report.rows.size == min(rows.size, top))
+  compare_rows(arguments, lamps, report, rows.sorted_by(row => -row.starts))
+
+  timed = with_beats(rule, lamps, rows)
+  beats = summary_of_beats(timed, 20)
+  by_beat = "{arguments} --sort beat"
+  beat_report = printed.run(by_beat)
+  check(by_beat, "{summary}", beat_report.summary == summary)
+  check(by_beat, "{beats}", beat_report.beats == beats)
+  compare_rows(by_beat, lamps, beat_report, ranked_by_beat(timed))
+}
+
+fn compare_rows(arguments: Str, lamps: Int, report: Printed, ranked: [Row]) {
+  check(arguments, "{min(ranked.size, top)} rows", report.rows.size == min(ranked.size, top))
   for at, row in report.rows {
     unaimed = Row { ..row, slowest: row.slowest.map(start => smallest_rotation(lamps, start)) }
     check(arguments, "{ranked[at]}", unaimed == ranked[at])

@@ -2,7 +2,7 @@
 import error
 import exec
 
-pub data Printed { summary: Summary, rows: List<Row> }
+pub data Printed { summary: Summary, beats: Beats?, rows: List<Row> }
 
 pub data Summary {
   on_cycles: Int,
@@ -16,11 +16,15 @@ pub data Summary {
   slowest: Int?,
 }
 
+// What the summary gains when it shows beats.
+pub data Beats { sliding: Int, brief: Int, lively: Int, longest: Int }
+
 pub data Row {
   starts: Int,
   cycles: Int,
   starts_each: Int,
   period: Int,
+  beat: Int? = none,
   lead_in: Int,
   on: Int,
   slowest: Int?,
@@ -31,13 +35,23 @@ pub fn command(arguments: Str) -> Command {
   exec.any_program(program, arguments.words().map(word => "{word}"))
 }
 
-pub fn run(arguments: Str) -> Printed {
-  report = exec.output(command(arguments), timeout: 5m) catch e {
+pub fn output(arguments: Str) -> Text {
+  exec.output(command(arguments), timeout: 5m) catch e {
     fail error.other("fates {arguments}: {e}")
   }
+}
 
-  lines = report.lines()
-  Printed { summary: read_summary(lines), rows: lines[11..].filter_map(line => read_row(line)) }
+pub fn run(arguments: Str) -> Printed {
+  report = output(arguments)
+  var lines = report.lines(), beats: Beats? = none
+  if lines[6].starts_with("End up sliding") {
+    beats = read_beats(lines)
+    lines.remove(11)
+    lines.remove_range(6, 9)
+  }
+
+  rows = lines[11..].filter_map(line => read_row(line))
+  Printed { summary: read_summary(lines), beats, rows }
 }
 
 pub fn check(arguments: Str, what: Str, is_right: Bool) {
@@ -60,21 +74,28 @@ fn read_summary(lines: [Str]) -> Summary {
   }
 }
 
+fn read_beats(lines: [Str]) -> Beats {
+  numbers = [6, 7, 8, 11].map(at => number(lines[at]["Longest lead-in".size..].words().list()[0]))
+  Beats { sliding: numbers[0], brief: numbers[1], lively: numbers[2], longest: numbers[3] }
+}
+
 fn read_row(line: Str) -> Row? {
-  words = line.words().list()
+  var words = line.words().list()
+  beat: Int? = if words.size == 9 { number(words.remove(5)) } else { none }
   [_, starts, cycles, starts_each, period, lead_in, on, slowest] = words else return none
   Row {
     starts: number(starts),
     cycles: number(cycles),
     starts_each: number(starts_each),
     period: number(period),
+    beat,
     lead_in: number(lead_in),
     on: pattern(on),
     slowest: if slowest == "-" { none } else { pattern(slowest) },
   }
 }
 
-fn number(word: Str) -> Int { word.replace(",", "").to_int() else panic("not a number") }
+pub fn number(word: Str) -> Int { word.replace(",", "").to_int() else panic("not a number") }
 
 fn pattern(drawing: Str) -> Int {
   drawing.replace("#", "1").replace(".", "0").parse_digits(2) else panic("not a pattern")
