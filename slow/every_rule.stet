@@ -1,7 +1,8 @@
 // Checks every rule on every ring: against the model up to 24 lamps, and beyond that by what can be
-// known without it.
+// known without it. Each ring's comparison is checked against the rules' own reports.
 import cores
 import ../test/support/compare { compare }
+import ../test/support/comparison { check_comparison }
 import ../test/support/full_size { check_every_rule }
 
 fn main() {
@@ -11,11 +12,13 @@ fn main() {
       true
     })
 
+    check_comparison(lamps)
     Console.print("{lamps} lamps: passed")
   }
 
   for lamps in 25..=32 {
     check_every_rule(lamps)
+    check_comparison(lamps)
     Console.print("{lamps} lamps: passed")
   }
 }

@@ -18,10 +18,16 @@ fn main() {
 
   // Neither way of peeling may hold on to its millions of rows.
   for rule in [76, 204] { check_memory(rule, 28, "--all") }
+
+  // Nor may a comparison hold on to one rule's memory while it maps the next.
+  for lamps in [28, 30, 32] { check_peak("compare {lamps} --all", lamps) }
 }
 
 fn check_memory(rule: Int, lamps: Int, options: Str) {
-  arguments = "{rule} {lamps} {options}"
+  check_peak("{rule} {lamps} {options}", lamps)
+}
+
+fn check_peak(arguments: Str, lamps: Int) {
   :started(child) = exec.start(printed.command(arguments)) else fail error.other("can't run fates")
   _ = Exec.wait_without_reaping(child)
   :ok(_, _, peak) = Exec.resource_usage(child) else fail error.other("can't measure fates")
