@@ -184,7 +184,7 @@ pub proof fn rotation_moves_lamp(ring: Ring, pattern: Pattern, places: Int, lamp
     == is_lit(pattern, wrap(ring, lamp - places)) by bits
 }
 
-proof fn same_lamps_are_equal(ring: Ring, a: Pattern, b: Pattern) {
+pub proof fn same_lamps_are_equal(ring: Ring, a: Pattern, b: Pattern) {
   require a <= ring.all_lit(), b <= ring.all_lit()
   require every lamp in 0..max_lamps {
     if lamp < ring.lamps { is_lit(a, lamp) == is_lit(b, lamp) }

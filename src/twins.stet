@@ -1,5 +1,9 @@
 // Rules are twins if swapping left with right, lit with dark, or both, turns one into the other.
 // They have the same fates, with the patterns swapped in the same way, so one can stand for all.
+part proofs/twins
+
+import ./ring { Pattern, Ring, is_lit, is_lit_next }
+import ./symmetry { after, is_rotation }
 
 // What's swapped. Swapping neither makes a rule its own twin.
 pub data Swap { sides: Bool, colors: Bool }
@@ -16,12 +20,11 @@ pub fn Swap.of_rule(self, rule: u8) -> u8 {
   twin
 }
 
-// Returns the smallest of a rule's twins, counting itself. Just its twins have the same one.
-fn smallest_twin(rule: u8) -> u8 {
-  mirrored = Swap { sides: true, colors: false }.of_rule(rule)
-  inverted = Swap { sides: false, colors: true }.of_rule(rule)
-  both = Swap { sides: true, colors: true }.of_rule(rule)
-  min(min(rule, mirrored), min(inverted, both))
+fn are_twins(rule: u8, other: u8) -> Bool {
+  other == rule
+    or other == Swap { sides: true, colors: false }.of_rule(rule)
+    or other == Swap { sides: false, colors: true }.of_rule(rule)
+    or other == Swap { sides: true, colors: true }.of_rule(rule)
 }
 
 // Rules that share a row: the smallest, and the others in rising order.
@@ -31,11 +34,24 @@ pub fn Twins.count(self) -> Int { 1 + @others.size }
 
 // Gathers these rules, and no others, in the order of their smallest. Repeats count once.
 pub fn among(rules: [u8]) -> List<Twins> {
+  claim every twins in result { twins.are_among(rules, 256) }
+  claim every rule in rules { is_listed(result, rule) }
+
+  // Twins aren't split between rows.
+  claim every later in 0..result.size {
+    every earlier in 0..later { not are_twins(result[earlier].rule, result[later].rule) }
+  }
+
   var found = List<Twins>()
   for number in 0..256 {
+    invariant every twins in found { twins.are_among(rules, number) }
+    invariant every rule in rules {
+      if rule < number { is_listed(found, rule) }
+    }
+
     rule = u8(number)
     if not rules.has(rule) { continue }
-    if found.find_where(twins => smallest_twin(twins.rule) == smallest_twin(rule)) is some(at) {
+    if found.find_where(twins => are_twins(twins.rule, rule)) is some(at) {
       found[at].others.push(rule)
     } else {
       found.push(Twins { rule, others: [] })
@@ -43,4 +59,15 @@ pub fn among(rules: [u8]) -> List<Twins> {
   }
 
   found
+}
+
+// They really are twins, the first is the smallest, and all are named and below the limit.
+spec fn Twins.are_among(self, rules: [u8], limit: Int) -> Bool {
+  rules.has(@rule) and @rule < limit and every other in @others {
+    rules.has(other) and @rule < other < limit and are_twins(@rule, other)
+  }
+}
+
+spec fn is_listed(found: [Twins], rule: u8) -> Bool {
+  any twins in found { twins.rule == rule or twins.others.has(rule) }
 }
