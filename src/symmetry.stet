@@ -147,7 +147,6 @@ pub proof fn rotation_keeps_rotations(ring: Ring, a: Pattern, b: Pattern, places
     rotations_add(ring, b, places, turn)
     rotations_add(ring, b, turn, places)
     rotations_meet(ring, a, places, ring.rotate(b, turn), places)
-    prove ring.rotate(ring.rotate(b, turn), 0) == ring.rotate(b, turn)
   }
 }
 

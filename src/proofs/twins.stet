@@ -22,10 +22,9 @@ pub proof fn twins_repeat_alike(
   claim is_rotation(twin, twin_b, twin_a) == is_rotation(ring, b, a)
 
   swap_keeps_fate(ring, swap, start, swapped, first)
-  swap_keeps_fate(ring, swap, start, swapped, second)
+  swap_keeps_fate(ring, swap, start, swapped, second)  // It's still swapped at both times.
   swap_keeps_equal(ring, swap, a, twin_a, b, twin_b)
   swap_keeps_rotations(ring, swap, a, twin_a, b, twin_b)
-  prove every places in 0..ring.lamps { twin.rotate(twin_a, places) == ring.rotate(twin_a, places) }
 }
 
 spec fn twin_ring(ring: Ring, swap: Swap) -> Ring {
@@ -107,7 +106,6 @@ proof fn swap_keeps_equal(
   require is_swapped(ring, swap, a, twin_a), is_swapped(ring, swap, b, twin_b)
   claim (twin_a == twin_b) == (a == b)
 
-  if a == b { symmetry.same_lamps_are_equal(ring, twin_a, twin_b) }
   if twin_a == twin_b {
     prove every lamp in 0..ring.lamps { is_lit(a, lamp) == is_lit(b, lamp) } by {
       prove is_lit(twin_a, facing(ring, swap, lamp)) == (is_lit(a, lamp) != swap.colors)
@@ -167,6 +165,8 @@ proof fn swap_keeps_turn(
     is_lit(twin_moved, lamp) == (is_lit(moved, facing(ring, swap, lamp)) != swap.colors)
   } by {
     symmetry.rotation_moves_lamp(ring, twin_a, turn, lamp)
+
+    // The facing lamp moves to match.
     symmetry.rotation_moves_lamp(ring, a, places, facing(ring, swap, lamp))
   }
 
