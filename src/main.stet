@@ -31,6 +31,8 @@ data Options {
   lively: Bar?,      // show beats, and call them lively from this many steps
   rules: RuleList?,  // compare only these, as in 30,45,110
 }
+  where command is not none or not all or (top is none and sort is none),
+    "--all can't be used with --top or --sort"
 
 Options is cli.Cli {
   rule as "RULE", lamps as "LAMPS", command as "COMMAND", sort as "--sort", rules as "--rules LIST"
@@ -77,9 +79,6 @@ fn Options.job(self) -> Job {
 fn Options.listing(self) -> Listing {
   order = (@sort else :starts).of_cycles else fail refusal("--sort lively needs compare")
   if @rules is not none { fail refusal("--rules needs compare") }
-  if @all and (@top is not none or @sort is not none) {
-    fail refusal("--all can't be used with --top or --sort")
-  }
 
   rows: Rows = if @all { :all } else { :leading(@top else default_top, order) }
   bar: Bar? = if order == :beat { @lively else default_bar } else { @lively }
