@@ -1,7 +1,8 @@
 # fates
 Maps where every pattern on a ring of lamps ends up. Give it one of the 256 elementary cell rules, by
 Wolfram's number, and a ring of 1 to 32 lamps. It finds every cycle, how many starts reach each, and
-the longest lead-ins. Build it with `stet build`, which writes tmp/main.
+the longest lead-ins. It can also rank the rules by how many starts stay lively. Build it with
+`stet build`, which writes tmp/main.
 
     $ tmp/main 110 14 --top 4
     Rule 110 on a ring of 14 lamps
@@ -25,16 +26,75 @@ the longest lead-ins. Build it with `stet build`, which writes tmp/main.
 `#` is a lit lamp. A row is a group: a cycle together with its rotated copies, of which there are
 `cycles`. A start's lead-in is the number of steps until it's first on its cycle. A row gives the
 longest, and a start that takes that long to reach the cycle that's drawn. A pattern is unreachable
-if none steps to it, and frozen if it never changes. A rule that stays interesting has few starts
-that end up frozen, and long periods in its top rows.
+if none steps to it, and frozen if it never changes.
 
 | Try | To |
 |-|-|
 | `tmp/main 30 30 --top 3` | list 3 rows in place of 10 |
-| `tmp/main 110 20 --sort lead-in` | rank by `lead-in` or `period` in place of `starts` |
+| `tmp/main 110 20 --sort lead-in` | rank by `lead-in`, `period` or `beat` in place of `starts` |
 | `tmp/main 110 8 --ungrouped` | give each rotated copy its own row |
 | `tmp/main 90 12 --all` | list every row, unranked |
 
+## Choosing a rule
+A long period can mislead, since a pattern may only slide around the ring. So go by a cycle's *beat*:
+the fewest steps after which its pattern is back, in place or rotated. Each start is of one kind:
+
+| Kind | The cycle that it reaches has |
+|-|-|
+| frozen | a period of 1 |
+| sliding | a beat of 1, and a longer period |
+| brief | a beat of 2 or more, below the bar |
+| lively | a beat at or above the bar, which is 20 unless `--lively` sets it |
+
+First compare the rules on your ring:
+
+    $ tmp/main compare 14 --top 4
+    256 rules on a ring of 14 lamps, with 16,384 patterns
+    Lively means a beat of 20 steps or more
+
+    rule   share  lively   brief  sliding  frozen  longest beat  longest lead-in  twins
+      45  98.69%  16,170     214        0       0           267              312  75 89 101
+     106  91.17%  14,938     602      842       2            64              153  120 169 225
+      30  84.33%  13,818   2,548       14       4           102              127  86 135 149
+       3   0.00%       0  16,356       28       0             2                1  17 63 119
+
+    Rules listed: 16 of 256
+
+`share` is the lively share. Rules are twins if swapping left with right, lit with dark, or both,
+turns one into the other. They have the same figures, so they share a row.
+
+| Try | To |
+|-|-|
+| `tmp/main compare 30 --rules 30,45,110` | compare only these, without their other twins |
+| `tmp/main compare 20 --lively 100` | set the bar, from 2 to 1,000,000,000 |
+| `tmp/main compare 20 --sort beat` | rank first by the longest `beat` or `lead-in` |
+| `tmp/main compare 20 --all` | list every row, still ranked |
+
+Then look into one. `--sort beat` or `--lively N` adds the beats to its report:
+
+    $ tmp/main 45 14 --sort beat --top 3
+    Rule 45 on a ring of 14 lamps
+
+    Patterns         16,384
+    On a cycle       7,268 (44.36%)
+    Unreachable      128 (0.78%), such as .#.#.#.#.#.#.#
+    End up frozen    0 (0.00%)
+    End up sliding   0 (0.00%)
+    End up brief     214 (1.30%)
+    End up lively    16,170 (98.69%), with a beat of 20 steps or more
+    Cycles           16, or 7 with rotations grouped
+    Longest period   2,198 steps
+    Longest beat     267 steps
+    Longest lead-in  312 steps, from .#############
+
+      share  starts  cycles  starts each  period  beat  lead-in    on the cycle   slowest start
+     26.83%   4,396       7          628     534   267       47  ...........###  ####.###.#.###
+     52.29%   8,568       1        8,568   2,198   157      312  .............#  #########.####
+     17.51%   2,870       2        1,435     392    56       96  .......#...#.#  .#####.###.###
+      3.35%     550       6  not listed
+    100.00%  16,384      16  in all
+
+## Exit codes
 It exits with 2 for a wrong argument, with 3 if the report couldn't be written, and with 101 if one
 of its own checks fails. If its reader stops early, as `| head` does, it ends quietly with 141.
 
@@ -57,6 +117,9 @@ None of the 256 used more than 140 MiB, which is 1.1 bits per pattern. On 31 and
 over 1.6 s or 330 MiB. Those are for the default report, and `--all` takes up to 440 MiB. Without
 AVX-512 it takes nearly twice as long.
 
+A comparison maps one rule at a time, and just one of each set of twins, which makes 88 for all 256
+(src/comparison.stet). That took 2 to 3 s and 170 MiB on 30 lamps, and 5 to 7 s and about 400 MiB on 32.
+
 ## What's proved
 These hold for every rule and ring. None says that a run ends, or ends without an error.
 
@@ -64,11 +127,20 @@ These hold for every rule and ring. None says that a run ends, or ends without a
   busiest loops give the same patterns, rotated by a place for each step (src/drift.stet).
 - A rotated start goes through the same patterns, rotated.
 - When a pattern's cycle is measured, a step at a time or along the chains, the period brings it back
-  and no fewer steps do, and the count of rotated copies is right (src/cycle.stet, src/legs.stet).
-  Finding the cycles is only tested, and so are the periods that the search works out for cycles
-  which aren't shown.
-- Ungrouping such a cycle lists each of its copies once, with the same period, and shares the group's
-  starts evenly among them (src/group.stet). That a group has the right starts is only tested.
+  and no fewer steps do, the beat brings it back in place or rotated and no fewer steps do, and the
+  count of rotated copies is right (src/cycle.stet, src/legs.stet). Finding the cycles is only tested,
+  and so are the periods and beats that the search works out for cycles which aren't shown.
+- Ungrouping such a cycle lists each of its copies once, with the same period and beat, and shares the
+  group's starts evenly among them (src/group.stet). That a group has the right starts is only tested.
+- Such a cycle is called frozen just if a step leaves it alone, sliding just if a step only rotates
+  it, and lively just if it isn't back, in place or rotated, before the bar (src/liveliness.stet).
+- A rule's frozen, sliding, brief and lively starts add up to all the starts that were counted
+  (src/totals.stet). That each is counted for the right kind is only tested.
+- Under a rule's twin, a swapped start repeats itself after just the same steps, in place or rotated
+  (src/proofs/twins.stet). That their reports then have the same figures is only tested.
+- Gathering the named rules into rows leaves none out and adds no other. A row holds only twins of
+  its first rule, and no two rows begin with twins (src/twins.stet). That a row lists each once and in
+  order is only tested, and so is reading the list of rules.
 - A pattern that the bitmaps mark as unreachable, by itself or with its whole family, has no
   predecessor (src/ancestry.stet). That they miss none is only tested, and so are going through the
   families and counting what's marked.
@@ -78,33 +150,36 @@ These hold for every rule and ring. None says that a run ends, or ends without a
 If one of these fails, the program stops with an error. The first three checks are themselves proved
 to let nothing wrong through, and a row can't be made without passing its own (src/row.stet).
 
-- Each row's period is the shortest one for the pattern that's drawn, and its count of cycles is
-  right. The summary's longest period is some cycle's shortest. That no cycle has a longer one is
-  only tested.
+- Each row's period and beat are the shortest ones for the pattern that's drawn, and its count of
+  cycles is right. The summary's longest period is some cycle's shortest, and so is the longest beat,
+  there and in a comparison. That no cycle has a longer one is only tested.
 - Each slowest start that's shown is first on its cycle after just the stated lead-in, and in a row
   that's the cycle which is drawn. The row counts enough starts for that cycle and that lead-in, and
-  shows none only if it counts no start off the cycle. That no start takes longer is only tested.
+  shows none only if it counts no start off the cycle. That no start takes longer is only tested,
+  and so is a comparison's longest lead-in, for which no start is shown.
 - The unreachable pattern that's shown has no predecessor.
 - Each chain ends where its link says. The proof of the periods along the chains relies on this.
 - Each necklace that's looked up in the core is really there.
-- The starts of all the groups add up to exactly the number of patterns, and a group's starts divide
-  evenly among its copies. This wouldn't notice starts that were counted for the wrong group.
-- The rows of `--all` have to add up to the summary's starts, cycles, patterns on a cycle and frozen
-  starts, grouped or not. This check comes after the rows are printed.
+- The starts of all the groups add up to exactly the number of patterns, also for each rule that a
+  comparison maps, and a group's starts divide evenly among its copies. This wouldn't notice starts
+  that were counted for the wrong group.
+- The rows of one rule's `--all` have to add up to the summary's starts, cycles, patterns on a cycle
+  and starts of each kind, grouped or not. This check comes after the rows are printed.
 
 ## What's only tested
-Which cycles there are, how many starts reach each, which lead-in and period are the longest, how many
-patterns are unreachable, the ranking, the printed text and the bound on memory.
+Which cycles there are, how many starts reach each, which lead-in, period and beat are the longest,
+how many patterns are unreachable, the rankings, the printed text and the bound on memory.
 
 | Where | Rings | Checks |
 |-|-|-|
-| src/*.tests | every rule up to 8 lamps, and a sample up to 12 | whole maps, against a plain version that follows every start. Each way of peeling is also tried by itself, and the printed report on a sample |
-| test/middling.stet | every rule on 13 to 17 lamps, and 12 rings of 21 to 24 | the summary and the rows, against such a version: every group, and the leading rows in each order and ungrouped |
-| test/large.stet | four rules on 28 lamps | the summary and up to 10,000 leading rows, against a plain version that follows every necklace |
+| src/*.tests | every rule up to 8 lamps, and a sample up to 12 | whole maps, against a plain version that follows every start. Each way of peeling is also tried by itself, and the printed report and comparison on a sample |
+| test/middling.stet | every rule on 13 to 17 lamps, and 12 rings of 21 to 24 | the summary and the rows, against such a version: every group, and the leading rows in each order and ungrouped, with beats and without |
+| test/large.stet | four rules on 28 lamps | the summary and up to 10,000 leading rows, by starts and by beat, against a plain version that follows every necklace |
 | test/full_size.stet | every rule on 30 lamps | the unreachable patterns, by another method. The same figures as the rule's mirror image and its inverse. The same totals from `--all`, if the rule loses few patterns and has at most 200,000 groups |
+| test/comparison.stet | every rule on 30 lamps | a comparison of them all, against each rule's own report |
 | test/run.sh | about 30 runs on 29 to 32 lamps | known figures, and checksums of an earlier version's reports |
-| test/memory.stet | every rule on 29 lamps, and the hungriest on 30 to 32 or with long listings | a peak of at most four bits per pattern in resident memory |
-| slow/every_rule.stet | every rule on every ring | as test/middling.stet up to 24 lamps, and as test/full_size.stet above |
+| test/memory.stet | every rule on 29 lamps, and the hungriest on 30 to 32 or with long listings, and comparisons on 28, 30 and 32 | a peak of at most four bits per pattern in resident memory |
+| slow/every_rule.stet | every rule on every ring | as test/middling.stet up to 24 lamps, and as test/full_size.stet above. Each as test/comparison.stet too |
 | slow/large_rings.stet | every rule on 25 lamps, 13 rules on 30, and two each on 31 and 32 | as test/large.stet |
 
 For other rings of more than 24 lamps, no test works out each cycle's starts by itself. The scripts
