@@ -1,7 +1,10 @@
 # Notes
 
 ## Open questions
-None.
+- Is it right that `compare --dark` splits a row whose twins have different dark counts? The ticket
+  only asks for a column. But rules 0 and 255 are twins, and every start ends up dark under one and
+  none under the other, so one figure for both would break rules 10 and 11. For now, just those rows
+  are split in two. The other way is to keep the row, and show a count for each twin.
 
 ## Rules that must always hold
 1. A step does to every lamp what my rule says, also where the ring closes.
@@ -18,6 +21,7 @@ None.
 9. A rule's frozen, sliding, brief and lively starts add up to exactly the number of patterns.
 10. A comparison gives every rule that it lists, twins included, the figures of that rule's own
     report.
+11. Every start that ends up dark is counted as dark, and no other start is.
 
 ## Other rules
 - A pattern on a cycle counts as a start that reaches it, with a lead-in of 0. A cycle that nothing
@@ -43,10 +47,18 @@ None.
 - A start is frozen if its cycle's period is 1, and sliding if only the beat is. Otherwise it's lively
   if the beat is at or above the bar, and brief if it's below. `--lively` sets the bar, from 2 to
   1,000,000,000, in place of 20.
+- A start ends up dark if the cycle that it reaches is just the all-dark pattern, which is such a
+  start itself if it stays dark. A cycle that only passes through it doesn't count. Dark starts are
+  counted as frozen too.
+- `--dark` goes with every other option. It adds `End up dark` after `End up frozen`, even if that's 0
+  or the dark cycle isn't listed, or a `dark` column after a comparison's `frozen`. Nothing is ranked
+  by it, and it doesn't show beats.
 - One rule's report shows beats only with `--lively` or `--sort beat`. The `beat` column is as wide as
   its heading or the ring's longest beat, even if that row isn't listed.
 - Rules are twins if swapping left with right, lit with dark, or both, turns one into the other. Those
   that are compared share a row, under the smallest. One that `--rules` doesn't name appears nowhere.
+- With `--dark`, twins share a row only if they also have the same dark count, as mirror images always
+  do. Otherwise they make two rows, each under its own smallest rule and ranked like any other.
 - An item of `--rules` is written as RULE is, with no spaces. Order and repeats don't matter. If the
   option is given twice, the last list counts, as for any option.
 - Compared rules rank by more lively starts, then more brief, then more sliding, then the smaller
