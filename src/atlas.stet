@@ -96,7 +96,7 @@ pub fn Atlas.slowest_starts(self, groups: [Group]) -> List<Pattern> {
   names = groups.map(group => @ring.smallest_rotation(group.cycle.pattern))
   match @method {
     :core(core) => {
-      numbers = names.map(name => core.basins.partition_point(basin => basin.smallest < name))
+      numbers = names.map(name => core.number_of(name))
       slowest.starts(@census, core, numbers, slowest.listing_budget(@census))
     }
     :chains(chained) => List.filled_by(names.size, at => {
@@ -118,6 +118,29 @@ pub fn Atlas.measure(self, pattern: Pattern) -> Cycle {
   }
 
   Cycle.through(@ring, name)
+}
+
+// Returns how many starts end up staying at the all-dark pattern, or at the all-lit one. Neither
+// has a rotated copy, so those are all the starts of its group.
+pub fn Atlas.starts_frozen_at(self, pattern: Pattern) -> Int {
+  require pattern == 0 or pattern == @ring.all_lit()
+
+  // A pattern that only flashes by gets no starts, even if it's on a cycle.
+  claim if @ring.step(pattern) != pattern { result == 0 }
+
+  if @ring.step(pattern) != pattern { return 0 }
+  group = match @method {
+    :core(core) => core.group(core.number_of(pattern))
+
+    // Nothing leads into a cycle that has no station.
+    :chains(chained) => chained.found_at(pattern)?.group else Group.alone(@measure(pattern))
+  }
+
+  if group.cycle != (Cycle { pattern, beat: 1, period: 1, copies: 1 }) {
+    panic("a pattern that stays as it is makes a cycle by itself")
+  }
+
+  group.starts()
 }
 
 fn Chained.found_at(self, name: Pattern) -> Found? {

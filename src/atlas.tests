@@ -26,6 +26,10 @@ fn expect_plain_answers(rule: u8, lamps: Int) {
 
   expect endings.sorted_by(ending => ending.cycle) == plain.endings(fates)
   expect endings.sum(ending => ending.starts) == 1 << lamps
+
+  for pattern in [0, atlas.ring.all_lit()] {
+    expect atlas.starts_frozen_at(pattern) == plain.frozen_at(fates, pattern)
+  }
 }
 
 test "every rule on the smallest rings agrees with the plain version" {
@@ -48,6 +52,15 @@ test "the rules that lose few patterns agree with the plain version" {
   (rule, lamps) = each((45, 10), (45, 11), (154, 12), (150, 11), (170, 12), (15, 10))
   expect Atlas.new(Ring { rule: u8(rule), lamps }).method is :chains(_)
   expect_plain_answers(u8(rule), lamps)
+}
+
+// Rule 1 blinks between the two patterns. Under rule 255, the dark one is on no cycle at all.
+test "no start freezes at a pattern that doesn't stay as it is" {
+  blinking = Atlas.new(Ring { rule: 1, lamps: 4 })
+  expect blinking.starts_frozen_at(0) == 0 and blinking.starts_frozen_at(0b1111) == 0
+
+  lighting = Atlas.new(Ring { rule: 255, lamps: 4 })
+  expect lighting.starts_frozen_at(0) == 0 and lighting.starts_frozen_at(0b1111) == 16
 }
 
 // Returns true if a survey notices that the first group has been given this many starts too many.

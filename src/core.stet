@@ -121,6 +121,11 @@ pub fn Core.group(self, number: Size) -> Group {
   Group.of(cycle, basin.starts, if has_lead_in { Int(basin.farthest) + 1 } else { 0 })
 }
 
+// Returns the number of the group that has this as its smallest pattern.
+pub fn Core.number_of(self, smallest: Pattern) -> Size {
+  @basins.partition_point(basin => basin.smallest < smallest)
+}
+
 // Returns the highest depth in a group.
 pub inline fn Core.depth(self, number: Size) -> u32 {
   farthest = @basins[number].farthest

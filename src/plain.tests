@@ -71,6 +71,11 @@ pub fn beat(rule: Int, lamps: Int, pattern: Int) -> Int {
   steps
 }
 
+// Returns how many starts reach a cycle that's just this pattern.
+pub fn frozen_at(all_fates: [Fate], pattern: Int) -> Int {
+  all_fates.count(it => it.period == 1 and it.cycle == pattern)
+}
+
 // How many starts are of each kind, and the longest beat and lead-in.
 pub data Figures { lively: Int, brief: Int, sliding: Int, frozen: Int, beat: Int, lead_in: Int }
 
