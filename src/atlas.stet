@@ -10,7 +10,7 @@ import ./core { Core }
 import ./cycle { Cycle }
 import ./group { Group, Unreachable }
 import ./leap { choose_leap }
-import ./ring { Pattern, Ring, has_no_predecessor }
+import ./ring { Pattern, Ring, all_dark, has_no_predecessor }
 import ./rounds
 import ./slowest
 import ./stations { Stations, min_lamps }
@@ -123,7 +123,7 @@ pub fn Atlas.measure(self, pattern: Pattern) -> Cycle {
 // Returns how many starts end up staying at the all-dark pattern, or at the all-lit one. Neither
 // has a rotated copy, so those are all the starts of its group.
 pub fn Atlas.starts_frozen_at(self, pattern: Pattern) -> Int {
-  require pattern == 0 or pattern == @ring.all_lit()
+  require pattern == all_dark or pattern == @ring.all_lit()
 
   // A pattern that only flashes by gets no starts, even if it's on a cycle.
   claim if @ring.step(pattern) != pattern { result == 0 }

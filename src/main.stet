@@ -19,6 +19,7 @@ const default_top = 10
 //
 // A cycle's beat is the fewest steps after which its pattern is back, in place or rotated.
 // A start is lively if the cycle that it reaches has a beat of 20 or more, or as --lively says.
+// It ends up dark if every lamp goes dark for good, and then it's counted as frozen too.
 data Options {
   rule: u8?,      // the elementary rule, by Wolfram's number from 0 to 255
   lamps: Lamps?,  // how many lamps the ring has, from 1 to 32
@@ -29,6 +30,7 @@ data Options {
   all: Bool,         // list every row, unranked for one rule
   ungrouped: Bool,   // give each rotated copy of one rule's cycles its own row
   lively: Bar?,      // show beats, and call them lively from this many steps
+  dark: Bool,        // count the starts that end up dark
   rules: RuleList?,  // compare only these, as in 30,45,110
 }
   where command is not none or not all or (top is none and sort is none),
@@ -82,7 +84,7 @@ fn Options.listing(self) -> Listing {
 
   rows: Rows = if @all { :all } else { :leading(@top else default_top, order) }
   bar: Bar? = if order == :beat { @lively else default_bar } else { @lively }
-  Listing { rows, is_grouped: not @ungrouped, bar }
+  Listing { rows, is_grouped: not @ungrouped, bar, shows_dark: @dark }
 }
 
 fn Options.request(self, lamps: Lamps) -> Request {

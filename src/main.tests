@@ -165,6 +165,108 @@ test "--all shows beats, and at the lowest bar nothing is brief" with scenarios 
   })
 }
 
+test "--dark counts the dark starts, even if their row isn't listed" with scenarios {
+  stdout = """
+    Rule 30 on a ring of 12 lamps
+
+    Patterns         4,096
+    On a cycle       431 (10.52%)
+    Unreachable      280 (6.83%), such as ..........##
+    End up frozen    244 (5.95%)
+    End up dark      242 (5.90%)
+    Cycles           12, or 5 with rotations grouped
+    Longest period   102 steps
+    Longest lead-in  126 steps, from ....###...##
+
+      share  starts  cycles  starts each  period  lead-in  on the cycle  slowest start
+     93.45%   3,828       4          957     102      126  ........#..#   ...##....###
+      6.54%     268       8  not listed
+    100.00%   4,096      12  in all
+
+    """
+  with_tool(() => {
+    expect run_command("30 12 --dark --top 1") == CommandResult { stdout }
+  })
+}
+
+test "a cycle that only passes through the dark pattern doesn't end up dark" with scenarios {
+  stdout = """
+    Rule 1 on a ring of 4 lamps
+
+    Patterns         16
+    On a cycle       6 (37.50%)
+    Unreachable      10 (62.50%), such as ..##
+    End up frozen    0 (0.00%)
+    End up dark      0 (0.00%)
+    Cycles           3, or 2 with rotations grouped
+    Longest period   2 steps
+    Longest lead-in  1 step, from ..##
+
+      share  starts  cycles  starts each  period  lead-in  on the cycle  slowest start
+     75.00%      12       1           12       2        1          ....           ..##
+     12.50%       2       1            2       2        0          ...#              -
+     12.50%       2       1            2       2        0          ..#.              -
+    100.00%      16       3  in all
+
+    """
+  with_tool(() => {
+    expect run_command("1 4 --dark --all --ungrouped") == CommandResult { stdout }
+  })
+}
+
+test "the dark starts come straight after the frozen ones, before the other kinds" with scenarios {
+  stdout = """
+    Rule 110 on a ring of 14 lamps
+
+    Patterns         16,384
+    On a cycle       337 (2.05%)
+    Unreachable      8,647 (52.77%), such as .............#
+    End up frozen    67 (0.40%)
+    End up dark      67 (0.40%)
+    End up sliding   8,442 (51.52%)
+    End up brief     7,875 (48.06%)
+    End up lively    0 (0.00%), with a beat of 20 steps or more
+    Cycles           15, or 6 with rotations grouped
+    Longest period   91 steps
+    Longest beat     13 steps
+    Longest lead-in  38 steps, from ...#...#.##..#
+
+      share  starts  cycles  starts each  period  beat  lead-in    on the cycle   slowest start
+     40.84%   6,692       2        3,346      91    13       38  .......#.#####  #..#...#...#.#
+      3.93%     644       7           92      12     6        8  ......####..##  .#..#.##...#..
+     55.22%   9,048       6  not listed
+    100.00%  16,384      15  in all
+
+    """
+  with_tool(() => {
+    expect run_command("110 14 --sort beat --dark --top 2") == CommandResult { stdout }
+  })
+}
+
+test "the dark pattern is a dark start itself, and the lit one isn't" with scenarios {
+  stdout = """
+    Rule 204 on a ring of 1 lamp
+
+    Patterns         2
+    On a cycle       2 (100.00%)
+    Unreachable      0 (0.00%)
+    End up frozen    2 (100.00%)
+    End up dark      1 (50.00%)
+    Cycles           2, or 2 with rotations grouped
+    Longest period   1 step
+    Longest lead-in  0 steps
+
+      share  starts  cycles  starts each  period  lead-in  on the cycle  slowest start
+     50.00%       1       1            1       1        0             .              -
+     50.00%       1       1            1       1        0             #              -
+    100.00%       2       2  in all
+
+    """
+  with_tool(() => {
+    expect run_command("204 1 --dark") == CommandResult { stdout }
+  })
+}
+
 // Checks that nothing is printed but one line of error, which names the option.
 fn expect_refusal(arguments: Str, option: Str) {
   result = run_command(arguments)
@@ -180,6 +282,15 @@ test "the bar goes from 2 to a billion" with scenarios {
 
     expect run_command("30 8 --lively 1000000000").stdout
       .contains("End up lively    0 (0.00%), with a beat of 1,000,000,000 steps or more\n")
+  })
+}
+
+test "--dark takes no value, is no sort, and lets nothing through that was refused" with scenarios {
+  with_tool(() => {
+    expect_refusal("30 8 --dark=1", "--dark")
+    expect_refusal("30 8 --dark --sort dark", "--sort")
+    expect_refusal("30 8 --dark --all --top 3", "--all")
+    expect_refusal("30 8 --dark --rules 30", "--rules")
   })
 }
 
@@ -328,6 +439,22 @@ test "the beats and the kinds agree with the plain version, and change nothing e
   })
 }
 
+test "the dark starts agree with the plain version, and change nothing else" (
+  rule: u8,
+  lamps: SmallRing,
+  choice: u8,
+) with scenarios {
+  set_time_limit(120s)
+  options = ["", "--top 0", "--all --ungrouped", "--lively 3", "--sort lead-in"]
+  arguments = "{rule} {lamps} {options[choice % options.size]}"
+  with_tool(() => {
+    var report = printed("{arguments} --dark")
+    expect number(report.word("End up dark", 0)) == plain.frozen_at(plain.fates(rule, lamps), 0)
+    expect report.summary.remove(6).starts_with("End up dark")
+    expect report == printed(arguments)
+  })
+}
+
 test "the leading rows are the highest of all the rows" (
   rule: u8,
   lamps: SmallRing,
@@ -409,6 +536,7 @@ test "the help shows how to compare, and then look into one rule" with scenarios
     result = run_command("--help")
     expect result.exit_code == 0
     expect result.stdout.contains("fates compare 14\nfates 45 14 --sort beat\n")
+    expect result.stdout.contains("--dark")
   })
 }
 

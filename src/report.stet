@@ -6,14 +6,14 @@ import ./cycle { Cycle }
 import ./group { Group }
 import ./liveliness { Bar, default_bar }
 import ./ranking { Order, Top }
-import ./ring { Pattern, Ring }
+import ./ring { Pattern, Ring, all_dark }
 import ./row { Row }
 import ./survey { Survey }
 import ./totals { Totals }
 
 // Which rows the table has, and whether each is a group or a single cycle. Beats are shown only
 // if there's a bar.
-pub data Listing { rows: Rows, is_grouped: Bool, bar: Bar? }
+pub data Listing { rows: Rows, is_grouped: Bool, bar: Bar?, shows_dark: Bool }
 
 // Sorting all the rows would take too much memory, so they come in the atlas's order.
 pub type Rows = leading(Top, Order) | all
@@ -35,7 +35,8 @@ pub fn write(ring: Ring, listing: Listing, add: fn([u8]) fails io.Error) {
   })
 
   var table = Table.new(ring, totals, shows_beats)
-  add("{summary(atlas, totals, rows.get(listed), shows_beats)}\n{table.heading()}")
+  add(summary(atlas, totals, rows.get(listed), shows_beats, listing.shows_dark))
+  add("\n{table.heading()}")
   if listing.rows is :all {
     atlas.each_group((group, start) => {
       measured = atlas.measure(group.cycle.pattern)
@@ -61,13 +62,25 @@ fn checked(ring: Ring, measured: Cycle, group: Group, is_grouped: Bool, slowest:
 }
 
 // `slowest` is the row with the longest lead-in, unless that's 0.
-fn summary(atlas: Atlas, totals: Totals, slowest: Row?, shows_beats: Bool) -> Text {
+fn summary(
+  atlas: Atlas,
+  totals: Totals,
+  slowest: Row?,
+  shows_beats: Bool,
+  shows_dark: Bool,
+) -> Text {
   (ring, unreachable) = (atlas.ring, atlas.unreachable)
   longest = atlas.measure(totals.longest?.pattern else panic("there's a cycle"))
   if totals.longest != longest { panic("the longest period is its cycle's") }
 
   example = unreachable.smallest.map(pattern => ", such as {ring.draw(pattern)}") else ""
   from = slowest?.slowest.map(start => ", from {ring.draw(start.name)}") else ""
+  dark = if shows_dark {
+    "\nEnd up dark      {count_and_share(ring, atlas.starts_frozen_at(all_dark))}"
+  } else {
+    ""
+  }
+
   kinds = if shows_beats { moving_kinds(ring, totals) } else { "" }
   beat = if shows_beats {
     "\nLongest beat     {steps(survey.liveliest(atlas, totals).beat)}"
@@ -81,7 +94,7 @@ fn summary(atlas: Atlas, totals: Totals, slowest: Row?, shows_beats: Bool) -> Te
     Patterns         {ring.pattern_count().with_commas()}
     On a cycle       {count_and_share(ring, totals.on_cycles)}
     Unreachable      {count_and_share(ring, unreachable.count)}{example}
-    End up frozen    {count_and_share(ring, totals.kinds.frozen)}{kinds}
+    End up frozen    {count_and_share(ring, totals.kinds.frozen)}{dark}{kinds}
     Cycles           {totals.cycles.with_commas()}, or {totals.groups.with_commas()} with rotations grouped
     Longest period   {steps(longest.period)}{beat}
     Longest lead-in  {steps(slowest?.group.lead_in else 0)}{from}

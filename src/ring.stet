@@ -8,6 +8,8 @@ pub type Lamps = Int where 1 <= it <= max_lamps
 // Lamp i is bit i. The highest lamp is drawn first, so a lamp's left neighbor is the next bit up.
 pub type Pattern = u32
 
+pub const all_dark: Pattern = 0
+
 // Bit 4 * left + 2 * middle + right of the rule says whether the middle lamp is lit next.
 pub data Ring { rule: u8, lamps: Lamps }
 

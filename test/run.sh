@@ -28,6 +28,31 @@ run 90 32
 expect_line '^Unreachable +3,221,225,472 '
 expect_line '^100.00% +4,294,967,296 +1 +4,294,967,296 +1 +16  \.{32}  [.#]{32}$'
 
+# Rule 22 also freezes with every other lamp lit, and those two starts aren't dark.
+run 22 30 --top 0 --dark
+diff - out <<END
+Rule 22 on a ring of 30 lamps
+
+Patterns         1,073,741,824
+On a cycle       18,123 (<0.01%)
+Unreachable      778,508,725 (72.50%), such as ........................#..#.#
+End up frozen    931,128,564 (86.71%)
+End up dark      931,128,562 (86.71%)
+Cycles           945, or 48 with rotations grouped
+Longest period   1,070 steps
+Longest lead-in  421 steps, from ......#.#.#.#.#..##....#.##.##
+
+  share         starts  cycles    starts each  period  lead-in                    on the cycle                   slowest start
+100.00%  1,073,741,824     945  not listed
+100.00%  1,073,741,824     945  in all
+END
+
+# The most dark starts there can be, and the fewest.
+run 90 32 --dark
+expect_line '^End up dark +4,294,967,296 \(100.00%\)$'
+run 255 32 --dark
+expect_line '^End up dark +0 \(0.00%\)$'
+
 # As many groups as there can be. Rule 204 changes nothing, so there's one for each necklace.
 run 204 30 --ungrouped
 expect_line '^Cycles +1,073,741,824, or 35,792,568 with'
