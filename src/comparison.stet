@@ -1,38 +1,55 @@
 // Ranks rules by how many starts stay lively.
 import ./atlas { Atlas }
 import ./liveliness { Bar }
-import ./ring { Lamps, Ring }
+import ./ring { Lamps, Ring, all_dark }
 import ./survey { Survey }
 import ./totals { Kinds }
 import ./twins { Twins }
 
 pub type Order = lively | beat | lead_in
 
-// The figures that some twins share.
-pub data Entry { twins: Twins, kinds: Kinds, longest_beat: Int, longest_lead_in: Int }
+// The figures that some twins share. `dark` is there only if it was asked for.
+pub data Entry { twins: Twins, kinds: Kinds, dark: Int?, longest_beat: Int, longest_lead_in: Int }
 
-// Returns an entry for each set of twins among the rules, highest first.
-pub fn ranked(lamps: Lamps, rules: [u8], bar: Bar, order: Order) -> List<Entry> {
+// Returns an entry for each set of twins among the rules, highest first. A set whose dark counts
+// differ gets two.
+pub fn ranked(lamps: Lamps, rules: [u8], bar: Bar, order: Order, counts_dark: Bool) -> List<Entry> {
   claim every entry in result { entry.kinds.total() == 1 << lamps }
 
   // Each atlas already uses all the cores. They take turns, so that only one is in memory.
-  var entries = twins.among(rules).map(some_twins => Entry.of(lamps, some_twins, bar))
+  var entries =
+    twins.among(rules).flat_map(some_twins => entries_of(lamps, some_twins, bar, counts_dark))
   entries.sort_by(entry => entry.place(order))
   entries
 }
 
 // Surveys the smallest of the twins, just as its own report does.
-fn Entry.of(lamps: Lamps, twins: Twins, bar: Bar) -> Entry {
-  claim result.kinds.total() == 1 << lamps
+fn entries_of(lamps: Lamps, twins: Twins, bar: Bar, counts_dark: Bool) -> List<Entry> {
+  claim every entry in result { entry.kinds.total() == 1 << lamps }
 
   ring = Ring { rule: twins.rule, lamps }
   atlas = Atlas.new(ring)
   totals = Survey.of(ring, atlas, bar, top: 0, order: :starts, is_grouped: true).totals
-  Entry {
+  entry = Entry {
     twins,
     kinds: totals.kinds,
+    dark: none,
     longest_beat: survey.liveliest(atlas, totals).beat,
     longest_lead_in: totals.longest_lead_in(),
+  }
+
+  if not counts_dark { return [entry] }
+  entry.with_dark(atlas.starts_frozen_at(all_dark), atlas.starts_frozen_at(ring.all_lit()))
+}
+
+// Takes how many starts end up dark under the first rule, and how many end up all lit. A twin that
+// swaps lit with dark has the second as its dark count, so it keeps the row only if they're equal.
+fn Entry.with_dark(self, dark: Int, lit: Int) -> List<Entry> {
+  (alike, rest) = @twins.split_by_colors()
+  if lit != dark and rest is some(swapped) {
+    [Entry { ..self, twins: alike, dark }, Entry { ..self, twins: swapped, dark: lit }]
+  } else {
+    [Entry { ..self, dark }]
   }
 }
 

@@ -6,24 +6,36 @@ import ./report { share, steps }
 import ./ring { Lamps, Ring }
 
 // Every row is listed if there's no `top`.
-pub data Request { lamps: Lamps, rules: List<u8>, bar: Bar, order: Order, top: Top? }
+pub data Request {
+  lamps: Lamps,
+  rules: List<u8>,
+  bar: Bar,
+  order: Order,
+  top: Top?,
+  shows_dark: Bool,
+}
 
 const headings: List<Text> = [
   "rule", "share", "lively", "brief", "sliding", "frozen", "longest beat", "longest lead-in",
   "twins",
 ]
 
+// The dark column, if it's shown, comes straight after the frozen one.
+const dark_column = 6
+
 pub fn text(request: Request) -> Text {
   lamps = request.lamps
-  entries = comparison.ranked(lamps, request.rules, request.bar, request.order)
+  entries = comparison.ranked(lamps, request.rules, request.bar, request.order, request.shows_dark)
   listed = entries.first_items(request.top else entries.size)
   compared = rule_count(entries)
   patterns = (1 << lamps).with_commas()
+  var heading = copy headings
+  if request.shows_dark { heading.insert(dark_column, "dark") }
   """
     {compared.with_noun("rule", "rules")} on a ring of {lamps.with_noun("lamp", "lamps")}, with {patterns} patterns
     Lively means a beat of {steps(request.bar)} or more
 
-    {lined_up(headings, listed.map(entry => cells(lamps, entry)))}
+    {lined_up(heading, listed.map(entry => cells(lamps, entry)))}
     Rules listed: {rule_count(listed)} of {compared}
 
     """
@@ -32,8 +44,8 @@ pub fn text(request: Request) -> Text {
 fn rule_count(entries: [Entry]) -> Int { entries.sum(entry => entry.twins.count()) }
 
 fn cells(lamps: Lamps, entry: Entry) -> List<Text> {
-  Entry { twins, kinds, longest_beat, longest_lead_in } = entry
-  [
+  Entry { twins, kinds, dark, longest_beat, longest_lead_in } = entry
+  var row: List<Text> = [
     "{twins.rule}",
     share(Ring { rule: twins.rule, lamps }, kinds.lively),
     kinds.lively.with_commas(),
@@ -44,6 +56,9 @@ fn cells(lamps: Lamps, entry: Entry) -> List<Text> {
     longest_lead_in.with_commas(),
     if twins.others.is_empty() { "-" } else { twins.others.map(rule => "{rule}").join(" ") },
   ]
+
+  if dark is some(count) { row.insert(dark_column, count.with_commas()) }
+  row
 }
 
 // Aligns each column to the right, apart from the last, which isn't padded.

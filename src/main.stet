@@ -19,7 +19,7 @@ const default_top = 10
 //
 // A cycle's beat is the fewest steps after which its pattern is back, in place or rotated.
 // A start is lively if the cycle that it reaches has a beat of 20 or more, or as --lively says.
-// It ends up dark if every lamp goes dark for good, and then it's counted as frozen too.
+// A start ends up dark if every lamp goes dark for good, and then it's counted as frozen too.
 data Options {
   rule: u8?,      // the elementary rule, by Wolfram's number from 0 to 255
   lamps: Lamps?,  // how many lamps the ring has, from 1 to 32
@@ -30,7 +30,7 @@ data Options {
   all: Bool,         // list every row, unranked for one rule
   ungrouped: Bool,   // give each rotated copy of one rule's cycles its own row
   lively: Bar?,      // show beats, and call them lively from this many steps
-  dark: Bool,        // count the starts that end up dark
+  dark: Bool,        // count the starts that end up dark, and split twins whose counts differ
   rules: RuleList?,  // compare only these, as in 30,45,110
 }
   where command is not none or not all or (top is none and sort is none),
@@ -95,7 +95,7 @@ fn Options.request(self, lamps: Lamps) -> Request {
 
   rules = @rules?.rules else List.filled_by(256, rule => u8(rule))
   top: Top? = if @all { none } else { @top else default_top }
-  Request { lamps, rules, bar: @lively else default_bar, order, top }
+  Request { lamps, rules, bar: @lively else default_bar, order, top, shows_dark: @dark }
 }
 
 fn refusal(message: LogLine) -> cli.Error { cli.invalid("fates", message) }

@@ -291,6 +291,9 @@ test "--dark takes no value, is no sort, and lets nothing through that was refus
     expect_refusal("30 8 --dark --sort dark", "--sort")
     expect_refusal("30 8 --dark --all --top 3", "--all")
     expect_refusal("30 8 --dark --rules 30", "--rules")
+    expect_refusal("compare 8 --dark --sort dark", "--sort")
+    expect_refusal("compare 8 --dark --ungrouped", "--ungrouped")
+    expect_refusal("compare 8 --dark --all --top 3", "--all")
   })
 }
 
@@ -577,6 +580,50 @@ test "one rule on one lamp is worded in the singular" with scenarios {
     """
   with_tool(() => {
     expect run_command("compare 1 --rules 51 --lively 2") == CommandResult { stdout }
+  })
+}
+
+test "--dark adds a column to a comparison, which plays no part in the ranking" with scenarios {
+  stdout = """
+    5 rules on a ring of 8 lamps, with 256 patterns
+    Lively means a beat of 2 steps or more
+
+    rule   share  lively  brief  sliding  frozen  dark  longest beat  longest lead-in  twins
+      51  91.40%     234      0       22       0     0             2                0  -
+     232   0.00%       0      0        2     254    45             1                3  -
+       4   0.00%       0      0        0     256    90             1                1  -
+      90   0.00%       0      0        0     256   256             1                4  -
+     204   0.00%       0      0        0     256     1             1                0  -
+
+    Rules listed: 5 of 5
+
+    """
+  with_tool(() => {
+    expect run_command("compare 8 --dark --rules 90,51,204,232,4 --lively 2 --all")
+      == CommandResult { stdout }
+  })
+}
+
+// Rule 0 darkens every lamp, and rule 255 lights them all. Rules 15 and 85 are mirror images.
+// Rule 165 is rule 90 with lit and dark swapped, so every start ends up lit.
+test "with --dark, twins whose counts differ get two rows, which are ranked and listed apart"
+    with scenarios {
+  stdout = """
+    6 rules on a ring of 8 lamps, with 256 patterns
+    Lively means a beat of 20 steps or more
+
+    rule  share  lively  brief  sliding  frozen  dark  longest beat  longest lead-in  twins
+      15  0.00%       0    234       20       2     0             2                0  85
+       0  0.00%       0      0        0     256   256             1                1  -
+      90  0.00%       0      0        0     256   256             1                4  -
+     165  0.00%       0      0        0     256     0             1                4  -
+
+    Rules listed: 5 of 6
+
+    """
+  with_tool(() => {
+    expect run_command("compare 8 --dark --rules 255,0,165,90,85,15 --top 4")
+      == CommandResult { stdout }
   })
 }
 

@@ -27,10 +27,22 @@ fn are_twins(rule: u8, other: u8) -> Bool {
     or other == Swap { sides: true, colors: true }.of_rule(rule)
 }
 
+// Returns true if lit has to be swapped with dark to turn the rule into this twin of it.
+pub fn swaps_colors(rule: u8, twin: u8) -> Bool {
+  twin != rule and twin != Swap { sides: true, colors: false }.of_rule(rule)
+}
+
 // Rules that share a row: the smallest, and the others in rising order.
 pub data Twins { rule: u8, others: List<u8> }
 
 pub fn Twins.count(self) -> Int { 1 + @others.size }
+
+// Returns the first rule with its mirror image, and then the rest, if there are any.
+pub fn Twins.split_by_colors(self) -> (Twins, Twins?) {
+  alike = Twins { rule: @rule, others: @others.filter(other => not swaps_colors(@rule, other)) }
+  swapped = @others.filter(other => swaps_colors(@rule, other))
+  (alike, swapped.first().map(rule => Twins { rule, others: swapped[1..] }))
+}
 
 // Gathers these rules, and no others, in the order of their smallest. Repeats count once.
 pub fn among(rules: [u8]) -> List<Twins> {

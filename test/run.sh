@@ -117,6 +117,20 @@ rule   share         lively        brief        sliding     frozen  longest beat
 Rules listed: 7 of 7
 END
 
+# Mirror images have the same dark count, so they still share a row.
+run compare 24 --rules 22,30,45,106,120 --dark --sort lead-in --top 3
+diff - out <<END
+5 rules on a ring of 24 lamps, with 16,777,216 patterns
+Lively means a beat of 20 steps or more
+
+rule   share      lively      brief  sliding     frozen       dark  longest beat  longest lead-in  twins
+  45  60.26%  10,111,584  6,665,618       11          3          0        35,099           53,104  -
+  30  99.96%  16,771,572        252       12      5,380      5,378         7,710            9,568  -
+ 106  84.24%  14,133,312        220  103,729  2,539,955  2,539,955         3,356            6,997  120
+
+Rules listed: 4 of 5
+END
+
 expect_exit() {
   [ "$(cat code)" = "$1" ] || { echo "$2: expected exit code $1, but got $(cat code)"; exit 1; }
 }
