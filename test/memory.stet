@@ -21,6 +21,7 @@ fn main() {
 
   // Nor may a comparison hold on to one rule's memory while it maps the next.
   for lamps in [28, 30, 32] { check_peak("compare {lamps} --all", lamps) }
+  check_peak("compare 30 --all --dark", 30)
 }
 
 fn check_memory(rule: Int, lamps: Int, options: Str) {

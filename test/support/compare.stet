@@ -27,6 +27,7 @@ pub fn compare(rule: Int, lamps: Int) {
     ranked.sorted_by(row => -row.period).first_items(top),
   )
   compare_ungrouped(model, summary)
+  compare_dark(model, summary)
 
   timed = with_beats(rule, lamps, groups)
   compare_report(model, "--all --lively 4", summary, timed, summary_of_beats(timed, 4))
@@ -76,6 +77,14 @@ fn compare_ungrouped(model: Model, summary: Summary) {
     check(arguments, "{expected}", row == expected)
     check(arguments, "a slowest start in {row}", shows_slowest(model, row))
   }
+}
+
+fn compare_dark(model: Model, summary: Summary) {
+  arguments = "{model.rule} {model.lamps} --top 0 --dark"
+  report = printed.run(arguments)
+  dark = model.endings.sum(it => if it.period == 1 and it.smallest == 0 { it.starts } else { 0 })
+  check(arguments, "{summary}", report.summary == summary)
+  check(arguments, "{dark} dark starts", report.dark == dark)
 }
 
 // The start has to take the row's lead-in, and to reach the very cycle that's drawn.

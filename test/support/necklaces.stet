@@ -52,10 +52,12 @@ fn compare(all: Necklaces, rule: Int) {
 
   timed = with_beats(rule, lamps, rows)
   beats = summary_of_beats(timed, 20)
-  by_beat = "{arguments} --sort beat"
+  dark = rows.sum(row => if row.period == 1 and row.on == 0 { row.starts } else { 0 })
+  by_beat = "{arguments} --sort beat --dark"
   beat_report = printed.run(by_beat)
   check(by_beat, "{summary}", beat_report.summary == summary)
   check(by_beat, "{beats}", beat_report.beats == beats)
+  check(by_beat, "{dark} dark starts", beat_report.dark == dark)
   compare_rows(by_beat, lamps, beat_report, ranked_by_beat(timed))
 }
 

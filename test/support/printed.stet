@@ -2,7 +2,7 @@
 import error
 import exec
 
-pub data Printed { summary: Summary, beats: Beats?, rows: List<Row> }
+pub data Printed { summary: Summary, dark: Int?, beats: Beats?, rows: List<Row> }
 
 pub data Summary {
   on_cycles: Int,
@@ -43,7 +43,8 @@ pub fn output(arguments: Str) -> Text {
 
 pub fn run(arguments: Str) -> Printed {
   report = output(arguments)
-  var lines = report.lines(), beats: Beats? = none
+  var lines = report.lines(), dark: Int? = none, beats: Beats? = none
+  if lines[6].starts_with("End up dark") { dark = number(lines.remove(6).words().list()[3]) }
   if lines[6].starts_with("End up sliding") {
     beats = read_beats(lines)
     lines.remove(11)
@@ -51,7 +52,7 @@ pub fn run(arguments: Str) -> Printed {
   }
 
   rows = lines[11..].filter_map(line => read_row(line))
-  Printed { summary: read_summary(lines), beats, rows }
+  Printed { summary: read_summary(lines), dark, beats, rows }
 }
 
 pub fn check(arguments: Str, what: Str, is_right: Bool) {
