@@ -4,7 +4,7 @@ import ./liveliness { Bar }
 import ./ring { Lamps, Ring, all_dark }
 import ./survey { Survey }
 import ./totals { Kinds }
-import ./twins { Twins }
+import ./twins { Twins, swaps_colors }
 
 pub type Order = lively | beat | lead_in
 
@@ -45,6 +45,22 @@ fn entries_of(lamps: Lamps, twins: Twins, bar: Bar, counts_dark: Bool) -> List<E
 // Takes how many starts end up dark under the first rule, and how many end up all lit. A twin that
 // swaps lit with dark has the second as its dark count, so it keeps the row only if they're equal.
 fn Entry.with_dark(self, dark: Int, lit: Int) -> List<Entry> {
+  claim every entry in result {
+    every rule: u8 {
+      if entry.twins.has(rule) {
+        entry.dark == if swaps_colors(@twins.rule, rule) { lit } else { dark }
+      }
+    }
+  }
+
+  // No rule is lost or added, no other figure changes, and a row isn't split for nothing.
+  claim every rule: u8 {
+    (any entry in result { entry.twins.has(rule) }) == @twins.has(rule)
+  }
+
+  claim every entry in result { Entry { ..entry, twins: @twins, dark: @dark } == self }
+  claim result.size == 1 or (result.size == 2 and result[0].dark != result[1].dark)
+
   (alike, rest) = @twins.split_by_colors()
   if lit != dark and rest is some(swapped) {
     [Entry { ..self, twins: alike, dark }, Entry { ..self, twins: swapped, dark: lit }]

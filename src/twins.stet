@@ -2,7 +2,7 @@
 // They have the same fates, with the patterns swapped in the same way, so one can stand for all.
 part proofs/twins
 
-import ./ring { Pattern, Ring, is_lit, is_lit_next }
+import ./ring { Pattern, Ring, all_dark, is_lit, is_lit_next }
 import ./symmetry { after, is_rotation }
 
 // What's swapped. Swapping neither makes a rule its own twin.
@@ -29,6 +29,11 @@ fn are_twins(rule: u8, other: u8) -> Bool {
 
 // Returns true if lit has to be swapped with dark to turn the rule into this twin of it.
 pub fn swaps_colors(rule: u8, twin: u8) -> Bool {
+  claim if are_twins(rule, twin) {
+    Swap { sides: false, colors: result }.of_rule(rule) == twin
+      or Swap { sides: true, colors: result }.of_rule(rule) == twin
+  }
+
   twin != rule and twin != Swap { sides: true, colors: false }.of_rule(rule)
 }
 
@@ -37,8 +42,18 @@ pub data Twins { rule: u8, others: List<u8> }
 
 pub fn Twins.count(self) -> Int { 1 + @others.size }
 
+pub spec fn Twins.has(self, rule: u8) -> Bool { @rule == rule or @others.has(rule) }
+
 // Returns the first rule with its mirror image, and then the rest, if there are any.
 pub fn Twins.split_by_colors(self) -> (Twins, Twins?) {
+  claim every rule: u8 {
+    result.0.has(rule) == (@has(rule) and not swaps_colors(@rule, rule))
+  }
+
+  claim every rule: u8 {
+    (result.1 is some(rest) and rest.has(rule)) == (@has(rule) and swaps_colors(@rule, rule))
+  }
+
   alike = Twins { rule: @rule, others: @others.filter(other => not swaps_colors(@rule, other)) }
   swapped = @others.filter(other => swaps_colors(@rule, other))
   (alike, swapped.first().map(rule => Twins { rule, others: swapped[1..] }))

@@ -1,4 +1,5 @@
-// Why twins have the same periods, beats and lead-ins. None of this runs.
+// Why twins have the same periods, beats and lead-ins, but not always the same dark starts. None of
+// this runs.
 part of twins
 
 // Under the twin, a swapped start repeats itself after just the same steps, whether that's in place
@@ -25,6 +26,21 @@ pub proof fn twins_repeat_alike(
   swap_keeps_fate(ring, swap, start, swapped, second)  // It's still swapped at both times.
   swap_keeps_equal(ring, swap, a, twin_a, b, twin_b)
   swap_keeps_rotations(ring, swap, a, twin_a, b, twin_b)
+}
+
+// Under the twin, a swapped start is all dark just when the start itself is all dark, or all lit if
+// the colors are swapped.
+pub proof fn twins_go_dark(ring: Ring, swap: Swap, start: Pattern, swapped: Pattern, steps: Int) {
+  require is_swapped(ring, swap, start, swapped)
+
+  spec counterpart = if swap.colors { ring.all_lit() } else { all_dark }
+  spec now = after(ring, start, steps)
+  spec twin_now = after(twin_ring(ring, swap), swapped, steps)
+  claim (twin_now == all_dark) == (now == counterpart)
+
+  swap_keeps_fate(ring, swap, start, swapped, steps)
+  prove every lamp in 0..ring.lamps { is_lit(ring.all_lit(), lamp) } by bits
+  swap_keeps_equal(ring, swap, now, twin_now, counterpart, all_dark)
 }
 
 spec fn twin_ring(ring: Ring, swap: Swap) -> Ring {
