@@ -39,7 +39,6 @@ pub proof fn twins_go_dark(ring: Ring, swap: Swap, start: Pattern, swapped: Patt
   claim (twin_now == all_dark) == (now == counterpart)
 
   swap_keeps_fate(ring, swap, start, swapped, steps)
-  prove every lamp in 0..ring.lamps { is_lit(ring.all_lit(), lamp) } by bits
   swap_keeps_equal(ring, swap, now, twin_now, counterpart, all_dark)
 }
 
