@@ -34,6 +34,7 @@ if none steps to it, and frozen if it never changes.
 | `tmp/main 110 20 --sort lead-in` | rank by `lead-in`, `period` or `beat` in place of `starts` |
 | `tmp/main 110 8 --ungrouped` | give each rotated copy its own row |
 | `tmp/main 90 12 --all` | list every row, unranked |
+| `tmp/main 22 30 --dark` | also count the starts that [end up dark](#going-dark) |
 
 ## Choosing a rule
 A long period can mislead, since a pattern may only slide around the ring. So go by a cycle's *beat*:
@@ -61,7 +62,7 @@ First compare the rules on your ring:
     Rules listed: 16 of 256
 
 `share` is the lively share. Rules are twins if swapping left with right, lit with dark, or both,
-turns one into the other. They have the same figures, so they share a row.
+turns one into the other. They have the same figures here, so they share a row.
 
 | Try | To |
 |-|-|
@@ -93,6 +94,27 @@ Then look into one. `--sort beat` or `--lively N` adds the beats to its report:
      17.51%   2,870       2        1,435     392    56       96  .......#...#.#  .#####.###.###
       3.35%     550       6  not listed
     100.00%  16,384      16  in all
+
+## Going dark
+A toy that goes dark for good looks broken. A start ends up dark if the cycle that it reaches is just
+the pattern with every lamp dark, so a rule that blinks through it doesn't count. Such starts are
+counted as frozen too. `--dark` goes with every other option, and adds the line `End up dark` to one
+rule's summary, or a column to a comparison:
+
+    $ tmp/main compare 14 --dark --rules 22,30,45,75,86,151
+    6 rules on a ring of 14 lamps, with 16,384 patterns
+    Lively means a beat of 20 steps or more
+
+    rule   share  lively  brief  sliding  frozen    dark  longest beat  longest lead-in  twins
+      45  98.69%  16,170    214        0       0       0           267              312  75
+      30  84.33%  13,818  2,548       14       4       2           102              127  86
+      22   0.00%       0    616       14  15,754  15,752            12               25  -
+     151   0.00%       0    616       14  15,754       0            12               25  -
+
+    Rules listed: 6 of 6
+
+Rules 22 and 151 are twins, but where one goes dark, the other ends up all lit. Twins whose dark
+counts differ get two rows, which `--top` counts as two. The count plays no part in the ranking.
 
 ## Exit codes
 It exits with 2 for a wrong argument, with 3 if the report couldn't be written, and with 101 if one
@@ -140,7 +162,13 @@ These hold for every rule and ring. None says that a run ends, or ends without a
   (src/proofs/twins.stet). That their reports then have the same figures is only tested.
 - Gathering the named rules into rows leaves none out and adds no other. A row holds only twins of
   its first rule, and no two rows begin with twins (src/twins.stet). That a row lists each once and in
-  order is only tested, and so is reading the list of rules.
+  order is only tested, and so is reading the list of rules. `--dark` may then split a row.
+- No start is counted as dark unless a step leaves the all-dark pattern alone (src/atlas.stet). That
+  the count is otherwise right is only tested.
+- Under a rule's twin, a swapped start is all dark just when the start itself is all dark, or all lit
+  if the twin swaps lit with dark (src/proofs/twins.stet). `--dark` gives each twin the matching one of
+  two counts. It splits a row only if those differ, and that loses no rule, adds none and changes no
+  other figure (src/comparison.stet). That it's given the right two counts is only tested.
 - A pattern that the bitmaps mark as unreachable, by itself or with its whole family, has no
   predecessor (src/ancestry.stet). That they miss none is only tested, and so are going through the
   families and counting what's marked.
@@ -158,6 +186,8 @@ to let nothing wrong through, and a row can't be made without passing its own (s
   shows none only if it counts no start off the cycle. That no start takes longer is only tested,
   and so is a comparison's longest lead-in, for which no start is shown.
 - The unreachable pattern that's shown has no predecessor.
+- The group whose starts are counted as dark is just the all-dark pattern, or for a twin that swaps lit
+  with dark, just the all-lit one.
 - Each chain ends where its link says. The proof of the periods along the chains relies on this.
 - Each necklace that's looked up in the core is really there.
 - The starts of all the groups add up to exactly the number of patterns, also for each rule that a
@@ -173,10 +203,10 @@ how many patterns are unreachable, the rankings, the printed text and the bound 
 | Where | Rings | Checks |
 |-|-|-|
 | src/*.tests | every rule up to 8 lamps, and a sample up to 12 | whole maps, against a plain version that follows every start. Each way of peeling is also tried by itself, and the printed report and comparison on a sample |
-| test/middling.stet | every rule on 13 to 17 lamps, and 12 rings of 21 to 24 | the summary and the rows, against such a version: every group, and the leading rows in each order and ungrouped, with beats and without |
-| test/large.stet | four rules on 28 lamps | the summary and up to 10,000 leading rows, by starts and by beat, against a plain version that follows every necklace |
+| test/middling.stet | every rule on 13 to 17 lamps, and 12 rings of 21 to 24 | the summary and the rows, against such a version: every group, and the leading rows in each order and ungrouped, with beats and without. The dark count too |
+| test/large.stet | four rules on 28 lamps | the summary, the dark count and up to 10,000 leading rows, by starts and by beat, against a plain version that follows every necklace |
 | test/full_size.stet | every rule on 30 lamps | the unreachable patterns, by another method. The same figures as the rule's mirror image and its inverse. The same totals from `--all`, if the rule loses few patterns and has at most 200,000 groups |
-| test/comparison.stet | every rule on 30 lamps | a comparison of them all, against each rule's own report |
+| test/comparison.stet | every rule on 30 lamps | a comparison of them all, with `--dark` and without, against each rule's own report |
 | test/run.sh | about 30 runs on 29 to 32 lamps | known figures, and checksums of an earlier version's reports |
 | test/memory.stet | every rule on 29 lamps, and the hungriest on 30 to 32 or with long listings, and comparisons on 28, 30 and 32 | a peak of at most four bits per pattern in resident memory |
 | slow/every_rule.stet | every rule on every ring | as test/middling.stet up to 24 lamps, and as test/full_size.stet above. Each as test/comparison.stet too |
