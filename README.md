@@ -143,53 +143,63 @@ A comparison maps one rule at a time, and just one of each set of twins, which m
 (src/comparison.stet). That took 2 to 3 s and 170 MiB on 30 lamps, and 5 to 7 s and about 400 MiB on 32.
 
 ## What's proved
-These hold for every rule and ring. None says that a run ends, or ends without an error.
+These hold for every rule and ring. They're about parts of the program: the code that finds the
+cycles, counts their starts and carries the figures to the screen is [only tested](#whats-only-tested).
+None says that a run ends, or ends without an error.
 
-- A step does to every lamp what the rule says, also where the ring closes. The quicker steps of the
-  busiest loops give the same patterns, rotated by a place for each step (src/drift.stet).
-- A rotated start goes through the same patterns, rotated.
-- When a pattern's cycle is measured, a step at a time or along the chains, the period brings it back
-  and no fewer steps do, the beat brings it back in place or rotated and no fewer steps do, and the
-  count of rotated copies is right (src/cycle.stet, src/legs.stet). Finding the cycles is only tested,
-  and so are the periods and beats that the search works out for cycles which aren't shown.
-- Ungrouping such a cycle lists each of its copies once, with the same period and beat, and shares the
-  group's starts evenly among them (src/group.stet). That a group has the right starts is only tested.
-- Such a cycle is called frozen just if a step leaves it alone, sliding just if a step only rotates
-  it, and lively just if it isn't back, in place or rotated, before the bar (src/liveliness.stet).
+Steps and patterns:
+- A step does to every lamp what the rule says, also where the ring closes (src/ring.stet). So do the
+  quicker steps of the busiest loops, which also rotate the pattern by a place (src/drift.stet).
+- A rotated start goes through the same patterns, rotated (src/symmetry.stet).
+- A pattern that's marked as unreachable has no predecessor (src/ancestry.stet). That every such
+  pattern is marked and counted is only tested.
+- A pattern's drawing shows just its lit lamps as `#` (src/ring.stet).
+
+Each cycle that's listed:
+- Its period and its beat are the shortest ones, and its count of rotated copies is right
+  (src/cycle.stet, src/legs.stet). For the cycles that aren't listed, which count in the totals too,
+  that's only tested.
+- Ungrouping it gives each copy once, with the same period and beat, and an equal share of the starts
+  (src/group.stet).
+
+Kinds of start:
+- Given its right period and beat, a cycle is called frozen just if a step leaves it alone, sliding
+  just if a step only rotates it, and lively just if it isn't back, in place or rotated, before the bar
+  (src/liveliness.stet).
 - A rule's frozen, sliding, brief and lively starts add up to all the starts that were counted
   (src/totals.stet). That each is counted for the right kind is only tested.
-- Under a rule's twin, a swapped start repeats itself after just the same steps, in place or rotated
-  (src/proofs/twins.stet). That their reports then have the same figures is only tested.
-- Gathering the named rules into rows leaves none out and adds no other. A row holds only twins of
-  its first rule, and no two rows begin with twins (src/twins.stet). That a row lists each once and in
-  order is only tested, and so is reading the list of rules. `--dark` may then split a row.
-- No start is counted as dark unless a step leaves the all-dark pattern alone (src/atlas.stet). That
-  the count is otherwise right is only tested.
-- Under a rule's twin, a swapped start is all dark just when the start itself is all dark, or all lit
-  if the twin swaps lit with dark (src/proofs/twins.stet). `--dark` gives each twin the matching one of
-  two counts. It splits a row only if those differ, and that loses no rule, adds none and changes no
-  other figure (src/comparison.stet). That it's given the right two counts is only tested.
-- A pattern that the bitmaps mark as unreachable, by itself or with its whole family, has no
-  predecessor (src/ancestry.stet). That they miss none is only tested, and so are going through the
-  families and counting what's marked.
-- A drawing shows the pattern's lamps. The rest of the printing is only tested.
+- If the all-dark pattern doesn't stay dark, the dark count is 0 (src/atlas.stet). Any other dark
+  count is only tested.
+
+Twins:
+- Swap a start in the way that turns a rule into its twin. Under the twin, it repeats after just the
+  same steps, in place or rotated. It's all dark just when the first start is all dark, or all lit if
+  lit and dark were swapped (src/proofs/twins.stet). That twins' reports then have the same figures is
+  only tested.
+- Gathering rules into rows loses none and adds none, and only twins share a row (src/twins.stet).
+  Twins also aren't spread over two rows, but that rests on an unproved check finding every twin.
+  Reading `--rules`, and listing each rule once and in order, are only tested.
+- `--dark` takes a row's first rule's dark and all-lit counts, and gives each twin the one that applies
+  to it. It splits the row only if they differ, and that loses no rule, adds none and changes no other
+  figure (src/comparison.stet).
 
 ## What's checked on every run
 If one of these fails, the program stops with an error. The first three checks are themselves proved
 to let nothing wrong through, and a row can't be made without passing its own (src/row.stet).
 
 - Each row's period and beat are the shortest ones for the pattern that's drawn, and its count of
-  cycles is right. The summary's longest period is some cycle's shortest, and so is the longest beat,
-  there and in a comparison. That no cycle has a longer one is only tested.
-- Each slowest start that's shown is first on its cycle after just the stated lead-in, and in a row
-  that's the cycle which is drawn. The row counts enough starts for that cycle and that lead-in, and
-  shows none only if it counts no start off the cycle. That no start takes longer is only tested,
-  and so is a comparison's longest lead-in, for which no start is shown.
+  cycles is right. The longest period and the longest beat each belong to a real cycle, in a summary
+  or a comparison. That no cycle has a longer one is only tested.
+- Each slowest start that's shown takes just the stated lead-in to reach its cycle, which in a row is
+  the one that's drawn. A row counts at least the patterns on its cycle and on that lead-in, and shows
+  `-` only if it counts no start off the cycle. That no start takes longer is only tested, and so is a
+  comparison's longest lead-in, for which no start is shown.
 - The unreachable pattern that's shown has no predecessor.
-- The group whose starts are counted as dark is just the all-dark pattern, or for a twin that swaps lit
+- The cycle whose starts are counted as dark is just the all-dark pattern, or for a twin that swaps lit
   with dark, just the all-lit one.
-- Each chain ends where its link says. The proof of the periods along the chains relies on this.
-- Each necklace that's looked up in the core is really there.
+- Where it takes a shortcut along a chain of necklaces, the chain really ends there. The proof of the
+  periods relies on this.
+- Each necklace that's looked up among the stored ones is really there.
 - The starts of all the groups add up to exactly the number of patterns, also for each rule that a
   comparison maps, and a group's starts divide evenly among its copies. This wouldn't notice starts
   that were counted for the wrong group.
