@@ -28,3 +28,41 @@ No bug found.
   got a fair answer or refusal. `STET_CORES` of 1, 3, 16 and 64 gave the same reports, on four cores.
 
 Not tried: a machine without AVX-512.
+
+## 2027-01-09, at 948b0e6
+No bug found. This review looked where the one above didn't.
+
+### For the owner to decide
+- **The fixed amounts in rule 7 of NOTES.md grow with the number of cores.** The rule allows four bits
+  a pattern plus a few MiB, or about 10 for a comparison and 25 with `--top 100000`. The reports were
+  the same and the extra is small, so it hurts nobody, but the rule could say that its amounts are for
+  four cores. These are peaks in MiB, with more cores only simulated, as described below:
+
+  | Command | Four bits a pattern | 4 threads | 16 threads | 64 threads |
+  |-|-|-|-|-|
+  | `204 26 --all` | 32 | 32 | 40 | 56 |
+  | `compare 25` | 16 | 23 | 31 | 43 |
+  | `204 24 --top 100000` | 8 | 24 | 37 | 39 |
+
+### What was tried
+- **The code for machines without AVX-512,** built by `stet build --no-avx512`. Every rule on every ring
+  of 1 to 32 lamps, and a full comparison on each ring, gave the same bytes as the usual build. So did a
+  `--dev` build, which uses no vectors, for every rule up to 24 lamps.
+- **A release build on 64 threads,** for the same rules, rings and comparisons, with the same result.
+  `STET_CORES` can't exceed the machine's cores, so the 16 and 64 above ran on four threads. Here strace
+  changed the answer to `sched_getaffinity`, and the 64 threads shared four cores.
+- **The long listings,** row by row, against a separate model in C. That's each grouped `--all` that was
+  too long for the review above, and 203 ungrouped ones. Each slowest start was stepped to the cycle
+  that's drawn. The longest possible, `204 32 --all --ungrouped`, had all 4,294,967,296 rows right, and
+  used 112 MiB.
+- **Every combination of the options,** for one rule and for a comparison, also shuffled around the
+  arguments. Each was accepted or refused as NOTES.md says. Without `--dark`, each gave the same output
+  as 037fd23, which came before that option. README.md's four examples match too.
+- **Awkward output and interruptions:** a non-blocking pipe, a socket, a terminal, a reader that waits
+  two minutes, and repeated stopping and resuming all got the whole report. A file that's cut short,
+  even by one byte, gives exit code 3. Ctrl-C ends a run at once. Too little memory gives a message, no
+  report and exit code 102, which README.md doesn't list.
+- **Speed:** `compare 32` took 9 s, and so did 037fd23's, so the gap from README.md's 5 to 7 doesn't come
+  from `--dark`. Without AVX-512 it took 15 s.
+
+Not tried: arm64, an optimized build on x86-64 without AVX2, and more than four real cores.
