@@ -543,6 +543,18 @@ test "the help shows how to compare, and then look into one rule" with scenarios
   })
 }
 
+test "a comparison's help leaves out what only one rule's report can do" with scenarios {
+  with_tool(() => {
+    help = run_command("compare --help")
+    expect help.exit_code == 0 and help.stderr == ""
+    expect help.stdout.starts_with("usage: fates compare [options] LAMPS\n")
+    for words in ["--ungrouped", "period", "one rule"] { expect not help.stdout.contains(words) }
+    for arguments in ["compare -h", "compare 8 --help", "--top 3 compare -h"] {
+      expect run_command(arguments) == help
+    }
+  })
+}
+
 test "--all is still ranked in a comparison, and may be sorted" with scenarios {
   stdout = """
     8 rules on a ring of 10 lamps, with 1,024 patterns
