@@ -22,6 +22,8 @@
 10. A comparison gives every rule that it lists, twins included, the figures of that rule's own
     report.
 11. Every start that ends up dark is counted as dark, and no other start is.
+12. Every option and sort that a comparison's help offers works in a comparison, and every one that
+    works there is offered.
 
 ## Other rules
 - A pattern on a cycle counts as a start that reaches it, with a lead-in of 0. A cycle that nothing
@@ -68,3 +70,5 @@
 - Comparing takes no longer than running those rules' reports in turn.
 - `--rules` and `--sort lively` are refused without `compare`. `--ungrouped`, `--sort starts`,
   `--sort period`, and `--all` together with `--top`, are refused with it.
+- `--help` or `-h` after `compare` gives a comparison's help, which says nothing of one rule's rows.
+  Otherwise it covers both jobs. A comparison that refuses a sort names just those that work in one.

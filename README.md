@@ -70,6 +70,7 @@ turns one into the other. They have the same figures here, so they share a row.
 | `tmp/main compare 20 --lively 100` | set the bar, from 2 to 1,000,000,000 |
 | `tmp/main compare 20 --sort beat` | rank first by the longest `beat` or `lead-in` |
 | `tmp/main compare 20 --all` | list every row, still ranked |
+| `tmp/main compare --help` | see all of a comparison's options |
 
 Then look into one. `--sort beat` or `--lively N` adds the beats to its report:
 

@@ -43,6 +43,21 @@ Options is cli.Cli {
 type Command =
   | compare(lamps: Lamps)  // rank the rules by how many starts stay lively
 
+// Both jobs share Options, so that an option may come before `compare`. The help that's generated
+// for a comparison would therefore list them all.
+const comparison_help = """
+  usage: fates compare [options] LAMPS
+  Ranks the rules by how many starts stay lively. Twins share a row.
+    LAMPS         how many lamps the ring has, from 1 to 32
+    --top N       list this many rows in place of {default_top} (0 to 100000)
+    --sort NAME   rank by lively, the default, or first by the longest beat or lead-in
+    --all         list every row, still ranked (can't be used with --top)
+    --lively N    call a beat lively from this many steps in place of {default_bar} (2 to 1000000000)
+    --dark        add a column for the starts that end up dark, and split twins whose counts differ
+    --rules LIST  compare only these rules, as in 30,45,110
+    -h, --help    show this help
+  """
+
 // What a sort means for one rule's rows and for a comparison's, if it can be used there.
 table Sort | of_cycles: Order? | of_rules: comparison.Order? {
   starts   | :starts           | none
@@ -88,8 +103,7 @@ fn Options.listing(self) -> Listing {
 }
 
 fn Options.request(self, lamps: Lamps) -> Request {
-  order = (@sort else :lively).of_rules
-    else fail refusal("--sort has to be lively, beat or lead-in with compare")
+  order = (@sort else :lively).of_rules else fail wrong_sort_of_rules()
   if @ungrouped { fail refusal("--ungrouped can't be used with compare") }
   if @all and @top is not none { fail refusal("--all can't be used with --top") }
 
@@ -100,8 +114,25 @@ fn Options.request(self, lamps: Lamps) -> Request {
 
 fn refusal(message: LogLine) -> cli.Error { cli.invalid("fates", message) }
 
+fn wrong_sort_of_rules() -> cli.Error {
+  refusal("--sort has to be lively, beat or lead-in with compare")
+}
+
+// Prints the help or the refusal, and returns the exit code. A comparison is offered only what
+// works in one.
+fn explain(stop: cli.Error) -> u8 {
+  match (stop.command, stop.reason) {
+    ("compare", :help) => {
+      Console.print(comparison_help)
+      0
+    }
+    ("compare", :invalid_choice) if "{stop.name}" == "--sort" => cli.report(wrong_sort_of_rules())
+    else => cli.report(stop)
+  }
+}
+
 fn main() -> u8 {
-  job = cli.read<Options>("fates").job() catch e { return cli.report(e) }
+  job = cli.read<Options>("fates", prints_help: false).job() catch e { return explain(e) }
   io.with_stdout(add => match job {
     :one_rule(ring, listing) => report.write(ring, listing, add)
     :many_rules(request) => add(comparison_report.text(request))

@@ -600,6 +600,16 @@ test "a comparison's help offers just the sorts that work in one" with scenarios
   })
 }
 
+test "a comparison's help gives the same limits as the generated one" with scenarios {
+  arguments = each("--help", "compare --help")
+  with_tool(() => {
+    help = run_command(arguments).stdout
+    for limits in ["from 1 to 32\n", "(0 to 100000)\n", "(2 to 1000000000)\n"] {
+      expect help.contains(limits)
+    }
+  })
+}
+
 test "a comparison that refuses a sort offers just the ones that work" with scenarios {
   with_tool(() => {
     working = working_sorts()
