@@ -706,6 +706,90 @@ test "with --dark, twins whose counts differ get two rows, which are ranked and 
   })
 }
 
+test "a comparison's options may come before the word compare" with scenarios {
+  stdout = """
+    4 rules on a ring of 10 lamps, with 1,024 patterns
+    Lively means a beat of 5 steps or more
+
+    rule   share  lively  brief  sliding  frozen  longest beat  longest lead-in  twins
+      45  96.67%     990     34        0       0            43               16  -
+     110  74.21%     760    130        0     134             5                9  137
+
+    Rules listed: 3 of 4
+
+    """
+  with_tool(() => {
+    expect run_command("--top 2 --sort beat --lively 5 --rules 30,45,110,137 compare 10")
+      == CommandResult { stdout }
+  })
+}
+
+test "--top counts both rows of twins whose dark counts differ" with scenarios {
+  set_time_limit(120s)
+  stdout = """
+    256 rules on a ring of 14 lamps, with 16,384 patterns
+    Lively means a beat of 20 steps or more
+
+    rule   share  lively  brief  sliding  frozen  dark  longest beat  longest lead-in  twins
+      45  98.69%  16,170    214        0       0     0           267              312  75 89 101
+     106  91.17%  14,938    602      842       2     2            64              153  120
+     169  91.17%  14,938    602      842       2     0            64              153  225
+      30  84.33%  13,818  2,548       14       4     2           102              127  86
+
+    Rules listed: 10 of 256
+
+    """
+  with_tool(() => {
+    expect run_command("compare 14 --dark --top 4") == CommandResult { stdout }
+  })
+}
+
+test "--dark and --all may come before compare, and lively may be named as the sort"
+    with scenarios {
+  stdout = """
+    4 rules on a ring of 6 lamps, with 64 patterns
+    Lively means a beat of 20 steps or more
+
+    rule  share  lively  brief  sliding  frozen  dark  longest beat  longest lead-in  twins
+       0  0.00%       0      0        0      64    64             1                1  -
+      22  0.00%       0      0        0      64    62             1                5  -
+     151  0.00%       0      0        0      64     0             1                5  -
+     255  0.00%       0      0        0      64     0             1                1  -
+
+    Rules listed: 4 of 4
+
+    """
+  with_tool(() => {
+    expect run_command("--dark --all compare 6 --rules 255,151,22,0 --sort lively")
+      == CommandResult { stdout }
+  })
+}
+
+test "one rule still has the sort and the option that a comparison refuses" with scenarios {
+  stdout = """
+    Rule 110 on a ring of 8 lamps
+
+    Patterns         256
+    On a cycle       45 (17.57%)
+    Unreachable      102 (39.84%), such as .......#
+    End up frozen    20 (7.81%)
+    Cycles           6, or 4 with rotations grouped
+    Longest period   16 steps
+    Longest lead-in  7 steps, from .....#.#
+
+      share  starts  cycles  starts each  period  lead-in  on the cycle  slowest start
+     42.18%     108       1          108      16        7      ...#..##       .#.#....
+     42.18%     108       1          108      16        7      ..#..##.       #.#.....
+      3.12%       8       1            8       8        0      ..#.####              -
+     12.50%      32       3  not listed
+    100.00%     256       6  in all
+
+    """
+  with_tool(() => {
+    expect run_command("110 8 --sort period --ungrouped --top 3") == CommandResult { stdout }
+  })
+}
+
 test "--rules needs compare, and a list of nothing but rules" with scenarios {
   with_tool(() => {
     expect_refusal("30 8 --rules 30", "--rules")
