@@ -1,11 +1,5 @@
 # Notes
 
-## Open questions
-- Is it right that `compare --dark` splits a row whose twins have different dark counts? The ticket
-  only asks for a column. But rules 0 and 255 are twins, and every start ends up dark under one and
-  none under the other, so one figure for both would break rules 10 and 11. For now, just those rows
-  are split in two. The other way is to keep the row, and show a count for each twin.
-
 ## Rules that must always hold
 1. A step does to every lamp what my rule says, also where the ring closes.
 2. The counts of starts that reach each cycle add up to exactly the number of possible patterns.
@@ -61,6 +55,7 @@
   that are compared share a row, under the smallest. One that `--rules` doesn't name appears nowhere.
 - With `--dark`, twins share a row only if they also have the same dark count, as mirror images always
   do. Otherwise they make two rows, each under its own smallest rule and ranked like any other.
+  `--top` counts both.
 - An item of `--rules` is written as RULE is, with no spaces. Order and repeats don't matter. If the
   option is given twice, the last list counts, as for any option.
 - Compared rules rank by more lively starts, then more brief, then more sliding, then the smaller
