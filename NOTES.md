@@ -9,8 +9,12 @@
 6. The start that's shown for a longest lead-in takes just that long to reach that cycle, and no
    start takes longer.
 7. Memory stays at a few bits per pattern, whatever the rule, and however many rules are compared.
-   That's at most four bits, plus a fixed amount that doesn't grow with the ring: a few MiB, about
-   10 for a comparison, or about 25 with `--top 100000`.
+   On up to four cores, the peak is at most four bits a pattern plus:
+   - 8 MiB for one rule with ten rows or fewer;
+   - 15 MiB for one rule's `--all`, or for any comparison;
+   - 30 MiB for one rule with a larger `--top`.
+
+   Each further core may add up to about 2 MiB.
 8. Every stated beat is the shortest one.
 9. A rule's frozen, sliding, brief and lively starts add up to exactly the number of patterns.
 10. A comparison gives every rule that it lists, twins included, the figures of that rule's own

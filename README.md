@@ -143,6 +143,10 @@ AVX-512 it takes nearly twice as long.
 A comparison maps one rule at a time, and just one of each set of twins, which makes 88 for all 256
 (src/comparison.stet). That took 2 to 3 s and 170 MiB on 30 lamps, and 5 to 7 s and about 400 MiB on 32.
 
+On any ring, with up to four cores, memory peaks at no more than four bits per pattern plus 8 MiB for
+one rule with ten rows or fewer, 15 MiB for one rule's `--all` or any comparison, or 30 MiB for one
+rule with a larger `--top`. Each further core may add up to about 2 MiB.
+
 ## What's proved
 These hold for every rule and ring. They're about parts of the program: the code that finds the
 cycles, counts their starts and carries the figures to the screen is [only tested](#whats-only-tested).
@@ -220,11 +224,13 @@ how many patterns are unreachable, the rankings, the printed text and the bound 
 | test/comparison.stet | every rule on 30 lamps | a comparison of them all, with `--dark` and without, against each rule's own report |
 | test/run.sh | about 30 runs on 29 to 32 lamps | known figures, and checksums of an earlier version's reports |
 | test/memory.stet | every rule on 29 lamps, and the hungriest on 30 to 32 or with long listings, and comparisons on 28, 30 and 32 | a peak of at most four bits per pattern in resident memory |
+| test/extra_memory.stet | every rule on 19 to 26 lamps, the hungriest with long listings, and comparisons | a peak of at most four bits per pattern plus 8, 15 or 30 MiB, on at most four of the machine's cores |
 | slow/every_rule.stet | every rule on every ring | as test/middling.stet up to 24 lamps, and as test/full_size.stet above. Each as test/comparison.stet too |
 | slow/large_rings.stet | every rule on 25 lamps, 13 rules on 30, and two each on 31 and 32 | as test/large.stet |
 
 For other rings of more than 24 lamps, no test works out each cycle's starts by itself. The scripts
-only try the vector code that the machine picks. Times were measured by hand.
+only try the vector code that the machine picks. Times were measured by hand, and so was the memory
+that further cores add, with up to 64 threads sharing four cores.
 
 Run the scripts in test/ with `stet test --thorough --scripts`, which takes about a minute. Without
 `--thorough` they take several minutes. Those in slow/ take about six each and up to 5 GB, and have
