@@ -118,8 +118,14 @@ Rules 22 and 151 are twins, but where one goes dark, the other ends up all lit. 
 counts differ get two rows, which `--top` counts as two. The count plays no part in the ranking.
 
 ## Exit codes
-It exits with 2 for a wrong argument, with 3 if the report couldn't be written, and with 101 if one
-of its own checks fails. If its reader stops early, as `| head` does, it ends quietly with 141.
+| Code | Means |
+|-|-|
+| 0 | the whole report, or the help, was written |
+| 2 | an argument was wrong |
+| 3 | the report couldn't be written |
+| 101 | one of its own checks failed, or the help couldn't be written |
+| 102 | memory ran out. It says so, and the report is missing or cut short |
+| 141 | its reader stopped early, as `head` does. It says nothing |
 
 ## How it works
 Rotated starts have rotated fates, so it follows just one pattern of each set of rotations, called a
