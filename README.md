@@ -147,7 +147,8 @@ over 1.6 s or 330 MiB. Those are for the default report, and `--all` takes up to
 AVX-512 it takes nearly twice as long.
 
 A comparison maps one rule at a time, and just one of each set of twins, which makes 88 for all 256
-(src/comparison.stet). That took 2 to 3 s and 170 MiB on 30 lamps, and 5 to 7 s and about 400 MiB on 32.
+(src/comparison.stet). On four cores with AVX-512, that takes roughly 2 to 5 s and 170 MiB on 30 lamps,
+and 5 to 11 s and 400 MiB on 32. The times vary from machine to machine, and from run to run.
 
 On any ring, with up to four cores, memory peaks at no more than four bits per pattern plus 8 MiB for
 one rule with ten rows or fewer, 15 MiB for one rule's `--all` or any comparison, or 30 MiB for one
