@@ -1,4 +1,6 @@
 # Reviews
+The owner has since settled the three points below. Twins whose dark counts differ keep their two rows,
+and rule 7 of NOTES.md now gives exact amounts, for up to four cores.
 
 ## 2027-01-09, at 629d1e1
 No bug found.
