@@ -2,7 +2,7 @@
 import server/scenarios { CommandResult, run_command }
 import ./plain
 
-fn with_tool(scene: fn()) { scenarios.run(main, autostart: false, scene) }
+pub fn with_tool(scene: fn()) { scenarios.run(main, autostart: false, scene) }
 
 // Worked by hand. Under rule 110, ...# goes to ..##, then .###, then ##.# and back to .###.
 // Both .#.# and #.#. go to ####, and that goes to ...., which stays.
@@ -56,23 +56,6 @@ test "what isn't listed is still counted" with scenarios {
 
     """
   with_tool(() => { expect run_command("110 4 --top 1").stdout.ends_with(ending) })
-}
-
-test "a number that's out of range is refused" with scenarios {
-  arguments =
-    each("", "30", "256 8", "-1 8", "30 0", "30 33", "thirty 8", "30 8 8", "30 8 --top 100001")
-  with_tool(() => {
-    result = run_command(arguments)
-    expect result.exit_code == 2 and result.stdout == "" and result.stderr.starts_with("fates: ")
-  })
-}
-
-test "--all isn't ranked, and says so" with scenarios {
-  arguments = each("30 8 --all --top 3", "30 8 --all --sort period", "30 8 --all --sort beat")
-  stderr = "fates: --all can't be used with --top or --sort (see --help)\n"
-  with_tool(() => {
-    expect run_command(arguments) == CommandResult { exit_code: 2, stderr }
-  })
 }
 
 test "--lively adds the kinds of start and the beats" with scenarios {
@@ -268,33 +251,10 @@ test "the dark pattern is a dark start itself, and the lit one isn't" with scena
 }
 
 // Checks that nothing is printed but one line of error, which names the option.
-fn expect_refusal(arguments: Str, option: Str) {
+pub fn expect_refusal(arguments: Str, option: Str) {
   result = run_command(arguments)
   expect result.exit_code == 2 and result.stdout == ""
   expect result.stderr.lines().size == 1 and result.stderr.contains(option)
-}
-
-test "the bar goes from 2 to a billion" with scenarios {
-  with_tool(() => {
-    for bar in ["1", "0", "-2", "1000000001", "99999999999999999999", "2.5", "many", ""] {
-      expect_refusal("30 8 --lively {bar}", "--lively")
-    }
-
-    expect run_command("30 8 --lively 1000000000").stdout
-      .contains("End up lively    0 (0.00%), with a beat of 1,000,000,000 steps or more\n")
-  })
-}
-
-test "--dark takes no value, is no sort, and lets nothing through that was refused" with scenarios {
-  with_tool(() => {
-    expect_refusal("30 8 --dark=1", "--dark")
-    expect_refusal("30 8 --dark --sort dark", "--sort")
-    expect_refusal("30 8 --dark --all --top 3", "--all")
-    expect_refusal("30 8 --dark --rules 30", "--rules")
-    expect_refusal("compare 8 --dark --sort dark", "--sort")
-    expect_refusal("compare 8 --dark --ungrouped", "--ungrouped")
-    expect_refusal("compare 8 --dark --all --top 3", "--all")
-  })
 }
 
 test "the beat column is as wide as the longest beat, even if that isn't listed" with scenarios {
@@ -521,106 +481,7 @@ test "a comparison with no rows is only as wide as its headings" with scenarios 
   })
 }
 
-test "an option that doesn't fit the command is refused by its name" with scenarios {
-  with_tool(() => {
-    expect_refusal("30 8 --sort lively", "--sort")
-    expect_refusal("compare 8 --sort starts", "--sort")
-    expect_refusal("compare 8 --sort period", "--sort")
-    expect_refusal("compare 8 --ungrouped", "--ungrouped")
-    expect_refusal("compare 8 --all --top 3", "--all can't be used with --top")
-    expect_refusal("compare 8 --top 100001", "--top")
-    for bar in [1, 1_000_000_001] { expect_refusal("compare 8 --lively {bar}", "--lively") }
-    for lamps in ["", "0", "33", "30 8"] { expect_refusal("compare {lamps}", "LAMPS") }
-  })
-}
-
-test "the help shows how to compare, and then look into one rule" with scenarios {
-  with_tool(() => {
-    result = run_command("--help")
-    expect result.exit_code == 0
-    expect result.stdout.contains("fates compare 14\nfates 45 14 --sort beat\n")
-    expect result.stdout.contains("--dark")
-  })
-}
-
-test "a comparison's help leaves out what only one rule's report can do" with scenarios {
-  with_tool(() => {
-    help = run_command("compare --help")
-    expect help.exit_code == 0 and help.stderr == ""
-    expect help.stdout.starts_with("usage: fates compare [options] LAMPS\n")
-    for words in ["--ungrouped", "period", "one rule"] { expect not help.stdout.contains(words) }
-    for arguments in ["compare -h", "compare 8 --help", "--top 3 compare -h"] {
-      expect run_command(arguments) == help
-    }
-  })
-}
-
-// Returns the words of a help or an error, with any dashes that they have.
-fn terms(text: Str) -> List<Text> {
-  separators = ascii_set(" \n,.()")
-  text.split_in(separators).map(term => "{term}")
-}
-
-fn options_in(help: Str) -> List<Text> {
-  Set.of(terms(help).filter(term => term.starts_with("-"))).keys().sorted()
-}
-
-fn all_sorts() -> List<Text> { Sort.all.map(sort => sort.name.replace("_", "-")) }
-
-fn sorts_in(text: Str) -> List<Text> { all_sorts().filter(sort => terms(text).has(sort)) }
-
-fn works_in_comparison(option: Str) -> Bool {
-  run_command("compare 1 --rules 30 {option}").exit_code == 0
-}
-
-test "a comparison's help offers just the options that work in one" with scenarios {
-  with_tool(() => {
-    // This help is generated, so it has every option that's read. Each is tried alone, and with a
-    // value of each kind.
-    known = options_in(run_command("--help").stdout)
-    working = known.filter(option => {
-      ["", "2", "beat"].any(value => works_in_comparison("{option} {value}"))
-    })
-
-    expect options_in(run_command("compare --help").stdout) == working
-    expect working == ["--all", "--dark", "--help", "--lively", "--rules", "--sort", "--top", "-h"]
-  })
-}
-
-fn working_sorts() -> List<Text> {
-  all_sorts().filter(sort => works_in_comparison("--sort {sort}"))
-}
-
-test "a comparison's help offers just the sorts that work in one" with scenarios {
-  with_tool(() => {
-    help = run_command("compare --help").stdout
-    line = help.lines().first_where(line => line.starts_with("  --sort")) else panic("no --sort")
-    expect sorts_in(line) == working_sorts()
-    expect sorts_in(line) == ["lead-in", "beat", "lively"]
-  })
-}
-
-test "a comparison's help gives the same limits as the generated one" with scenarios {
-  arguments = each("--help", "compare --help")
-  with_tool(() => {
-    help = run_command(arguments).stdout
-    for limits in ["from 1 to 32\n", "(0 to 100000)\n", "(2 to 1000000000)\n"] {
-      expect help.contains(limits)
-    }
-  })
-}
-
-test "a comparison that refuses a sort offers just the ones that work" with scenarios {
-  with_tool(() => {
-    working = working_sorts()
-    for sort in all_sorts().filter(sort => not working.has(sort)) + ["dark"] {
-      for arguments in ["compare 8 --sort {sort}", "--sort {sort} compare 8"] {
-        expect_refusal(arguments, "--sort")
-        expect sorts_in(run_command(arguments).stderr) == working
-      }
-    }
-  })
-}
+pub fn all_sorts() -> List<Text> { Sort.all.map(sort => sort.name.replace("_", "-")) }
 
 test "--all is still ranked in a comparison, and may be sorted" with scenarios {
   stdout = """
@@ -787,17 +648,6 @@ test "one rule still has the sort and the option that a comparison refuses" with
     """
   with_tool(() => {
     expect run_command("110 8 --sort period --ungrouped --top 3") == CommandResult { stdout }
-  })
-}
-
-test "--rules needs compare, and a list of nothing but rules" with scenarios {
-  with_tool(() => {
-    expect_refusal("30 8 --rules 30", "--rules")
-    expect_refusal("compare 8 --rules", "--rules")
-    expect_refusal("compare 8 --rules 30,256", "--rules")
-    for list in ["", ",", "30,", ",30", "30,,45", "-1", "thirty", "30-45", "99999999999999999999"] {
-      expect_refusal("compare 8 --rules={list}", "--rules")
-    }
   })
 }
 
