@@ -1,7 +1,8 @@
 // Compares the built program's reports with the model.
 import ./beats { ranked_by_beat, summary_of_beats, with_beats }
 import ./model { Ending, Model, smallest_rotation }
-import ./printed { Beats, Row, Summary, check }
+import ./printed { Beats, Row, Summary }
+import ./program { check }
 
 const top = 500
 
@@ -42,7 +43,7 @@ pub fn compare(rule: Int, lamps: Int) {
 
 fn compare_report(model: Model, options: Str, summary: Summary, rows: [Row], beats: Beats? = none) {
   arguments = "{model.rule} {model.lamps} {options}"
-  report = printed.run(arguments)
+  report = program.report(arguments)
   check(arguments, "{summary}", report.summary == summary)
   check(arguments, beats.map(it => "{it}") else "no beats", report.beats == beats)
   check(arguments, "{rows.size} rows", report.rows.size == rows.size)
@@ -60,7 +61,7 @@ fn compare_report(model: Model, options: Str, summary: Summary, rows: [Row], bea
 // A cycle may be drawn by any of its patterns here, so only the order of the counts is known.
 fn compare_ungrouped(model: Model, summary: Summary) {
   arguments = "{model.rule} {model.lamps} --top {top} --ungrouped"
-  report = printed.run(arguments)
+  report = program.report(arguments)
   check(arguments, "{summary}", report.summary == summary)
   most_starts = model.endings.map(ending => ending.starts).sorted().reversed()
   check(
@@ -81,7 +82,7 @@ fn compare_ungrouped(model: Model, summary: Summary) {
 
 fn compare_dark(model: Model, summary: Summary) {
   arguments = "{model.rule} {model.lamps} --top 0 --dark"
-  report = printed.run(arguments)
+  report = program.report(arguments)
   dark = model.endings.sum(it => if it.period == 1 and it.smallest == 0 { it.starts } else { 0 })
   check(arguments, "{summary}", report.summary == summary)
   check(arguments, "{dark} dark starts", report.dark == dark)
@@ -131,7 +132,7 @@ fn summary_of(model: Model, groups: [Row]) -> Summary {
     on_cycles: endings.sum(ending => ending.period),
     unreachable: model.unreachable,
     first_unreachable: model.first_unreachable,
-    freezing: endings.sum(ending => if ending.period == 1 { ending.starts } else { 0 }),
+    frozen: endings.sum(ending => if ending.period == 1 { ending.starts } else { 0 }),
     cycles: endings.size,
     groups: groups.size,
     longest_period: endings.map(ending => ending.period).max() else panic("there's a cycle"),

@@ -1,5 +1,6 @@
 // Checks what can be known about a ring that's too large for the model.
-import ./printed { Row, Summary, check }
+import ./printed { Row, Summary }
+import ./program { check }
 
 // Longer listings would take too long to read back.
 const most_rows = 200_000
@@ -9,7 +10,7 @@ pub fn check_every_rule(lamps: Int) {
   var shapes = List<Shape>()
   for rule in 0..256 {
     arguments = "{rule} {lamps}"
-    report = printed.run(arguments)
+    report = program.report(arguments)
     (count, smallest) = unreachable(rule, lamps)
     check(arguments, "{count} unreachable patterns", report.summary.unreachable == count)
     check(arguments, "the smallest to be shown", report.summary.first_unreachable == smallest)
@@ -31,7 +32,7 @@ pub fn check_every_rule(lamps: Int) {
 // Under a rule that loses few patterns, `--all` searches for the cycles a second time.
 fn check_whole_search(rule: Int, lamps: Int, summary: Summary) {
   arguments = "{rule} {lamps} --all"
-  rows = printed.run(arguments).rows
+  rows = program.report(arguments).rows
   check(arguments, "{summary.groups} groups", rows.size == summary.groups)
   check(arguments, "each pattern to be counted once", rows.sum(row => row.starts) == 1 << lamps)
 }

@@ -4,7 +4,8 @@
 import cores
 import ./beats { ranked_by_beat, summary_of_beats, with_beats }
 import ./model { rotated, smallest_rotation, step }
-import ./printed { Printed, Row, Summary, check }
+import ./printed { Report, Row, Summary }
+import ./program { check }
 
 // The smallest pattern of each set, in order, and where each stretch of patterns begins among them.
 type Necklaces { lamps: Int, names: List<u32> = [], firsts: List<u32> = [] }
@@ -33,13 +34,13 @@ fn compare(all: Necklaces, rule: Int) {
   lamps = all.lamps
   rows = groups(all, rule)
   arguments = "{rule} {lamps} --top {top}"
-  report = printed.run(arguments)
+  report = program.report(arguments)
 
   slowest = rows.min_by(row => -row.lead_in) else panic("there's a cycle")
   summary = Summary {
     ..report.summary,
     on_cycles: rows.sum(row => row.period * row.cycles),
-    freezing: rows.sum(row => if row.period == 1 { row.starts } else { 0 }),
+    frozen: rows.sum(row => if row.period == 1 { row.starts } else { 0 }),
     cycles: rows.sum(row => row.cycles),
     groups: rows.size,
     longest_period: rows.map(row => row.period).max() else panic("there's a cycle"),
@@ -54,14 +55,14 @@ fn compare(all: Necklaces, rule: Int) {
   beats = summary_of_beats(timed, 20)
   dark = rows.sum(row => if row.period == 1 and row.on == 0 { row.starts } else { 0 })
   by_beat = "{arguments} --sort beat --dark"
-  beat_report = printed.run(by_beat)
+  beat_report = program.report(by_beat)
   check(by_beat, "{summary}", beat_report.summary == summary)
   check(by_beat, "{beats}", beat_report.beats == beats)
   check(by_beat, "{dark} dark starts", beat_report.dark == dark)
   compare_rows(by_beat, lamps, beat_report, ranked_by_beat(timed))
 }
 
-fn compare_rows(arguments: Str, lamps: Int, report: Printed, ranked: [Row]) {
+fn compare_rows(arguments: Str, lamps: Int, report: Report, ranked: [Row]) {
   check(arguments, "{min(ranked.size, top)} rows", report.rows.size == min(ranked.size, top))
   for at, row in report.rows {
     unaimed = Row { ..row, slowest: row.slowest.map(start => smallest_rotation(lamps, start)) }

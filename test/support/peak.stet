@@ -2,7 +2,7 @@
 import error
 import exec
 import unix
-import ./printed { check }
+import ./program { check }
 
 const max_bits = 4
 
@@ -13,7 +13,7 @@ pub fn check_peak(
   extra_mib: Int = 0,
   start: exec.Start = exec.Start {},
 ) {
-  command = printed.command(arguments)
+  command = program.command(arguments)
   :started(child) = exec.start(command, start) else fail error.other("can't run fates")
   _ = Exec.wait_without_reaping(child)
   :ok(_, _, peak) = Exec.resource_usage(child) else fail error.other("can't measure fates")

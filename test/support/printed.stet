@@ -1,14 +1,21 @@
-// Runs the built program, $PROGRAM, and reads its report back.
-import error
-import exec
+// Reads back what the program prints, for the scripts and for the tests in src/command/. It goes by
+// the labels and the headings, and panics if one is missing or out of order.
 
-pub data Printed { summary: Summary, dark: Int?, beats: Beats?, rows: List<Row> }
+// One rule's report. `dark` and `beats` are there only if they were printed.
+pub data Report {
+  summary: Summary,
+  dark: Int?,
+  beats: Beats?,
+  rows: List<Row>,
+  summary_lines: List<Text>,  // all that comes before the table
+  last_line: Text,
+}
 
 pub data Summary {
   on_cycles: Int,
   unreachable: Int,
   first_unreachable: Int?,
-  freezing: Int,
+  frozen: Int,
   cycles: Int,
   groups: Int,
   longest_period: Int,
@@ -30,73 +37,140 @@ pub data Row {
   slowest: Int?,
 }
 
-pub fn command(arguments: Str) -> Command {
-  program = Env.get("PROGRAM") else fail error.other("PROGRAM has to name the built program")
-  exec.any_program(program, arguments.words().map(word => "{word}"))
-}
+pub data Comparison { first_line: Text, rows: List<Compared>, last_line: Text }
 
-pub fn output(arguments: Str) -> Text {
-  exec.output(command(arguments), timeout: 5m) catch e {
-    fail error.other("fates {arguments}: {e}")
+// A row of a comparison. `rules` has its first rule, and then that rule's twins.
+pub data Compared { rules: List<Int>, figures: Figures, dark: Int? }
+
+// What both a comparison and a report with beats say about a rule.
+pub data Figures { lively: Int, brief: Int, sliding: Int, frozen: Int, beat: Int, lead_in: Int }
+
+pub fn Report.read(output: Str) -> Report {
+  [title, summary, table] = paragraphs(output) else panic("a report has three paragraphs")
+  labels = summary.map(line => cells(line)[0])
+  var fields = Fields.of(labels, summary.map(line => cells(line)[1]))
+  _ = fields.next("Patterns")
+  on_cycles = fields.next_number("On a cycle")
+  unreachable = fields.next_words("Unreachable")
+  frozen = fields.next_number("End up frozen")
+  dark = fields.next_number_if("End up dark")
+  kinds = ["sliding", "brief", "lively"].filter_map(kind => fields.next_number_if("End up {kind}"))
+  cycles = fields.next_words("Cycles")
+  longest_period = fields.next_number("Longest period")
+  longest_beat = fields.next_number_if("Longest beat")
+  lead_in = fields.next_words("Longest lead-in")
+
+  headings = cells(table[0])
+  rows =
+    table[1..].filter(line => not line.ends_with("not listed") and not line.ends_with("in all"))
+  Report {
+    summary: Summary {
+      on_cycles,
+      unreachable: number(unreachable[0]),
+      first_unreachable: unreachable.get(4).map(drawing => pattern(drawing)),
+      frozen,
+      cycles: number(cycles[0]),
+      groups: number(cycles[2]),
+      longest_period,
+      longest_lead_in: number(lead_in[0]),
+      slowest: lead_in.get(3).map(drawing => pattern(drawing)),
+    },
+    dark,
+    beats: match (kinds[..], longest_beat) {
+      ([], none) => none
+      ([sliding, brief, lively], some(longest)) => Beats { sliding, brief, lively, longest }
+      else => panic("the lines about beats come together")
+    },
+    rows: rows.map(line => Row.read(Fields.of(headings, cells(line)))),
+    summary_lines: (title + summary).map(line => "{line}"),
+    last_line: table[table.size - 1],
   }
 }
 
-pub fn run(arguments: Str) -> Printed {
-  report = output(arguments)
-  var lines = report.lines(), dark: Int? = none, beats: Beats? = none
-  if lines[6].starts_with("End up dark") { dark = number(lines.remove(6).words().list()[3]) }
-  if lines[6].starts_with("End up sliding") {
-    beats = read_beats(lines)
-    lines.remove(11)
-    lines.remove_range(6, 9)
-  }
-
-  rows = lines[11..].filter_map(line => read_row(line))
-  Printed { summary: read_summary(lines), dark, beats, rows }
+pub fn Report.figures(self) -> Figures {
+  Beats { sliding, brief, lively, longest } = @beats else panic("the report shows beats")
+  Summary { frozen, longest_lead_in, .. } = @summary
+  Figures { lively, brief, sliding, frozen, beat: longest, lead_in: longest_lead_in }
 }
 
-pub fn check(arguments: Str, what: Str, is_right: Bool) {
-  if not is_right { fail error.other("fates {arguments}: expected {what}") }
-}
-
-fn read_summary(lines: [Str]) -> Summary {
-  words = lines[3..9].map(line => line["Longest lead-in".size..].words().list())
-  [on_cycles, unreachable, freezing, cycles, period, lead_in] = words else panic("it has six lines")
-  Summary {
-    on_cycles: number(on_cycles[0]),
-    unreachable: number(unreachable[0]),
-    first_unreachable: unreachable.get(4).map(drawing => pattern(drawing)),
-    freezing: number(freezing[0]),
-    cycles: number(cycles[0]),
-    groups: number(cycles[2]),
-    longest_period: number(period[0]),
-    longest_lead_in: number(lead_in[0]),
-    slowest: lead_in.get(3).map(drawing => pattern(drawing)),
-  }
-}
-
-fn read_beats(lines: [Str]) -> Beats {
-  numbers = [6, 7, 8, 11].map(at => number(lines[at]["Longest lead-in".size..].words().list()[0]))
-  Beats { sliding: numbers[0], brief: numbers[1], lively: numbers[2], longest: numbers[3] }
-}
-
-fn read_row(line: Str) -> Row? {
-  var words = line.words().list()
-  beat: Int? = if words.size == 9 { number(words.remove(5)) } else { none }
-  [_, starts, cycles, starts_each, period, lead_in, on, slowest] = words else return none
+fn Row.read(take fields: Fields) -> Row {
+  _ = fields.next("share")
   Row {
-    starts: number(starts),
-    cycles: number(cycles),
-    starts_each: number(starts_each),
-    period: number(period),
-    beat,
-    lead_in: number(lead_in),
-    on: pattern(on),
-    slowest: if slowest == "-" { none } else { pattern(slowest) },
+    starts: fields.next_number("starts"),
+    cycles: fields.next_number("cycles"),
+    starts_each: fields.next_number("starts each"),
+    period: fields.next_number("period"),
+    beat: fields.next_number_if("beat"),
+    lead_in: fields.next_number("lead-in"),
+    on: pattern(fields.next("on the cycle")),
+    slowest: match fields.next("slowest start") {
+      "-" => none
+      drawing => pattern(drawing)
+    },
   }
 }
 
-pub fn number(word: Str) -> Int { word.replace(",", "").to_int() else panic("not a number") }
+pub fn Comparison.read(output: Str) -> Comparison {
+  [title, table, ending] = paragraphs(output) else panic("a comparison has three paragraphs")
+  headings = cells(table[0])
+  Comparison {
+    first_line: title[0],
+    rows: table[1..].map(line => Compared.read(Fields.of(headings, cells(line)))),
+    last_line: ending[ending.size - 1],
+  }
+}
+
+fn Compared.read(take fields: Fields) -> Compared {
+  rule = fields.next_number("rule")
+  _ = fields.next("share")
+  lively = fields.next_number("lively")
+  brief = fields.next_number("brief")
+  sliding = fields.next_number("sliding")
+  frozen = fields.next_number("frozen")
+  dark = fields.next_number_if("dark")
+  beat = fields.next_number("longest beat")
+  lead_in = fields.next_number("longest lead-in")
+  twins = fields.next_words("twins").filter(word => word != "-").map(word => number(word))
+  Compared {
+    rules: [rule] + twins,
+    figures: Figures { lively, brief, sliding, frozen, beat, lead_in },
+    dark,
+  }
+}
+
+// A summary's lines or a row's cells, with their labels. They're read from first to last.
+type Fields { labels: [Str], values: List<Str>, done: Size = 0 }
+
+fn Fields.of(labels: [Str], take values: List<Str>) -> Fields {
+  if labels.size != values.size { panic("each value has a label") }
+  Fields { labels, values }
+}
+
+fn Fields.next(edit self, label: Str) -> Text {
+  if @labels.get(@done) != label { panic("the labels are in their usual order") }
+  @done += 1
+  @values[@done - 1]
+}
+
+fn Fields.next_words(edit self, label: Str) -> List<Text> {
+  @next(label).words().map(word => "{word}")
+}
+
+// Returns the number that the next value begins with.
+fn Fields.next_number(edit self, label: Str) -> Int { number(@next(label).cut(' ').0) }
+
+fn Fields.next_number_if(edit self, label: Str) -> Int? {
+  if @labels.get(@done) == label { @next_number(label) } else { none }
+}
+
+fn paragraphs(output: Str) -> List<List<Str>> { output.split_text("\n\n").map(it => it.lines()) }
+
+// Cells are two spaces apart or more, and the words within one are a space apart.
+fn cells(line: Str) -> List<Str> {
+  line.split_text("  ").map(cell => cell.trim()).filter(cell => not cell.is_empty())
+}
+
+fn number(word: Str) -> Int { word.replace(",", "").to_int() else panic("not a number") }
 
 fn pattern(drawing: Str) -> Int {
   drawing.replace("#", "1").replace(".", "0").parse_digits(2) else panic("not a pattern")
