@@ -1,6 +1,6 @@
-// Compares whole reports with the model, on rings that need many parts and several rounds.
+// Checks whole reports against the model, on rings that need many parts and several rounds.
 import cores
-import ./support/compare { compare }
+import ./support/middling { check_against_model }
 
 // Waypoints have their full run of dark lamps from 24 lamps on, and names their longest tails.
 const larger: List<(Int, Int)> = [
@@ -29,7 +29,7 @@ fn main() {
   }
 
   _ = cores.map(rings, ((rule, lamps)) => {
-    compare(rule, lamps)
+    check_against_model(rule, lamps)
     true
   })
 }

@@ -4,8 +4,9 @@
 import cores
 import ./beats { ranked_by_beat, summary_of_beats, with_beats }
 import ./model { rotated, smallest_rotation, step }
-import ./printed { Report, Row, Summary }
+import ./printed { Row, Summary }
 import ./program { check }
+import ./rows { check_rows }
 
 // The smallest pattern of each set, in order, and where each stretch of patterns begins among them.
 type Necklaces { lamps: Int, names: List<u32> = [], firsts: List<u32> = [] }
@@ -20,17 +21,17 @@ const on_trail = unseen - 1
 
 const top = 10_000
 
-pub fn compare_by_necklaces(rules: [Int], lamps: Int) {
+pub fn check_against_necklaces(rules: [Int], lamps: Int) {
   all = Necklaces.new(lamps)
   _ = cores.map(rules, rule => {
-    compare(all, rule)
+    check_rule(all, rule)
     true
   })
 }
 
-// Compares the program's summary and its leading rows. The unreachable patterns are left to
+// Checks the program's summary and its leading rows. The unreachable patterns are left to
 // test/support/full_size.stet.
-fn compare(all: Necklaces, rule: Int) {
+fn check_rule(all: Necklaces, rule: Int) {
   lamps = all.lamps
   rows = groups(all, rule)
   arguments = "{rule} {lamps} --top {top}"
@@ -49,7 +50,7 @@ fn compare(all: Necklaces, rule: Int) {
   }
 
   check(arguments, "{summary}", report.summary == summary)
-  compare_rows(arguments, lamps, report, rows.sorted_by(row => -row.starts))
+  check_rows(arguments, lamps, report.rows, rows.sorted_by(row => -row.starts).first_items(top))
 
   timed = with_beats(rule, lamps, rows)
   beats = summary_of_beats(timed, 20)
@@ -59,15 +60,7 @@ fn compare(all: Necklaces, rule: Int) {
   check(by_beat, "{summary}", beat_report.summary == summary)
   check(by_beat, "{beats}", beat_report.beats == beats)
   check(by_beat, "{dark} dark starts", beat_report.dark == dark)
-  compare_rows(by_beat, lamps, beat_report, ranked_by_beat(timed))
-}
-
-fn compare_rows(arguments: Str, lamps: Int, report: Report, ranked: [Row]) {
-  check(arguments, "{min(ranked.size, top)} rows", report.rows.size == min(ranked.size, top))
-  for at, row in report.rows {
-    unaimed = Row { ..row, slowest: row.slowest.map(start => smallest_rotation(lamps, start)) }
-    check(arguments, "{ranked[at]}", unaimed == ranked[at])
-  }
+  check_rows(by_beat, lamps, beat_report.rows, ranked_by_beat(timed).first_items(top))
 }
 
 // Returns a row for each group, in order. Its slowest start is the smallest of any copy's.

@@ -1,38 +1,39 @@
-// Compares the built program's reports with the model.
+// Checks the built program's reports against the model, on a ring that's small enough for it.
 import ./beats { ranked_by_beat, summary_of_beats, with_beats }
-import ./model { Ending, Model, smallest_rotation }
+import ./model { Ending, Model }
 import ./printed { Beats, Row, Summary }
 import ./program { check }
+import ./rows { check_rows }
 
 const top = 500
 
 // `--all` goes through the groups in one way, and the totals and rankings in another.
-pub fn compare(rule: Int, lamps: Int) {
+pub fn check_against_model(rule: Int, lamps: Int) {
   model = Model.new(rule, lamps)
   groups = groups_of(model)
   summary = summary_of(model, groups)
-  compare_report(model, "--all", summary, groups)
+  check_report(model, "--all", summary, groups)
 
   var ranked = groups.sorted_by(row => -row.starts)
-  compare_report(model, "", summary, ranked.first_items(10))
-  compare_report(
+  check_report(model, "", summary, ranked.first_items(10))
+  check_report(
     model,
     "--top {top} --sort lead-in",
     summary,
     ranked.sorted_by(row => -row.lead_in).first_items(top),
   )
-  compare_report(
+  check_report(
     model,
     "--top {top} --sort period",
     summary,
     ranked.sorted_by(row => -row.period).first_items(top),
   )
-  compare_ungrouped(model, summary)
-  compare_dark(model, summary)
+  check_ungrouped(model, summary)
+  check_dark(model, summary)
 
   timed = with_beats(rule, lamps, groups)
-  compare_report(model, "--all --lively 4", summary, timed, summary_of_beats(timed, 4))
-  compare_report(
+  check_report(model, "--all --lively 4", summary, timed, summary_of_beats(timed, 4))
+  check_report(
     model,
     "--top {top} --sort beat",
     summary,
@@ -41,25 +42,19 @@ pub fn compare(rule: Int, lamps: Int) {
   )
 }
 
-fn compare_report(model: Model, options: Str, summary: Summary, rows: [Row], beats: Beats? = none) {
+fn check_report(model: Model, options: Str, summary: Summary, rows: [Row], beats: Beats? = none) {
   arguments = "{model.rule} {model.lamps} {options}"
   report = program.report(arguments)
   check(arguments, "{summary}", report.summary == summary)
   check(arguments, beats.map(it => "{it}") else "no beats", report.beats == beats)
-  check(arguments, "{rows.size} rows", report.rows.size == rows.size)
-  for at, row in report.rows {
+  check_rows(arguments, model.lamps, report.rows, rows)
+  for row in report.rows {
     check(arguments, "a slowest start in {row}", shows_slowest(model, row))
-    unaimed = Row {
-      ..row,
-      slowest: row.slowest.map(start => smallest_rotation(model.lamps, start)),
-    }
-
-    check(arguments, "{rows[at]}", unaimed == rows[at])
   }
 }
 
 // A cycle may be drawn by any of its patterns here, so only the order of the counts is known.
-fn compare_ungrouped(model: Model, summary: Summary) {
+fn check_ungrouped(model: Model, summary: Summary) {
   arguments = "{model.rule} {model.lamps} --top {top} --ungrouped"
   report = program.report(arguments)
   check(arguments, "{summary}", report.summary == summary)
@@ -80,7 +75,7 @@ fn compare_ungrouped(model: Model, summary: Summary) {
   }
 }
 
-fn compare_dark(model: Model, summary: Summary) {
+fn check_dark(model: Model, summary: Summary) {
   arguments = "{model.rule} {model.lamps} --top 0 --dark"
   report = program.report(arguments)
   dark = model.endings.sum(it => if it.period == 1 and it.smallest == 0 { it.starts } else { 0 })
