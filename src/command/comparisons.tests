@@ -65,6 +65,24 @@ test "a comparison with no rows is only as wide as its headings" with scenarios 
   })
 }
 
+test "the last list of rules counts, whatever its order and repeats" with scenarios {
+  stdout = """
+    3 rules on a ring of 9 lamps, with 512 patterns
+    Lively means a beat of 20 steps or more
+
+    rule  share  lively  brief  sliding  frozen  longest beat  longest lead-in  twins
+     110  0.00%       0    477       18      17             7               12  -
+      54  0.00%       0    486        0      26             4                9  147
+
+    Rules listed: 3 of 3
+
+    """
+  with_tool(() => {
+    expect run_command("compare 9 --rules 30 --rules 147,110,54,54 --sort beat")
+      == CommandResult { stdout }
+  })
+}
+
 test "one rule on one lamp is worded in the singular" with scenarios {
   stdout = """
     1 rule on a ring of 1 lamp, with 2 patterns
@@ -99,6 +117,21 @@ test "--dark adds a column to a comparison, which plays no part in the ranking" 
   with_tool(() => {
     expect run_command("compare 8 --dark --rules 90,51,204,232,4 --lively 2 --all")
       == CommandResult { stdout }
+  })
+}
+
+test "the dark column has its heading even with no rows" with scenarios {
+  stdout = """
+    256 rules on a ring of 2 lamps, with 4 patterns
+    Lively means a beat of 20 steps or more
+
+    rule  share  lively  brief  sliding  frozen  dark  longest beat  longest lead-in  twins
+
+    Rules listed: 0 of 256
+
+    """
+  with_tool(() => {
+    expect run_command("compare 2 --top 0 --dark") == CommandResult { stdout }
   })
 }
 

@@ -65,3 +65,24 @@ test "--dark takes no value, is no sort, and lets nothing through that was refus
     expect_refusal("compare 8 --dark --all --top 3", "--all")
   })
 }
+
+test "of several mistakes, the same one is always reported" with scenarios {
+  (arguments, message) = each(
+    ("--all --top 3 --rules 30", "--all can't be used with --top or --sort"),
+    ("30 8 --all --sort lively", "--all can't be used with --top or --sort"),
+    ("30 --sort lively --rules 30", "too few arguments for RULE LAMPS: expected 2"),
+    ("30 8 --sort lively --rules 30", "--sort lively needs compare"),
+    ("30 8 --all --rules 30", "--rules needs compare"),
+    (
+      "compare 8 --sort starts --ungrouped",
+      "--sort has to be lively, beat or lead-in with compare",
+    ),
+    ("compare 8 --ungrouped --all --top 3", "--ungrouped can't be used with compare"),
+    ("compare 8 --all --top 3 --sort beat", "--all can't be used with --top"),
+  )
+
+  stderr = "fates: {message} (see --help)\n"
+  with_tool(() => {
+    expect run_command(arguments) == CommandResult { exit_code: 2, stderr }
+  })
+}

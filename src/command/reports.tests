@@ -46,6 +46,34 @@ test "a rule that loses nothing has no unreachable pattern or lead-in to show" w
   with_tool(() => { expect run_command("204 1") == CommandResult { stdout } })
 }
 
+test "rows are ranked by their starts, and all are listed if there are fewer than ten"
+    with scenarios {
+  stdout = """
+    Rule 73 on a ring of 10 lamps
+
+    Patterns         1,024
+    On a cycle       192 (18.75%)
+    Unreachable      480 (46.87%), such as .....#..##
+    End up frozen    40 (3.90%)
+    Cycles           61, or 8 with rotations grouped
+    Longest period   8 steps
+    Longest lead-in  8 steps, from ....#.####
+
+      share  starts  cycles  starts each  period  lead-in  on the cycle  slowest start
+     32.71%     335       5           67       2        8    ...##...##     ##....#.##
+     27.34%     280      10           28       8        5    .........#     .#.###..#.
+     15.62%     160      10           16       3        2    .....##.##     .....#..##
+      7.81%      80      10            8       2        3    ...#.##.##     .#####..##
+      5.85%      60      10            6       3        1    ......#..#     ..#.#.####
+      5.76%      59       1           59       2        2    ..........     ...###.###
+      3.90%      40      10            4       1        2    ..##.##.##     ..##..#.##
+      0.97%      10       5            2       2        0    ...##.#.##              -
+    100.00%   1,024      61  in all
+
+    """
+  with_tool(() => { expect run_command("73 10") == CommandResult { stdout } })
+}
+
 test "what isn't listed is still counted" with scenarios {
   ending = """
      75.00%      12       2            6       2        2          .###           ...#
@@ -54,6 +82,32 @@ test "what isn't listed is still counted" with scenarios {
 
     """
   with_tool(() => { expect run_command("110 4 --top 1").stdout.ends_with(ending) })
+}
+
+test "rows can be ranked by lead-in" with scenarios {
+  set_time_limit(120s)
+  stdout = """
+    Rule 110 on a ring of 16 lamps
+
+    Patterns         65,536
+    On a cycle       285 (0.43%)
+    Unreachable      37,542 (57.28%), such as ...............#
+    End up frozen    116 (0.17%)
+    Cycles           15, or 9 with rotations grouped
+    Longest period   32 steps
+    Longest lead-in  95 steps, from ...#...#..#.#..#
+
+      share  starts  cycles  starts each  period  lead-in      on the cycle     slowest start
+     95.62%  62,672       2       31,336      32       95  ...#..##...#####  .#.#..#...#...#.
+      1.92%   1,264       2          632      24       12  ...#..##.###.###  .#.....#.....##.
+      1.03%     680       2          340      16       10  ...#..##...#..##  .#####...#.#..#.
+      1.40%     920       9  not listed
+    100.00%  65,536      15  in all
+
+    """
+  with_tool(() => {
+    expect run_command("110 16 --sort lead-in --top 3") == CommandResult { stdout }
+  })
 }
 
 test "rows can be ranked by period and ungrouped" with scenarios {
@@ -78,6 +132,29 @@ test "rows can be ranked by period and ungrouped" with scenarios {
     """
   with_tool(() => {
     expect run_command("110 8 --sort period --ungrouped --top 3") == CommandResult { stdout }
+  })
+}
+
+test "the summary's slowest start needn't belong to a row that's listed" with scenarios {
+  stdout = """
+    Rule 54 on a ring of 11 lamps
+
+    Patterns         2,048
+    On a cycle       265 (12.93%)
+    Unreachable      1,089 (53.17%), such as .......#.##
+    End up frozen    101 (4.93%)
+    Cycles           16, or 6 with rotations grouped
+    Longest period   99 steps
+    Longest lead-in  16 steps, from ..##..##.##
+
+      share  starts  cycles  starts each  period  lead-in  on the cycle  slowest start
+     11.27%     231       1          231      99        3   ......#.###    ##.....#.#.
+     88.72%   1,817      15  not listed
+    100.00%   2,048      16  in all
+
+    """
+  with_tool(() => {
+    expect run_command("54 11 --ungrouped --top 1") == CommandResult { stdout }
   })
 }
 
@@ -177,6 +254,33 @@ test "the beat column is as wide as the longest beat, even if that isn't listed"
     lines = run_command("45 15 --lively 20 --top 0").stdout.lines().map(line => "{line}")
     expect lines[11] == "Longest beat     1,364 steps"
     expect lines[14].contains("  period   beat  lead-in  ")
+  })
+}
+
+test "a beat that equals the bar is lively, and the summary needs no rows" with scenarios {
+  set_time_limit(120s)
+  stdout = """
+    Rule 45 on a ring of 15 lamps
+
+    Patterns         32,768
+    On a cycle       32,768 (100.00%)
+    Unreachable      0 (0.00%)
+    End up frozen    3 (<0.01%)
+    End up sliding   3 (<0.01%)
+    End up brief     12,302 (37.54%)
+    End up lively    20,460 (62.43%), with a beat of 1,364 steps or more
+    Cycles           54, or 18 with rotations grouped
+    Longest period   6,820 steps
+    Longest beat     1,364 steps
+    Longest lead-in  0 steps
+
+      share  starts  cycles  starts each  period   beat  lead-in     on the cycle    slowest start
+    100.00%  32,768      54  not listed
+    100.00%  32,768      54  in all
+
+    """
+  with_tool(() => {
+    expect run_command("45 15 --lively 1364 --top 0") == CommandResult { stdout }
   })
 }
 
