@@ -34,7 +34,7 @@ fn entries_of(lamps: Lamps, twins: Twins, bar: Bar, counts_dark: Bool) -> List<E
     twins,
     kinds: totals.kinds,
     dark: none,
-    longest_beat: survey.liveliest(atlas, totals).beat,
+    longest_beat: survey.checked_longest(atlas, totals, :beat).beat,
     longest_lead_in: totals.longest_lead_in(),
   }
 

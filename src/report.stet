@@ -70,8 +70,7 @@ fn summary(
   shows_dark: Bool,
 ) -> Text {
   (ring, unreachable) = (atlas.ring, atlas.unreachable)
-  longest = atlas.measure(totals.longest?.pattern else panic("there's a cycle"))
-  if totals.longest != longest { panic("the longest period is its cycle's") }
+  longest = survey.checked_longest(atlas, totals, :period)
 
   example = unreachable.smallest.map(pattern => ", such as {ring.draw(pattern)}") else ""
   from = slowest?.slowest.map(start => ", from {ring.draw(start.name)}") else ""
@@ -83,7 +82,7 @@ fn summary(
 
   kinds = if shows_beats { moving_kinds(ring, totals) } else { "" }
   beat = if shows_beats {
-    "\nLongest beat     {steps(survey.liveliest(atlas, totals).beat)}"
+    "\nLongest beat     {steps(survey.checked_longest(atlas, totals, :beat).beat)}"
   } else {
     ""
   }
@@ -124,8 +123,8 @@ fn Table.new(ring: Ring, totals: Totals, shows_beats: Bool) -> Table {
     ("starts", totals.starts.with_commas()),
     ("cycles", totals.cycles.with_commas()),
     ("starts each", totals.starts.with_commas()),
-    ("period", totals.longest_period().with_commas()),
-    ("beat", totals.longest_beat().with_commas()),
+    ("period", totals.longest(:period).with_commas()),
+    ("beat", totals.longest(:beat).with_commas()),
     ("lead-in", totals.longest_lead_in().with_commas()),
     ("on the cycle", ring.draw(0)),
     ("slowest start", ring.draw(0)),

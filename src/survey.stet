@@ -7,7 +7,7 @@ import ./liveliness { Bar }
 import ./ranking { Order, Ranking, Top }
 import ./ring { Pattern, Ring }
 import ./rounds
-import ./totals { Totals }
+import ./totals { Length, Totals }
 
 pub data Survey { totals: Totals, leaders: Ranking }
 
@@ -49,14 +49,17 @@ pub fn Survey.of(
   whole
 }
 
-// Returns the cycle with the longest beat. A series' beat comes from unproved code, so it's
-// checked.
-pub fn liveliest(atlas: Atlas, totals: Totals) -> Cycle {
-  claim result.has_shortest_beat(atlas.ring) and result.beat == totals.longest_beat()
+// Returns the cycle with the longest period or beat. A series' figures come from unproved code, so
+// the cycle is measured again.
+pub fn checked_longest(atlas: Atlas, totals: Totals, length: Length) -> Cycle {
+  claim result.is_measured(atlas.ring) and length.of(result) == totals.longest(length)
 
-  measured = atlas.measure(totals.liveliest?.pattern else panic("there's a cycle"))
-  if totals.liveliest != measured { panic("the longest beat is its cycle's") }
-  measured
+  longest = totals.longest_cycle(length) else panic("there's a cycle")
+  if atlas.measure(longest.pattern) != longest {
+    panic("the longest period or beat is its cycle's")
+  }
+
+  longest
 }
 
 pub inline fn each_row<E>(ring: Ring, is_grouped: Bool, group: Group, visit: fn(Group) fails E) {

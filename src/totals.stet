@@ -10,9 +10,9 @@ pub type Totals {
   pub readonly on_cycles: Int = 0,
   pub readonly cycles: Int = 0,
   pub readonly groups: Int = 0,
-  pub readonly longest: Cycle? = none,    // the one with the longest period
-  pub readonly liveliest: Cycle? = none,  // the one with the longest beat
-  pub readonly slowest: Group? = none,    // the one with the longest lead-in, unless that's 0
+  by_period: Group? = none,             // the one with the longest period
+  by_beat: Group? = none,               // the one with the longest beat
+  pub readonly slowest: Group? = none,  // the one with the longest lead-in, unless that's 0
 }
   claim @kinds.total() == @starts
 
@@ -21,26 +21,37 @@ pub data Kinds { frozen: Int = 0, sliding: Int = 0, brief: Int = 0, lively: Int 
 
 pub spec fn Kinds.total(self) -> Int { @frozen + @sliding + @brief + @lively }
 
+// The two ways to say how long a cycle is.
+pub type Length = period | beat
+
+pub inline fn Length.of(self, cycle: Cycle) -> Int {
+  match self {
+    :period => cycle.period
+    :beat => cycle.beat
+  }
+}
+
 pub fn Totals.new(bar: Bar) -> Totals { Totals { bar } }
 
-pub fn Totals.longest_period(self) -> Int { @longest?.period else 0 }
+// Returns the cycle that has the longest period, or the longest beat.
+pub fn Totals.longest_cycle(self, length: Length) -> Cycle? {
+  match length {
+    :period => @by_period?.cycle
+    :beat => @by_beat?.cycle
+  }
+}
 
-pub fn Totals.longest_beat(self) -> Int { @liveliest?.beat else 0 }
+pub fn Totals.longest(self, length: Length) -> Int {
+  if @longest_cycle(length) is some(cycle) { length.of(cycle) } else { 0 }
+}
 
 pub fn Totals.longest_lead_in(self) -> Int { @slowest?.lead_in else 0 }
 
 // Returns true if the two have the same figures, however their cycles were grouped.
 pub fn Totals.agrees_with(self, other: Totals) -> Bool {
-  (@starts, @on_cycles, @kinds, @cycles, @longest_period(), @longest_beat(), @longest_lead_in())
-    == (
-      other.starts,
-      other.on_cycles,
-      other.kinds,
-      other.cycles,
-      other.longest_period(),
-      other.longest_beat(),
-      other.longest_lead_in(),
-    )
+  (@starts, @on_cycles, @kinds, @cycles, @longest_lead_in())
+      == (other.starts, other.on_cycles, other.kinds, other.cycles, other.longest_lead_in())
+    and Length.all.all(length => @longest(length) == other.longest(length))
 }
 
 // Adds this many groups that are alike, of which this one has the smallest pattern.
@@ -57,9 +68,7 @@ pub inline fn Totals.add(edit self, group: Group, count: Size = 1) {
   @on_cycles += count * group.cycle.period * group.cycle.copies
   @cycles += count * group.cycle.copies
   @groups += count
-  @offer_longest(group.cycle)
-  @offer_liveliest(group.cycle)
-  if group.lead_in > 0 { @offer_slowest(group) }
+  @offer(group)
 }
 
 pub fn Totals.join(edit self, other: Totals) {
@@ -73,36 +82,23 @@ pub fn Totals.join(edit self, other: Totals) {
   @on_cycles += other.on_cycles
   @cycles += other.cycles
   @groups += other.groups
-  if other.longest is some(cycle) { @offer_longest(cycle) }
-  if other.liveliest is some(cycle) { @offer_liveliest(cycle) }
-  if other.slowest is some(group) { @offer_slowest(group) }
+  for held in [other.by_period, other.by_beat, other.slowest] {
+    if held is some(group) { @offer(group) }
+  }
 }
 
-// A tie goes to the smaller pattern.
-inline fn Totals.offer_longest(edit self, cycle: Cycle) {
-  if @longest is some(held) and (-held.period, held.pattern) < (-cycle.period, cycle.pattern) {
+inline fn Totals.offer(edit self, group: Group) {
+  keep_longer(edit @by_period, group, it => it.cycle.period)
+  keep_longer(edit @by_beat, group, it => it.cycle.beat)
+  if group.lead_in > 0 { keep_longer(edit @slowest, group, it => it.lead_in) }
+}
+
+// A tie goes to the smaller pattern, so the order in which groups come doesn't matter.
+inline fn keep_longer(edit held: Group?, group: Group, steps: fn(Group) -> Int) {
+  if held is some(other)
+      and (-steps(other), other.cycle.pattern) < (-steps(group), group.cycle.pattern) {
     return
   }
 
-  @longest = cycle
-}
-
-// So does one here.
-inline fn Totals.offer_liveliest(edit self, cycle: Cycle) {
-  if @liveliest is some(held)
-      and (-Int(held.beat), held.pattern) < (-Int(cycle.beat), cycle.pattern) {
-    return
-  }
-
-  @liveliest = cycle
-}
-
-// And here.
-inline fn Totals.offer_slowest(edit self, group: Group) {
-  if @slowest is some(held)
-      and (-held.lead_in, held.cycle.pattern) < (-group.lead_in, group.cycle.pattern) {
-    return
-  }
-
-  @slowest = group
+  held = group
 }

@@ -36,11 +36,22 @@ test "each start is counted for one kind, and the longest beat needn't have the 
   totals.join(totals_of([with_beat(30, 1), with_beat(20, 20)]))
   totals.add(with_beat(21, 21), 3)
   expect totals.kinds == Kinds { frozen: 1, sliding: 30, brief: 57, lively: 83 }
-  expect totals.longest_beat() == 21 and totals.longest_period() == 57
+  expect totals.longest(:beat) == 21 and totals.longest(:period) == 57
 }
 
 test "totals don't agree if only a kind or the longest beat differs" {
   totals = totals_of([with_beat(40, 20), with_beat(4, 2)])
   expect not totals.agrees_with(totals_of([with_beat(40, 20), with_beat(4, 1)]))
   expect not totals.agrees_with(totals_of([with_beat(40, 40), with_beat(4, 2)]))
+}
+
+test "a tie for the longest goes to the smaller pattern, whichever is added or joined first" {
+  larger = Group { ..pair, cycle: Cycle { ..pair.cycle, pattern: 0b1011 } }
+  (first, second) = each((pair, larger), (larger, pair))
+  var joined = totals_of([first])
+  joined.join(totals_of([second]))
+  for totals in [joined, totals_of([first, second])] {
+    expect Length.all.all(length => totals.longest_cycle(length) == pair.cycle)
+    expect totals.slowest == pair
+  }
 }
