@@ -71,9 +71,7 @@ fn is_overcount_noticed(take atlas: Atlas, extra: Int) -> Bool {
   group.starts_each += extra
 
   sim.allow_panics(1000)
-  _ = tasks.isolated(() => Survey.of(atlas.ring, atlas, 20, 0, :starts, true).totals) catch _ {
-    return true
-  }
+  _ = tasks.isolated(() => Survey.of(atlas, 20).totals) catch _ { return true }
 
   false
 }

@@ -29,7 +29,7 @@ fn entries_of(lamps: Lamps, twins: Twins, bar: Bar, counts_dark: Bool) -> List<E
 
   ring = Ring { rule: twins.rule, lamps }
   atlas = Atlas.new(ring)
-  totals = Survey.of(ring, atlas, bar, top: 0, order: :starts, is_grouped: true).totals
+  totals = Survey.of(atlas, bar).totals
   entry = Entry {
     twins,
     kinds: totals.kinds,

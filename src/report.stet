@@ -22,7 +22,7 @@ pub fn write(ring: Ring, listing: Listing, add: fn([u8]) fails io.Error) {
   atlas = Atlas.new(ring)
   (top, order) = if listing.rows is :leading(count, by) { (count, by) } else { (0, Order.starts) }
   (bar, shows_beats) = (listing.bar else default_bar, listing.bar is not none)
-  Survey { totals, leaders } = Survey.of(ring, atlas, bar, top, order, listing.is_grouped)
+  Survey { totals, leaders } = Survey.of(atlas, bar, top, order, listing.is_grouped)
 
   // Slowest starts take a search, so they're all asked for at once. The last is the summary's.
   var wanted = leaders.best()

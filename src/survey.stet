@@ -11,17 +11,19 @@ import ./totals { Length, Totals }
 
 pub data Survey { totals: Totals, leaders: Ranking }
 
+// It picks no rows unless it's given a `top`.
 pub fn Survey.of(
-  ring: Ring,
   atlas: Atlas,
   bar: Bar,
-  top: Top,
-  order: Order,
-  is_grouped: Bool,
+  top: Top = 0,
+  order: Order = :starts,
+  is_grouped: Bool = true,
 ) -> Survey {
   // This is checked on every call.
-  claim result.totals.starts == ring.pattern_count()
-  claim result.totals.kinds.total() == ring.pattern_count()
+  claim result.totals.starts == atlas.ring.pattern_count()
+  claim result.totals.kinds.total() == atlas.ring.pattern_count()
+
+  ring = atlas.ring
 
   // It goes on even once the starts add up, or a count that's too high could hide other cycles.
   var whole = Survey { totals: Totals.new(bar), leaders: Ranking.new(top, order) }

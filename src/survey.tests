@@ -20,6 +20,6 @@ test "a survey finds what going through every group in order does" {
     each_row(ring, is_grouped, group, row => leaders.offer(row))
   })
 
-  survey = Survey.of(ring, atlas, 20, 25, order, is_grouped)
+  survey = Survey.of(atlas, 20, 25, order, is_grouped)
   expect survey.totals == totals and survey.leaders.best() == leaders.best()
 }
