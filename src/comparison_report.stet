@@ -1,17 +1,16 @@
 // Compares rules, and puts the ranking into words.
 import ./comparison { Entry, Order }
 import ./liveliness { Bar }
-import ./ranking { Top }
+import ./ranking { Rows }
 import ./report { share, steps }
 import ./ring { Lamps, Ring }
 
-// Every row is listed if there's no `top`.
 pub data Request {
   lamps: Lamps,
   rules: List<u8>,
   bar: Bar,
   order: Order,
-  top: Top?,
+  rows: Rows,
   shows_dark: Bool,
 }
 
@@ -26,7 +25,11 @@ const dark_column = 6
 pub fn text(request: Request) -> Text {
   lamps = request.lamps
   entries = comparison.ranked(lamps, request.rules, request.bar, request.order, request.shows_dark)
-  listed = entries.first_items(request.top else entries.size)
+  listed = match request.rows {
+    :leading(top) => entries.first_items(top)
+    :all => entries[..]
+  }
+
   compared = rule_count(entries)
   patterns = (1 << lamps).with_commas()
   var heading = copy headings

@@ -5,8 +5,8 @@ import io
 import ./comparison
 import ./comparison_report { Request }
 import ./liveliness { Bar, default_bar }
-import ./ranking { Order, Top }
-import ./report { Listing, Rows }
+import ./ranking { Order, Rows, Top }
+import ./report { Listing }
 import ./ring { Lamps, Ring }
 
 const default_top = 10
@@ -33,8 +33,6 @@ data Options {
   dark: Bool,        // count the starts that end up dark, and split twins whose counts differ
   rules: RuleList?,  // compare only these, as in 30,45,110
 }
-  where command is not none or not all or (top is none and sort is none),
-    "--all can't be used with --top or --sort"
 
 Options is cli.Cli {
   rule as "RULE", lamps as "LAMPS", command as "COMMAND", sort as "--sort", rules as "--rules LIST"
@@ -86,30 +84,34 @@ RuleList is FromText {
 
 type Job = one_rule(Ring, Listing) | many_rules(Request)
 
+// Decides which options go together. If there are several mistakes, the first here is reported.
 fn Options.job(self) -> Job {
-  if @command is some(:compare(lamps)) { return :many_rules(@request(lamps)) }
+  bar = @lively else default_bar
+  if @command is some(:compare(lamps)) {
+    order = (@sort else :lively).of_rules else fail wrong_sort_of_rules()
+    if @ungrouped { fail refusal("--ungrouped can't be used with compare") }
+    rows = @rows(can_sort_all: true) else fail refusal("--all can't be used with --top")
+
+    rules = @rules?.rules else List.filled_by(256, rule => u8(rule))
+    return :many_rules(Request { lamps, rules, bar, order, rows, shows_dark: @dark })
+  }
+
+  rows = @rows(can_sort_all: false) else fail refusal("--all can't be used with --top or --sort")
   (some(rule), some(lamps)) =
     (@rule, @lamps) else fail refusal("too few arguments for RULE LAMPS: expected 2")
-  :one_rule(Ring { rule, lamps }, @listing())
-}
-
-fn Options.listing(self) -> Listing {
   order = (@sort else :starts).of_cycles else fail refusal("--sort lively needs compare")
   if @rules is not none { fail refusal("--rules needs compare") }
 
-  rows: Rows = if @all { :all } else { :leading(@top else default_top, order) }
-  bar: Bar? = if order == :beat { @lively else default_bar } else { @lively }
-  Listing { rows, is_grouped: not @ungrouped, bar, shows_dark: @dark }
+  shows_beats = @lively is not none or order == :beat
+  listing = Listing { rows, order, is_grouped: not @ungrouped, bar, shows_beats, shows_dark: @dark }
+  :one_rule(Ring { rule, lamps }, listing)
 }
 
-fn Options.request(self, lamps: Lamps) -> Request {
-  order = (@sort else :lively).of_rules else fail wrong_sort_of_rules()
-  if @ungrouped { fail refusal("--ungrouped can't be used with compare") }
-  if @all and @top is not none { fail refusal("--all can't be used with --top") }
-
-  rules = @rules?.rules else List.filled_by(256, rule => u8(rule))
-  top: Top? = if @all { none } else { @top else default_top }
-  Request { lamps, rules, bar: @lively else default_bar, order, top, shows_dark: @dark }
+// Returns none if --all came with an option that it excludes. A comparison can sort all of its
+// rows, but one rule may have too many.
+fn Options.rows(self, can_sort_all: Bool) -> Rows? {
+  if not @all { return :leading(@top else default_top) }
+  if @top is none and (can_sort_all or @sort is none) { :all } else { none }
 }
 
 fn refusal(message: LogLine) -> cli.Error { cli.invalid("fates", message) }
@@ -118,8 +120,8 @@ fn wrong_sort_of_rules() -> cli.Error {
   refusal("--sort has to be lively, beat or lead-in with compare")
 }
 
-// Prints the help or the refusal, and returns the exit code. A comparison is offered only what
-// works in one.
+// Prints the help or the refusal, and returns the exit code. The generated help, and the generated
+// refusal of a word that's no sort at all, would offer a comparison what doesn't work in one.
 fn explain(stop: cli.Error) -> u8 {
   match (stop.command, stop.reason) {
     ("compare", :help) => {

@@ -4,6 +4,9 @@ import ./group { Group }
 // The limit keeps a ranking to a few megabytes.
 pub type Top = Int where 0 <= it <= 100_000
 
+// How much of a table is listed.
+pub type Rows = leading(Top) | all
+
 pub type Order = starts | period | lead_in | beat
 
 // A smaller place is higher in the ranking.

@@ -4,25 +4,27 @@ import parallel
 import ./atlas { Atlas }
 import ./cycle { Cycle }
 import ./group { Group }
-import ./liveliness { Bar, default_bar }
-import ./ranking { Order, Top }
+import ./liveliness { Bar }
+import ./ranking { Order, Rows }
 import ./ring { Pattern, Ring, all_dark }
 import ./row { Row }
 import ./survey { Survey }
 import ./totals { Totals }
 
-// Which rows the table has, and whether each is a group or a single cycle. Beats are shown only
-// if there's a bar.
-pub data Listing { rows: Rows, is_grouped: Bool, bar: Bar?, shows_dark: Bool }
-
-// Sorting all the rows would take too much memory, so they come in the atlas's order.
-pub type Rows = leading(Top, Order) | all
+// What a report on one rule shows.
+pub data Listing {
+  rows: Rows,
+  order: Order,      // of the leading rows. Ranking all of them would take too much memory.
+  is_grouped: Bool,  // whether a row is a group or a single cycle
+  bar: Bar,
+  shows_beats: Bool,
+  shows_dark: Bool,
+}
 
 pub fn write(ring: Ring, listing: Listing, add: fn([u8]) fails io.Error) {
   atlas = Atlas.new(ring)
-  (top, order) = if listing.rows is :leading(count, by) { (count, by) } else { (0, Order.starts) }
-  (bar, shows_beats) = (listing.bar else default_bar, listing.bar is not none)
-  Survey { totals, leaders } = Survey.of(atlas, bar, top, order, listing.is_grouped)
+  top = if listing.rows is :leading(count) { count } else { 0 }
+  Survey { totals, leaders } = Survey.of(atlas, listing.bar, top, listing.order, listing.is_grouped)
 
   // Slowest starts take a search, so they're all asked for at once. The last is the summary's.
   var wanted = leaders.best()
@@ -34,8 +36,8 @@ pub fn write(ring: Ring, listing: Listing, add: fn([u8]) fails io.Error) {
     checked(atlas.ring, measured, wanted[at], listing.is_grouped or at == listed, slowest[at])
   })
 
-  var table = Table.new(ring, totals, shows_beats)
-  add(summary(atlas, totals, rows.get(listed), shows_beats, listing.shows_dark))
+  var table = Table.new(ring, totals, listing.shows_beats)
+  add(summary(atlas, totals, rows.get(listed), listing.shows_beats, listing.shows_dark))
   add("\n{table.heading()}")
   if listing.rows is :all {
     atlas.each_group((group, start) => {
