@@ -1,14 +1,10 @@
-// Maps a ring, and puts what was found into words.
+// Puts the findings about one rule into words.
 import io
-import parallel
-import ./atlas { Atlas }
-import ./cycle { Cycle }
-import ./group { Group }
+import ./findings { Findings }
 import ./liveliness { Bar }
 import ./ranking { Order, Rows }
-import ./ring { Pattern, Ring, all_dark }
+import ./ring { Ring }
 import ./row { Row }
-import ./survey { Survey }
 import ./totals { Totals }
 
 // What a report on one rule shows.
@@ -22,72 +18,27 @@ pub data Listing {
 }
 
 pub fn write(ring: Ring, listing: Listing, add: fn([u8]) fails io.Error) {
-  atlas = Atlas.new(ring)
-  top = if listing.rows is :leading(count) { count } else { 0 }
-  Survey { totals, leaders } = Survey.of(atlas, listing.bar, top, listing.order, listing.is_grouped)
-
-  // Slowest starts take a search, so they're all asked for at once. The last is the summary's.
-  var wanted = leaders.best()
-  listed = wanted.size
-  if totals.slowest is some(group) { wanted.push(group) }
-  slowest = atlas.slowest_starts(wanted)
-  rows = parallel.filled_by(wanted.size, at => {
-    measured = atlas.measure(wanted[at].cycle.pattern)
-    checked(atlas.ring, measured, wanted[at], listing.is_grouped or at == listed, slowest[at])
-  })
-
-  var table = Table.new(ring, totals, listing.shows_beats)
-  add(summary(atlas, totals, rows.get(listed), listing.shows_beats, listing.shows_dark))
+  found = Findings.of(ring, listing.bar, listing.rows, listing.order, listing.is_grouped)
+  var table = Table.new(ring, found.totals, listing.shows_beats)
+  add(summary(found, listing.shows_beats, listing.shows_dark))
   add("\n{table.heading()}")
-  if listing.rows is :all {
-    atlas.each_group((group, start) => {
-      measured = atlas.measure(group.cycle.pattern)
-      survey.each_row(ring, listing.is_grouped, group, row => {
-        add(table.row(checked(atlas.ring, measured, row, listing.is_grouped, start)))
-      })
-    })
-
-    // The rows came from a second search.
-    if not table.listed.agrees_with(totals) { panic("the rows add up to the totals") }
-  } else {
-    for row in rows[..listed] { add(table.row(row)) }
-  }
-
-  add(table.ending(totals))
+  found.each_row(row => add(table.row(row)))
+  add(table.ending(found.totals))
 }
 
-fn checked(ring: Ring, measured: Cycle, group: Group, is_grouped: Bool, slowest: Pattern) -> Row {
-  proved require measured.is_measured(ring)
-
-  Row.checked(ring, measured, group, is_grouped, slowest)
-    else panic("a row has its cycle's period, beat and copies, and a lead-in that fits its starts")
-}
-
-// `slowest` is the row with the longest lead-in, unless that's 0.
-fn summary(
-  atlas: Atlas,
-  totals: Totals,
-  slowest: Row?,
-  shows_beats: Bool,
-  shows_dark: Bool,
-) -> Text {
-  (ring, unreachable) = (atlas.ring, atlas.unreachable)
-  longest = survey.checked_longest(atlas, totals, :period)
-
+fn summary(found: Findings, shows_beats: Bool, shows_dark: Bool) -> Text {
+  (ring, unreachable) = (found.atlas.ring, found.atlas.unreachable)
+  (totals, slowest) = (found.totals, found.slowest)
   example = unreachable.smallest.map(pattern => ", such as {ring.draw(pattern)}") else ""
   from = slowest?.slowest.map(start => ", from {ring.draw(start.name)}") else ""
   dark = if shows_dark {
-    "\nEnd up dark      {count_and_share(ring, atlas.starts_frozen_at(all_dark))}"
+    "\nEnd up dark      {count_and_share(ring, found.dark_starts())}"
   } else {
     ""
   }
 
   kinds = if shows_beats { moving_kinds(ring, totals) } else { "" }
-  beat = if shows_beats {
-    "\nLongest beat     {steps(survey.checked_longest(atlas, totals, :beat).beat)}"
-  } else {
-    ""
-  }
+  beat = if shows_beats { "\nLongest beat     {steps(found.longest(:beat))}" } else { "" }
 
   """
     Rule {ring.rule} on a ring of {ring.lamps.with_noun("lamp", "lamps")}
@@ -97,7 +48,7 @@ fn summary(
     Unreachable      {count_and_share(ring, unreachable.count)}{example}
     End up frozen    {count_and_share(ring, totals.kinds.frozen)}{dark}{kinds}
     Cycles           {totals.cycles.with_commas()}, or {totals.groups.with_commas()} with rotations grouped
-    Longest period   {steps(longest.period)}{beat}
+    Longest period   {steps(found.longest(:period))}{beat}
     Longest lead-in  {steps(slowest?.group.lead_in else 0)}{from}
 
     """
@@ -114,7 +65,7 @@ fn moving_kinds(ring: Ring, totals: Totals) -> Text {
 }
 
 // Writes a row at a time, and counts what it has listed.
-type Table { ring: Ring, columns: List<Column>, listed: Totals }
+type Table { ring: Ring, columns: List<Column>, listed_starts: Int = 0, listed_cycles: Int = 0 }
 
 data Column { title: Text, width: Int, is_shown: Bool }
 
@@ -134,7 +85,7 @@ fn Table.new(ring: Ring, totals: Totals, shows_beats: Bool) -> Table {
     Column { title, width: max(title.size, widest.size), is_shown: shows_beats or title != "beat" }
   })
 
-  Table { ring, columns, listed: Totals.new(totals.bar) }
+  Table { ring, columns }
 }
 
 fn Table.heading(self) -> Text { "{@line(@columns.map(column => column.title))}\n" }
@@ -143,7 +94,8 @@ fn Table.row(edit self, row: Row) -> Text {
   require row.ring == @ring
 
   (group, cycle) = (row.group, row.group.cycle)
-  @listed.add(group)
+  @listed_starts += group.starts()
+  @listed_cycles += cycle.copies
   cells = [
     share(@ring, group.starts()),
     group.starts().with_commas(),
@@ -161,8 +113,8 @@ fn Table.row(edit self, row: Row) -> Text {
 // Returns a line for the cycles that weren't listed, if there are any, and one for the totals.
 fn Table.ending(self, totals: Totals) -> Text {
   in_all = @sum_line(totals.starts, totals.cycles, "in all")
-  if @listed.cycles == totals.cycles { return in_all }
-  @sum_line(totals.starts - @listed.starts, totals.cycles - @listed.cycles, "not listed") + in_all
+  if @listed_cycles == totals.cycles { return in_all }
+  @sum_line(totals.starts - @listed_starts, totals.cycles - @listed_cycles, "not listed") + in_all
 }
 
 fn Table.sum_line(self, starts: Int, cycles: Int, label: Str) -> Text {
