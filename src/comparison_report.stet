@@ -1,8 +1,8 @@
 // Compares rules, and puts the ranking into words.
 import ./comparison { Entry, Order }
+import ./layout { Layout, share, steps }
 import ./liveliness { Bar }
 import ./ranking { Rows }
-import ./report { share, steps }
 import ./ring { Lamps, Ring }
 
 pub data Request {
@@ -14,14 +14,6 @@ pub data Request {
   shows_dark: Bool,
 }
 
-const headings: List<Text> = [
-  "rule", "share", "lively", "brief", "sliding", "frozen", "longest beat", "longest lead-in",
-  "twins",
-]
-
-// The dark column, if it's shown, comes straight after the frozen one.
-const dark_column = 6
-
 pub fn text(request: Request) -> Text {
   lamps = request.lamps
   entries = comparison.ranked(lamps, request.rules, request.bar, request.order, request.shows_dark)
@@ -32,13 +24,11 @@ pub fn text(request: Request) -> Text {
 
   compared = rule_count(entries)
   patterns = (1 << lamps).with_commas()
-  var heading = copy headings
-  if request.shows_dark { heading.insert(dark_column, "dark") }
   """
     {compared.with_noun("rule", "rules")} on a ring of {lamps.with_noun("lamp", "lamps")}, with {patterns} patterns
     Lively means a beat of {steps(request.bar)} or more
 
-    {lined_up(heading, listed.map(entry => cells(lamps, entry)))}
+    {table_of(lamps, listed, request.shows_dark)}
     Rules listed: {rule_count(listed)} of {compared}
 
     """
@@ -46,32 +36,51 @@ pub fn text(request: Request) -> Text {
 
 fn rule_count(entries: [Entry]) -> Int { entries.sum(entry => entry.twins.count()) }
 
-fn cells(lamps: Lamps, entry: Entry) -> List<Text> {
-  Entry { twins, kinds, dark, longest_beat, longest_lead_in } = entry
-  var row: List<Text> = [
-    "{twins.rule}",
-    share(Ring { rule: twins.rule, lamps }, kinds.lively),
-    kinds.lively.with_commas(),
-    kinds.brief.with_commas(),
-    kinds.sliding.with_commas(),
-    kinds.frozen.with_commas(),
-    longest_beat.with_commas(),
-    longest_lead_in.with_commas(),
-    if twins.others.is_empty() { "-" } else { twins.others.map(rule => "{rule}").join(" ") },
-  ]
-
-  if dark is some(count) { row.insert(dark_column, count.with_commas()) }
-  row
-}
-
-// Aligns each column to the right, apart from the last, which isn't padded.
-fn lined_up(take heading: List<Text>, take rows: List<List<Text>>) -> Text {
-  last = heading.size - 1
-  rows.insert(0, heading)
-  for at in 0..last {
-    width = rows.map(row => row[at].size).max() else panic("there's a heading")
-    for edit row in rows { row[at] = row[at].pad_start(width) }
+fn table_of(lamps: Lamps, entries: [Entry], shows_dark: Bool) -> Text {
+  shown = Column.all.filter(column => column != :dark or shows_dark)
+  layout = Layout.new(shown, column => column.width(lamps, entries))
+  var lines = "{layout.line(column => column.heading)}\n"
+  for entry in entries {
+    lines.add("{layout.line(column => column.cell(lamps, entry))}\n")
   }
 
-  rows.map(row => "{row.join("  ")}\n").join("")
+  lines
+}
+
+table Column      | heading: Str {
+  rule            | "rule"
+  share           | "share"
+  lively          | "lively"
+  brief           | "brief"
+  sliding         | "sliding"
+  frozen          | "frozen"
+  dark            | "dark"
+  longest_beat    | "longest beat"
+  longest_lead_in | "longest lead-in"
+  twins           | "twins"
+}
+
+fn Column.cell(self, lamps: Lamps, entry: Entry) -> Text {
+  Entry { twins, kinds, dark, longest_beat, longest_lead_in } = entry
+  match self {
+    :rule => "{twins.rule}"
+    :share => share(Ring { rule: twins.rule, lamps }, kinds.lively)
+    :lively => kinds.lively.with_commas()
+    :brief => kinds.brief.with_commas()
+    :sliding => kinds.sliding.with_commas()
+    :frozen => kinds.frozen.with_commas()
+    :dark => (dark else panic("dark starts are counted if they're shown")).with_commas()
+    :longest_beat => longest_beat.with_commas()
+    :longest_lead_in => longest_lead_in.with_commas()
+    :twins if twins.others.is_empty() => "-"
+    :twins => twins.others.map(rule => "{rule}").join(" ")
+  }
+}
+
+// The twins come last, and aren't padded.
+fn Column.width(self, lamps: Lamps, entries: [Entry]) -> Int {
+  if self == :twins { return 0 }
+  var width = @heading.size
+  for entry in entries { width = max(width, @cell(lamps, entry).size) }
+  width
 }

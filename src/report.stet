@@ -1,6 +1,7 @@
 // Puts the findings about one rule into words.
 import io
 import ./findings { Findings }
+import ./layout { Layout, share, steps }
 import ./liveliness { Bar }
 import ./ranking { Order, Rows }
 import ./ring { Ring }
@@ -64,50 +65,68 @@ fn moving_kinds(ring: Ring, totals: Totals) -> Text {
     """
 }
 
-// Writes a row at a time, and counts what it has listed.
-type Table { ring: Ring, columns: List<Column>, listed_starts: Int = 0, listed_cycles: Int = 0 }
-
-data Column { title: Text, width: Int, is_shown: Bool }
-
-// The totals give each column's widest number, so the rows needn't be kept to measure them.
-fn Table.new(ring: Ring, totals: Totals, shows_beats: Bool) -> Table {
-  columns = [
-    ("share", share(ring, totals.starts)),
-    ("starts", totals.starts.with_commas()),
-    ("cycles", totals.cycles.with_commas()),
-    ("starts each", totals.starts.with_commas()),
-    ("period", totals.longest(:period).with_commas()),
-    ("beat", totals.longest(:beat).with_commas()),
-    ("lead-in", totals.longest_lead_in().with_commas()),
-    ("on the cycle", ring.draw(0)),
-    ("slowest start", ring.draw(0)),
-  ].map(((title, widest)) => {
-    Column { title, width: max(title.size, widest.size), is_shown: shows_beats or title != "beat" }
-  })
-
-  Table { ring, columns }
+fn count_and_share(ring: Ring, count: Int) -> Text {
+  "{count.with_commas()} ({share(ring, count)})"
 }
 
-fn Table.heading(self) -> Text { "{@line(@columns.map(column => column.title))}\n" }
+table Column    | heading: Str {
+  share         | "share"
+  starts        | "starts"
+  cycles        | "cycles"
+  starts_each   | "starts each"
+  period        | "period"
+  beat          | "beat"
+  lead_in       | "lead-in"
+  on_cycle      | "on the cycle"
+  slowest_start | "slowest start"
+}
+
+fn Column.cell(self, row: Row) -> Text {
+  (ring, group, cycle) = (row.ring, row.group, row.group.cycle)
+  match self {
+    :share => share(ring, group.starts())
+    :starts => group.starts().with_commas()
+    :cycles => cycle.copies.with_commas()
+    :starts_each => group.starts_each.with_commas()
+    :period => cycle.period.with_commas()
+    :beat => Int(cycle.beat).with_commas()
+    :lead_in => group.lead_in.with_commas()
+    :on_cycle => ring.draw(cycle.pattern)
+    :slowest_start => row.slowest.map(start => ring.draw(start.aimed)) else "-"
+  }
+}
+
+// The totals give each column's widest cell, so the rows needn't be kept to measure them.
+fn Column.width(self, ring: Ring, totals: Totals) -> Int {
+  widest = match self {
+    :share => share(ring, totals.starts)
+    :starts | :starts_each => totals.starts.with_commas()
+    :cycles => totals.cycles.with_commas()
+    :period => totals.longest(:period).with_commas()
+    :beat => totals.longest(:beat).with_commas()
+    :lead_in => totals.longest_lead_in().with_commas()
+    :on_cycle | :slowest_start => ring.draw(0)
+  }
+
+  max(@heading.size, widest.size)
+}
+
+// Writes a row at a time, and counts what it has listed.
+type Table { ring: Ring, layout: Layout<Column>, listed_starts: Int = 0, listed_cycles: Int = 0 }
+
+fn Table.new(ring: Ring, totals: Totals, shows_beats: Bool) -> Table {
+  shown = Column.all.filter(column => column != :beat or shows_beats)
+  Table { ring, layout: Layout.new(shown, column => column.width(ring, totals)) }
+}
+
+fn Table.heading(self) -> Text { "{@layout.line(column => column.heading)}\n" }
 
 fn Table.row(edit self, row: Row) -> Text {
   require row.ring == @ring
 
-  (group, cycle) = (row.group, row.group.cycle)
-  @listed_starts += group.starts()
-  @listed_cycles += cycle.copies
-  cells = [
-    share(@ring, group.starts()),
-    group.starts().with_commas(),
-    cycle.copies.with_commas(),
-    group.starts_each.with_commas(),
-    cycle.period.with_commas(),
-    Int(cycle.beat).with_commas(),
-    group.lead_in.with_commas(),
-    @ring.draw(cycle.pattern),
-    row.slowest.map(start => @ring.draw(start.aimed)) else "-",
-  ]
-  "{@line(cells)}\n"
+  @listed_starts += row.group.starts()
+  @listed_cycles += row.group.cycle.copies
+  "{@layout.line(column => column.cell(row))}\n"
 }
 
 // Returns a line for the cycles that weren't listed, if there are any, and one for the totals.
@@ -118,33 +137,12 @@ fn Table.ending(self, totals: Totals) -> Text {
 }
 
 fn Table.sum_line(self, starts: Int, cycles: Int, label: Str) -> Text {
-  "{@line([share(@ring, starts), starts.with_commas(), cycles.with_commas()])}  {label}\n"
-}
+  sums = @layout.line(column => match column {
+    :share => share(@ring, starts)
+    :starts => starts.with_commas()
+    :cycles => cycles.with_commas()
+    else => ""
+  })
 
-fn Table.line(self, cells: [Text]) -> Text {
-  var line = ""
-  for at, cell in cells {
-    column = @columns[at]
-    if not column.is_shown { continue }
-    if at > 0 { line.add("  ") }
-    for _ in cell.size..column.width { line.push(' ') }
-    line.add(cell)
-  }
-
-  line
-}
-
-pub fn steps(count: Int) -> Text {
-  "{count.with_commas()} {if count == 1 { "step" } else { "steps" }}"
-}
-
-fn count_and_share(ring: Ring, count: Int) -> Text {
-  "{count.with_commas()} ({share(ring, count)})"
-}
-
-// Rounds down, so that 100.00% means every pattern. Likewise, 0.00% means none.
-pub fn share(ring: Ring, count: Int) -> Text {
-  hundredths = count * 10_000 / ring.pattern_count()
-  if hundredths == 0 and count > 0 { return "<0.01%" }
-  "{hundredths / 100}.{(hundredths % 100).zero_pad(2)}%"
+  "{sums.trim_end()}  {label}\n"
 }
