@@ -20,49 +20,41 @@ pub data Listing {
 
 pub fn write(ring: Ring, listing: Listing, add: fn([u8]) fails io.Error) {
   found = Findings.of(ring, listing.bar, listing.rows, listing.order, listing.is_grouped)
+  title = "Rule {ring.rule} on a ring of {ring.lamps.with_noun("lamp", "lamps")}"
   var table = Table.new(ring, found.totals, listing.shows_beats)
-  add(summary(found, listing.shows_beats, listing.shows_dark))
-  add("\n{table.heading()}")
+  add("{title}\n\n{summary(found, listing).join("\n")}\n\n{table.heading()}")
   found.each_row(row => add(table.row(row)))
   add(table.ending(found.totals))
 }
 
-fn summary(found: Findings, shows_beats: Bool, shows_dark: Bool) -> Text {
+fn summary(found: Findings, listing: Listing) -> List<Text> {
   (ring, unreachable) = (found.atlas.ring, found.atlas.unreachable)
-  (totals, slowest) = (found.totals, found.slowest)
+  Totals { on_cycles, kinds, cycles, groups, bar, .. } = found.totals
   example = unreachable.smallest.map(pattern => ", such as {ring.draw(pattern)}") else ""
-  from = slowest?.slowest.map(start => ", from {ring.draw(start.name)}") else ""
-  dark = if shows_dark {
-    "\nEnd up dark      {count_and_share(ring, found.dark_starts())}"
-  } else {
-    ""
+  from = found.slowest?.slowest.map(start => ", from {ring.draw(start.name)}") else ""
+
+  var lines = List<Text>()
+  lines.push("Patterns         {ring.pattern_count().with_commas()}")
+  lines.push("On a cycle       {count_and_share(ring, on_cycles)}")
+  lines.push("Unreachable      {count_and_share(ring, unreachable.count)}{example}")
+  lines.push("End up frozen    {count_and_share(ring, kinds.frozen)}")
+  if listing.shows_dark {
+    lines.push("End up dark      {count_and_share(ring, found.dark_starts())}")
   }
 
-  kinds = if shows_beats { moving_kinds(ring, totals) } else { "" }
-  beat = if shows_beats { "\nLongest beat     {steps(found.longest(:beat))}" } else { "" }
+  if listing.shows_beats {
+    meaning = "with a beat of {steps(bar)} or more"
+    lines.push("End up sliding   {count_and_share(ring, kinds.sliding)}")
+    lines.push("End up brief     {count_and_share(ring, kinds.brief)}")
+    lines.push("End up lively    {count_and_share(ring, kinds.lively)}, {meaning}")
+  }
 
-  """
-    Rule {ring.rule} on a ring of {ring.lamps.with_noun("lamp", "lamps")}
-
-    Patterns         {ring.pattern_count().with_commas()}
-    On a cycle       {count_and_share(ring, totals.on_cycles)}
-    Unreachable      {count_and_share(ring, unreachable.count)}{example}
-    End up frozen    {count_and_share(ring, totals.kinds.frozen)}{dark}{kinds}
-    Cycles           {totals.cycles.with_commas()}, or {totals.groups.with_commas()} with rotations grouped
-    Longest period   {steps(found.longest(:period))}{beat}
-    Longest lead-in  {steps(slowest?.group.lead_in else 0)}{from}
-
-    """
-}
-
-// The lines that follow the frozen starts.
-fn moving_kinds(ring: Ring, totals: Totals) -> Text {
-  """
-
-    End up sliding   {count_and_share(ring, totals.kinds.sliding)}
-    End up brief     {count_and_share(ring, totals.kinds.brief)}
-    End up lively    {count_and_share(ring, totals.kinds.lively)}, with a beat of {steps(totals.bar)} or more
-    """
+  grouped = "{groups.with_commas()} with rotations grouped"
+  lines.push("Cycles           {cycles.with_commas()}, or {grouped}")
+  lines.push("Longest period   {steps(found.longest(:period))}")
+  if listing.shows_beats { lines.push("Longest beat     {steps(found.longest(:beat))}") }
+  lines.push("Longest lead-in  {steps(found.slowest?.group.lead_in else 0)}{from}")
+  lines
 }
 
 fn count_and_share(ring: Ring, count: Int) -> Text {
