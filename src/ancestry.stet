@@ -5,7 +5,7 @@
 // pairs.
 part proofs/ancestry
 
-import ./predecessors
+import ./predecessors { empty_paths }
 import ./ring { Pattern, Ring, has_no_predecessor, is_lit, max_lamps }
 import ./symmetry
 import ./vector { Mask, lanes }
@@ -14,10 +14,23 @@ import ./vector { Mask, lanes }
 // where it closes. The bit that's 16 higher says that there's more than one.
 type Sketch = u32
 
+// A sketch's four paths that have the first pair in the middle, and the four that have it at the
+// end.
+const first_in_middle: Sketch = 0x000f
+const first_at_end: Sketch = 0x1111
+
+// A half's table is grown at its front, which is the end for the upper half and the middle for the
+// lower. `first_pair` has the bits whose front is the first pair, for one path and for more. Those
+// of each later pair are `stride` higher.
+table Half | stride: Int | first_pair: Sketch {
+  upper    | 1           | with_several(first_at_end)
+  lower    | 4           | with_several(first_in_middle)
+}
+
 // Each table has a vector to spare.
 pub type Ancestry { pub readonly ring: Ring, upper: List<Sketch>, lower: List<Sketch> }
-  claim are_sketches(@upper, @ring.rule, @ring.lamps - @ring.lamps / 2, 1, 0x1111_1111)
-  claim are_sketches(@lower, @ring.rule, @ring.lamps / 2, 4, 0x000f_000f)
+  claim are_sketches(@upper, @ring.rule, @ring.lamps - @ring.lamps / 2, :upper)
+  claim are_sketches(@lower, @ring.rule, @ring.lamps / 2, :lower)
 
 // The lanes that have some predecessor, and those that have more than one.
 pub data Marks { reached: Mask, junctions: Mask }
@@ -30,8 +43,8 @@ pub fn Ancestry.new(ring: Ring) -> Ancestry {
 
   Ancestry {
     ring,
-    upper: sketches(ring.rule, ring.lamps - ring.lamps / 2, 1, 0x1111_1111),
-    lower: sketches(ring.rule, ring.lamps / 2, 4, 0x000f_000f),
+    upper: sketches(ring.rule, ring.lamps - ring.lamps / 2, :upper),
+    lower: sketches(ring.rule, ring.lamps / 2, :lower),
   }
 }
 
@@ -61,9 +74,12 @@ pub inline fn Ancestry.family(self, head: Pattern) -> Family {
 // Returns true if the head alone shows that no pattern in the family has a predecessor.
 pub inline fn Family.is_unreachable(self) -> Bool { @upper == 0 }
 
-// Returns true if it shows that each has exactly one, in the way that `is_decisive` explains.
+// Returns true if it shows that each has exactly one. It does if the head's four paths meet in one
+// pair, on either side, as `is_decisive` explains.
 pub inline fn Family.is_one_to_one(self) -> Bool {
-  @is_permutive and @upper is 0x000f | 0x00f0 | 0x0f00 | 0xf000 | 0x1111 | 0x2222 | 0x4444 | 0x8888
+  @is_permutive and any pair in 0..4 {
+    @upper == first_in_middle << (4 * pair) or @upper == first_at_end << pair
+  }
 }
 
 // Marks a vector of the family, from the pattern at this place in it.
@@ -105,40 +121,36 @@ inline fn Ancestry.halves(self, pattern: Pattern) -> (u32, u32) {
   (pattern >> (@ring.lamps / 2), pattern & ((u32(1) << (@ring.lamps / 2)) - 1))
 }
 
+// Adds the bits that say that there's more than one of these paths.
+fn with_several(paths: Sketch) -> Sketch { paths | (paths <<% 16) }
+
 // This is 0 unless more than one path closes.
 inline fn extra_paths(upper: Sketch, lower: Sketch) -> u32 {
   both = upper & lower
   (both & (both -% 1)) | (upper & lower.rotate_left(16))
 }
 
-// Grows the half a lamp at a time, at its front. The bits for a front pair are those of
-// `first_pair`, shifted by `stride` for each pair before it.
-simd fn sketches(rule: u8, lamps: Int, stride: Int, first_pair: u32) -> List<Sketch> {
-  require 0 <= lamps <= max_lamps / 2, 1 <= stride <= 4
-  claim are_sketches(result, rule, lamps, stride, first_pair)
+// Grows the half a lamp at a time, at its front.
+simd fn sketches(rule: u8, lamps: Int, half: Half) -> List<Sketch> {
+  require 0 <= lamps <= max_lamps / 2
+  claim are_sketches(result, rule, lamps, half)
 
   var table = List.filled((1 << lamps) + lanes, Sketch(0))
-  table[0] = 0x8421
+  table[0] = empty_paths
   for length in 0..lamps {
-    invariant every word in 0..1 << length {
-      table[word] == sketch_of(word, rule, length, stride, first_pair)
-    }
+    invariant every word in 0..1 << length { table[word] == sketch_of(word, rule, length, half) }
 
     size = 1 << length
-    for at in 0..size {
-      table[size + at] = extended(table[at], rule, stride, first_pair)
-    }
-
-    for at in 0..size { table[at] = extended(table[at], ~rule, stride, first_pair) }
+    for at in 0..size { table[size + at] = extended(table[at], rule, half) }
+    for at in 0..size { table[at] = extended(table[at], ~rule, half) }
   }
 
   table
 }
 
 // `fits` has a bit for each three lamps in a row that the rule turns into the new lamp.
-inline fn extended(sketch: Sketch, fits: u8, stride: Int, first_pair: u32) -> Sketch {
-  require 1 <= stride <= 4
-
+inline fn extended(sketch: Sketch, fits: u8, half: Half) -> Sketch {
+  (stride, first_pair) = (half.stride, half.first_pair)
   var longer: Sketch = 0
   for pair in 0..4 {
     onward = sketch >> (stride * (2 * pair % 4))

@@ -9,6 +9,10 @@ import ./vector { Vector, lanes }
 // How many paths there are through some lamps, by their first pair and then their last.
 type Paths = [[Int; 4]; 4]
 
+// The paths through no lamps, with a bit at 4 * one pair + the other. Each pair leads just to
+// itself.
+pub const empty_paths: u32 = 0b1000_0100_0010_0001
+
 const max_head = 20
 const max_tail = max_lamps - max_head
 
@@ -126,7 +130,7 @@ pub fn each_of(ring: Ring, pattern: Pattern, visit: fn(Pattern)) {
   // By how many lamps are left to read, bit 4 * pair + first says that a path can go from that pair
   // back to its first one.
   var viable = [u32(0); max_lamps + 1]
-  viable[0] = 0x8421
+  viable[0] = empty_paths
   for lamp in 0..ring.lamps {
     fits = u32(fitting(ring, pattern, lamp))
     var longer: u32 = 0
@@ -140,7 +144,7 @@ pub fn each_of(ring: Ring, pattern: Pattern, visit: fn(Pattern)) {
 
   var pending = List<(Int, Int)>()
   for first in 0..4 {
-    if (viable[ring.lamps] >> (5 * first)) & 1 == 1 { pending.push((first, ring.lamps)) }
+    if (viable[ring.lamps] >> (4 * first + first)) & 1 == 1 { pending.push((first, ring.lamps)) }
     while pending.pop() is some((begun, unread)) {
       // It goes on by a dark lamp if it can, and leaves the other way for later.
       var read = begun

@@ -2,27 +2,20 @@
 part of ancestry
 
 // What a table holds for a word of this many lamps.
-spec fn sketch_of(word: Int, rule: u8, length: Int, stride: Int, first_pair: u32) -> Sketch {
-  if length <= 0 or length > max_lamps or stride < 1 or stride > 4 { return 0x8421 }
+spec fn sketch_of(word: Int, rule: u8, length: Int, half: Half) -> Sketch {
+  if length <= 0 or length > max_lamps { return empty_paths }
   front = 1 << (length - 1)
   if word >= front {
-    extended(
-      sketch_of(word - front, rule, length - 1, stride, first_pair),
-      rule,
-      stride,
-      first_pair,
-    )
+    extended(sketch_of(word - front, rule, length - 1, half), rule, half)
   } else {
-    extended(sketch_of(word, rule, length - 1, stride, first_pair), ~rule, stride, first_pair)
+    extended(sketch_of(word, rule, length - 1, half), ~rule, half)
   }
 }
 
-spec fn are_sketches(table: [Sketch], rule: u8, length: Int, stride: Int, first_pair: u32) -> Bool {
+spec fn are_sketches(table: [Sketch], rule: u8, length: Int, half: Half) -> Bool {
   0 <= length <= max_lamps / 2
     and table.size == (1 << length) + lanes
-    and every word in 0..1 << length {
-      table[word] == sketch_of(word, rule, length, stride, first_pair)
-    }
+    and every word in 0..1 << length { table[word] == sketch_of(word, rule, length, half) }
 }
 
 type Pair = Int where 0 <= it < 4
@@ -34,8 +27,8 @@ spec fn pair_at(ring: Ring, start: Pattern, lamp: Int) -> Pair {
 }
 
 // The two tables have the front pair and the back pair the other way around.
-spec fn has_path(sketch: Sketch, is_upper: Bool, front: Pair, back: Pair) -> Bool {
-  has_bit32(sketch, if is_upper { 4 * back + front } else { 4 * front + back })
+spec fn has_path(sketch: Sketch, half: Half, front: Pair, back: Pair) -> Bool {
+  has_bit32(sketch, if half == :upper { 4 * back + front } else { 4 * front + back })
 }
 
 spec fn lamps_of(pattern: Pattern, low: Int, length: Int) -> Pattern {
@@ -52,32 +45,30 @@ proof fn paths_close(ancestry: Ancestry, pattern: Pattern) {
     has_no_predecessor(ring, pattern)
   }
 
-  half = ring.lamps / 2
+  middle = ring.lamps / 2
   if pattern <= ring.all_lit() {
-    prove halves.0 == lamps_of(pattern, half, ring.lamps - half)
-      and halves.1 == lamps_of(pattern, 0, half) by bits
-    prove halves.0 < 1 << (ring.lamps - half) and halves.1 < 1 << half by bits
+    prove halves.0 == lamps_of(pattern, middle, ring.lamps - middle)
+      and halves.1 == lamps_of(pattern, 0, middle) by bits
+    prove halves.0 < 1 << (ring.lamps - middle) and halves.1 < 1 << middle by bits
     (upper, lower) = (ancestry.upper[halves.0], ancestry.lower[halves.1])
     prove every start: Pattern {
       if start <= ring.all_lit() and ring.step(start) == pattern { upper & lower != 0 }
     } by {
-      start_leaves_path(ring, start, true, half, ring.lamps - half)
-      start_leaves_path(ring, start, false, 0, half)
+      start_leaves_path(ring, start, :upper, middle, ring.lamps - middle)
+      start_leaves_path(ring, start, :lower, 0, middle)
       prove pair_at(ring, start, ring.lamps) == pair_at(ring, start, 0)
     }
   }
 }
 
 // A start's own pairs are a path through any run of the lamps that it steps to.
-proof fn start_leaves_path(ring: Ring, start: Pattern, is_upper: Bool, low: Int, length: Int) {
+proof fn start_leaves_path(ring: Ring, start: Pattern, half: Half, low: Int, length: Int) {
   require start <= ring.all_lit(), 0 <= low <= 16, 0 <= length <= 16, low + length <= ring.lamps
 
-  spec stride = if is_upper { 1 } else { 4 }
-  spec first_pair = if is_upper { u32(0x1111_1111) } else { u32(0x000f_000f) }
   spec next = ring.step(start)
   claim has_path(
-    sketch_of(lamps_of(next, low, length), ring.rule, length, stride, first_pair),
-    is_upper,
+    sketch_of(lamps_of(next, low, length), ring.rule, length, half),
+    half,
     pair_at(ring, start, low + length),
     pair_at(ring, start, low),
   )
@@ -85,16 +76,16 @@ proof fn start_leaves_path(ring: Ring, start: Pattern, is_upper: Bool, low: Int,
   decreases length
 
   if length > 0 {
-    start_leaves_path(ring, start, is_upper, low, length - 1)
+    start_leaves_path(ring, start, half, low, length - 1)
     lamp = low + length - 1
     front_lamp(next, low, length)
-    shorter = sketch_of(lamps_of(next, low, length - 1), ring.rule, length - 1, stride, first_pair)
+    shorter = sketch_of(lamps_of(next, low, length - 1), ring.rule, length - 1, half)
     (front, inner) = (pair_at(ring, start, lamp + 1), pair_at(ring, start, lamp))
     path_goes_on(
       shorter,
       ring.rule,
       is_lit(next, lamp),
-      is_upper,
+      half,
       front,
       inner,
       pair_at(ring, start, low),
@@ -114,26 +105,16 @@ proof fn path_goes_on(
   sketch: Sketch,
   rule: u8,
   lit: Bool,
-  is_upper: Bool,
+  half: Half,
   front: Pair,
   inner: Pair,
   back: Pair,
 ) {
-  require has_path(sketch, is_upper, inner, back), front % 2 == inner / 2
+  require has_path(sketch, half, inner, back), front % 2 == inner / 2
   require lit == is_lit(u32(rule), 2 * front + inner % 2)
 
   spec fits = if lit { rule } else { ~rule }
-  claim has_path(
-    extended(
-      sketch,
-      fits,
-      if is_upper { 1 } else { 4 },
-      if is_upper { 0x1111_1111 } else { 0x000f_000f },
-    ),
-    is_upper,
-    front,
-    back,
-  ) by bits
+  claim has_path(extended(sketch, fits, half), half, front, back) by bits
 }
 
 // With their last lamps moved to the front, a family's patterns differ only in their lower halves.
