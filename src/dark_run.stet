@@ -20,8 +20,8 @@ pub fn DarkRun.new(ring: Ring, length: Run) -> DarkRun {
   require length <= ring.lamps
   claim result.ring == ring and result.length == length
 
-  first = min(length - 3, 3)
-  DarkRun { ring, length, shifts: [Shift.new(ring, first), Shift.new(ring, length - 3 - first)] }
+  (first, second) = drift.run_shifts(length)
+  DarkRun { ring, length, shifts: [Shift.new(ring, first), Shift.new(ring, second)] }
 }
 
 // Returns for each pattern the lamps at which such a run begins, going right.

@@ -10,6 +10,14 @@ import ./vector { Mask, Vector, lanes }
 // The runs of dark lamps that `avoid_run` can look for.
 pub type Run = Int where 3 <= it <= 12
 
+// Returns two shifts that turn runs of three into runs of this length, if the runs are overlapped
+// with their shifted selves by each in turn. A shift that's longer than the run so far would leave
+// a gap, so the first makes at most six, and the second at most twelve.
+pub inline fn run_shifts(run: Run) -> (Int, Int) {
+  first = min(run - 3, 3)
+  (first, run - 3 - first)
+}
+
 // Takes each pattern this many steps on, give or take a rotation.
 pub simd fn advance(ring: Ring, edit patterns: Batch, steps: Size) {
   claim patterns.size == old patterns.size
@@ -50,8 +58,7 @@ pub inline fn avoid_run(ring: Ring, edit patterns: Vector, steps: Size, run: Run
     patterns[k] == drifted(ring, (old patterns)[k] & ring.all_lit(), steps)
   }
 
-  first_shift = min(run - 3, 3)
-  second_shift = run - 3 - first_shift
+  (first_shift, second_shift) = run_shifts(run)
   var seen: Vector = [0; lanes]
   each_step(ring, edit patterns, steps, (k, any_of_three) => {
     three = ~any_of_three
