@@ -16,11 +16,23 @@ pub type Census {
 }
   claim @ancestry.ring == @ring
 
-// Kinds of necklace, by how many predecessors each of their patterns has.
-pub table Kind | has_none: Bool | has_one: Bool | has_more: Bool {
-  unreachable  | true           | false         | false
-  reachable    | false          | true          | true
-  chain_end    | true           | false         | true
+// Which necklaces to list, by how many predecessors each of their patterns has.
+pub table Selection | has_none: Bool | has_one: Bool | has_more: Bool {
+  unreachable       | true           | false         | false
+  reachable         | false          | true          | true
+  chain_end         | true           | false         | true
+}
+
+// Returns the lanes that it selects. A junction is also marked as reached.
+inline fn Selection.among(self, marks: Marks) -> Mask {
+  reached = match (@has_one, @has_more) {
+    (true, true) => marks.reached
+    (true, false) => marks.reached & ~marks.junctions
+    (false, true) => marks.junctions
+    (false, false) => 0
+  }
+
+  if @has_none { reached | ~marks.reached } else { reached }
 }
 
 pub fn Census.new(ring: Ring) -> Census {
@@ -29,26 +41,21 @@ pub fn Census.new(ring: Ring) -> Census {
   Census { ring, names: Names.new(ring), ancestry: Ancestry.new(ring) }
 }
 
-// Returns the names of this kind in a part, with the symmetric ones last.
-pub fn Census.names_in(self, part: Size, kind: Kind) -> Batch {
-  var found = match kind {
-    :unreachable => @select(part, :unreachable, marks => ~marks.reached)
-    :reachable => @select(part, :reachable, marks => marks.reached)
-    :chain_end => @select(part, :chain_end, marks => ~marks.reached | marks.junctions)
-  }
-
-  found.extend(@symmetric_in(part, kind))
+// Returns the wanted names in a part, with the symmetric ones last.
+pub fn Census.names_in(self, part: Size, wanted: Selection) -> Batch {
+  var found = @asymmetric_in(part, wanted)
+  found.extend(@symmetric_in(part, wanted))
   found
 }
 
-pub fn Census.symmetric_in(self, part: Size, kind: Kind) -> List<Pattern> {
-  claim if kind == :unreachable {
+pub fn Census.symmetric_in(self, part: Size, wanted: Selection) -> List<Pattern> {
+  claim if wanted == :unreachable {
     every name in result { has_no_predecessor(@ring, name) }
   }
 
   @names.symmetric_in(part).filter(name => {
-    if @ancestry.is_unreachable(name) { return kind.has_none }
-    if @ancestry.is_junction(name) { kind.has_more } else { kind.has_one }
+    if @ancestry.is_unreachable(name) { return wanted.has_none }
+    if @ancestry.is_junction(name) { wanted.has_more } else { wanted.has_one }
   })
 }
 
@@ -83,16 +90,26 @@ pub fn Census.unreachable(self) -> Unreachable {
   Unreachable { count: counts.sum(), smallest }
 }
 
-simd fn Census.select(self, part: Size, kind: Kind, choose: fn(Marks) -> Mask) -> Batch {
+// For speed, each arm is a copy of the loop with a constant selection. A copy that doesn't tell the
+// junctions apart then doesn't work them out.
+simd fn Census.asymmetric_in(self, part: Size, wanted: Selection) -> Batch {
   simd512.enable()
+  match wanted {
+    :unreachable => @select(part, :unreachable)
+    :reachable => @select(part, :reachable)
+    :chain_end => @select(part, :chain_end)
+  }
+}
+
+inline fn Census.select(self, part: Size, wanted: Selection) -> Batch {
   var found = Batch.with_room(0)
   @names.each_block(part, block => {
     family = @ancestry.family(block.head)
-    if family.is_unreachable() and not kind.has_none { return }
-    if family.is_one_to_one() and not kind.has_one { return }
+    if family.is_unreachable() and not wanted.has_none { return }
+    if family.is_one_to_one() and not wanted.has_one { return }
     found.make_room(block.span())
     block.each_vector((place, patterns, are_names) => {
-      found.add(patterns, are_names & choose(family.marks(place)))
+      found.add(patterns, are_names & wanted.among(family.marks(place)))
     })
   })
 

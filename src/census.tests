@@ -5,7 +5,7 @@ type MiddlingRing = Int where 1 <= it <= 12
 test "it sorts the necklaces as counting predecessors does" (
   rule: u8,
   lamps: MiddlingRing,
-  kind: Kind,
+  wanted: Selection,
 ) {
   set_time_limit(120s)
   census = Census.new(Ring { rule, lamps })
@@ -13,12 +13,14 @@ test "it sorts the necklaces as counting predecessors does" (
   for start in 0..1 << lamps { counts[plain.step(rule, lamps, start)] += 1 }
 
   expected = List.filled_by(1 << lamps, pattern => u32(pattern)).filter(pattern => {
-    [kind.has_none, kind.has_one, kind.has_more][min(counts[pattern], 2)]
+    [wanted.has_none, wanted.has_one, wanted.has_more][min(counts[pattern], 2)]
       and census.ring.smallest_rotation(pattern) == pattern
   })
 
-  found =
-    List.filled_by(census.names.part_count(), part => census.names_in(part, kind).items().sorted())
+  found = List.filled_by(
+    census.names.part_count(),
+    part => census.names_in(part, wanted).items().sorted(),
+  )
   expect found.flatten() == expected
   counter = Counter.new(census.ring, census.names.tail)
   for part in 0..census.names.part_count() {
