@@ -188,6 +188,9 @@ simd fn walk(
       }
     }
 
+    // For speed, the steps work on a copy that's made, and put back, lane by lane. `patterns` is
+    // indexed by data, so it lives in memory, and stepping it in place or assigning it whole costs
+    // extra trips through the stack at every stop.
     var now: Vector = [0; lanes], waypoints: Mask = 0, suspects: Mask = 0
     for k in 0..lanes { now[k] = patterns[k] }
     loop {

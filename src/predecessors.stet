@@ -99,6 +99,9 @@ pub inline fn Counter.counts(self, head: Head, place: Size) -> Vector {
   for term in head.terms[..head.size] {
     plane = @planes[term.plane + place..][..lanes]
     paths = term.paths
+
+    // For speed, the plane is loaded in a loop of its own. If it's read where it's multiplied, that
+    // loop takes a lane at a time, and a whole run can take half as long again.
     var closing: [TailPaths; lanes] = [0; lanes]
     for k in 0..lanes { closing[k] = plane[k] }
     for k in 0..lanes { counts[k] += paths * closing[k] }
