@@ -4,11 +4,11 @@
 // one of two ways, by how many patterns the rule loses in a step. Either is right for any rule, and
 // the choice only matters for speed.
 import parallel
-import ./census { Census }
+import ./census { Census, Unreachable }
 import ./chains { Found }
 import ./core { Core }
 import ./cycle { Cycle }
-import ./group { Group, Unreachable }
+import ./group { Group }
 import ./leap { choose_leap }
 import ./ring { Pattern, Ring, all_dark, has_no_predecessor }
 import ./rounds

@@ -3,7 +3,6 @@ import parallel
 import cpu/simd512
 import ./ancestry { Ancestry, Marks }
 import ./batch { Batch }
-import ./group { Unreachable }
 import ./names { Names }
 import ./predecessors { Counter }
 import ./ring { Pattern, Ring, has_no_predecessor }
@@ -15,6 +14,9 @@ pub type Census {
   pub readonly ancestry: Ancestry,
 }
   claim @ancestry.ring == @ring
+
+// The patterns that have no predecessor.
+pub data Unreachable { count: Int, smallest: Pattern? }
 
 // Which necklaces to list, by how many predecessors each of their patterns has.
 pub table Selection | has_none: Bool | has_one: Bool | has_more: Bool {

@@ -16,7 +16,7 @@ import ./stations { Stations }
 pub data Found { group: Group, slowest: Pattern }
 
 // What the stations of one group add up to.
-data Basin { starts: Int = 0, lead_in: u32 = 0, slowest: Pattern = 0 }
+data Tally { starts: Int = 0, lead_in: u32 = 0, slowest: Pattern = 0 }
 
 // Returns the groups that have a station, in the order of their smallest patterns.
 pub fn groups(census: Census, stations: Stations) -> List<Found> {
@@ -27,24 +27,24 @@ pub fn groups(census: Census, stations: Stations) -> List<Found> {
   legs = Legs.follow(census, stations, numbered, names)
   fates = Fates.of(legs.links, id => legs.steps[id])
 
-  var basins = List.filled(fates.firsts.size, Basin {}), symmetric = census.names.symmetric[..]
+  var tallies = List.filled(fates.firsts.size, Tally {}), symmetric = census.names.symmetric[..]
   for id, name in legs.names {
-    edit basin = basins[fates.cycles[id]]
+    edit tally = tallies[fates.cycles[id]]
 
     // Only a junction can be more symmetric than its predecessor, so a leg's necklaces are alike.
     while symmetric[0] < name { symmetric = symmetric[1..] }
-    basin.starts += Int(legs.steps[id])
+    tally.starts += Int(legs.steps[id])
       * if symmetric[0] == name { ring.rotation_count(name) } else { ring.lamps }
-    if fates.lead_in(id) > basin.lead_in {
-      (basin.lead_in, basin.slowest) = (fates.lead_in(id), name)
+    if fates.lead_in(id) > tally.lead_in {
+      (tally.lead_in, tally.slowest) = (fates.lead_in(id), name)
     }
   }
 
-  var found = parallel.filled_by(basins.size, number => {
-    basin = basins[number]
+  var found = parallel.filled_by(tallies.size, number => {
+    tally = tallies[number]
     group =
-      Group.of(cycle_through(legs, stations, fates.firsts[number]), basin.starts, basin.lead_in)
-    Found { group, slowest: if basin.lead_in == 0 { group.cycle.pattern } else { basin.slowest } }
+      Group.of(cycle_through(legs, stations, fates.firsts[number]), tally.starts, tally.lead_in)
+    Found { group, slowest: if tally.lead_in == 0 { group.cycle.pattern } else { tally.slowest } }
   })
 
   // Those that have a waypoint are in order already, and come before the others.

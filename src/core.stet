@@ -50,6 +50,7 @@ pub type Core {
   pub readonly outliers: List<List<Outlier>> = [],
 }
 
+// All the starts that reach one group, which is known by its smallest pattern.
 pub data Basin {
   starts: Int,  // of all the copies together
   smallest: Pattern,

@@ -69,6 +69,3 @@ proof fn same_copy(lamps: Lamps, copies: Lamps, number: Int, places: Int) {
   claim ((if places < number { places - number + lamps } else { places - number }) % copies == 0)
     == (places % copies == number)
 }
-
-// The patterns that have no predecessor.
-pub data Unreachable { count: Int, smallest: Pattern? }
