@@ -236,7 +236,6 @@ simd fn walk(
       k = vector.take_first(edit arrived)
       (arrivals[owners[k]], steps[owners[k]]) = (patterns[k], u32(clock - departures[k]))
       if next < starts.size {
-        proof sets_out(stations, starts[next])
         (patterns[k], owners[k], departures[k]) = (starts[next], next, clock)
         next += 1
       } else {

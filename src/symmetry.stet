@@ -101,7 +101,6 @@ pub proof fn same_turns(ring: Ring, pattern: Pattern, count: Int, first: Int, se
     == (first % count == second % count)
 
   turns_repeat(ring, pattern, count, first)
-  turns_repeat(ring, pattern, count, second)
   (low, high) = (min(first % count, second % count), max(first % count, second % count))
   rotations_add(ring, pattern, low, wrap(ring, -low))
   rotations_add(ring, pattern, high, wrap(ring, -low))
@@ -115,7 +114,6 @@ proof fn turns_repeat(ring: Ring, pattern: Pattern, count: Int, places: Int) {
 
   if places >= count {
     turns_repeat(ring, pattern, count, places - count)
-    prove ring.rotate(pattern, 0) == pattern
     turns_add(ring, pattern, count, places - count)
   }
 }
@@ -183,7 +181,7 @@ pub proof fn rotation_moves_lamp(ring: Ring, pattern: Pattern, places: Int, lamp
     == is_lit(pattern, wrap(ring, lamp - places)) by bits
 }
 
-pub proof fn same_lamps_are_equal(ring: Ring, a: Pattern, b: Pattern) {
+proof fn same_lamps_are_equal(ring: Ring, a: Pattern, b: Pattern) {
   require a <= ring.all_lit(), b <= ring.all_lit()
   require every lamp in 0..max_lamps {
     if lamp < ring.lamps { is_lit(a, lamp) == is_lit(b, lamp) }

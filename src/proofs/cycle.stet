@@ -68,10 +68,8 @@ proof fn circuit_gives_copies(
     prove every steps in 0..cycle.period {
       if after(ring, pattern, steps) == ring.rotate(pattern, turn) { turn % cycle.copies == 0 }
     } by {
-      quotient_bound(steps, lap.steps, laps)
       done = steps / lap.steps
       rest = steps % lap.steps
-      prove steps == done * lap.steps + rest and 0 <= done < laps
       meets_rotation(ring, pattern, rotations, lap, done, rest, turn)
       circuit_turns(rotations, lap.places, copies, laps, done, turn)
     }
@@ -82,7 +80,6 @@ proof fn circuit_gives_copies(
       }
     } by {
       meets_rotation(ring, pattern, rotations, lap, done, 0, turn)
-      prove 0 <= done * lap.steps < cycle.period
     }
   }
 }

@@ -125,8 +125,6 @@ proof fn swap_keeps_equal(
     prove every lamp in 0..ring.lamps { is_lit(a, lamp) == is_lit(b, lamp) } by {
       prove is_lit(twin_a, facing(ring, swap, lamp)) == (is_lit(a, lamp) != swap.colors)
     }
-
-    symmetry.same_lamps_are_equal(ring, a, b)
   }
 }
 
