@@ -1,8 +1,26 @@
 # fates
-Maps where every pattern on a ring of lamps ends up. Give it one of the 256 elementary cell rules, by
-Wolfram's number, and a ring of 1 to 32 lamps. It finds every cycle, how many starts reach each, and
-the longest lead-ins. It can also rank the rules by how many starts stay lively. Build it with
-`stet build`, which writes tmp/main.
+`fates` helps a maker of light toys to choose a rule that keeps a ring of lamps interesting, whichever
+lamps are lit at first. For a rule and a ring of 1 to 32 lamps, it works out where every possible
+pattern ends up. It can also compare the rules, to find those that stay lively most often.
+
+## Rules, starts and cycles
+A *pattern* says which lamps are lit, and is drawn with `#` for a lit lamp and `.` for a dark one. The
+two ends of the drawing are neighbors on the ring. At each *step*, all the lamps change at once. A
+*rule* decides whether a lamp is lit next, from that lamp and its two neighbors.
+
+Three lamps can be lit in eight ways, so there are 256 rules, known as Wolfram's elementary rules. A
+rule's number, written in binary, gives its eight answers. This is rule 110, or 01101110:
+
+    A lamp and its neighbors   ###  ##.  #.#  #..  .##  .#.  ..#  ...
+    That lamp after the step    .    #    #    .    #    #    #    .
+
+A *start* is the pattern that the toy begins with, and every pattern counts as one. Sooner or later a
+pattern comes up again, and from then on the toy repeats the same loop of patterns, which is a
+*cycle*. A cycle's *period* is the number of steps until the very same lamps are lit again. A start's
+*lead-in* is the number of steps that it takes to reach its cycle, which is 0 if it's already on it.
+
+## Looking at one rule
+Build the program with `stet build`, which writes tmp/main. Then give it a rule and a number of lamps:
 
     $ tmp/main 110 14 --top 4
     Rule 110 on a ring of 14 lamps
@@ -23,10 +41,12 @@ the longest lead-ins. It can also rank the rules by how many starts stay lively.
       1.43%     235       3  not listed
     100.00%  16,384      15  in all
 
-`#` is a lit lamp. A row is a group: a cycle together with its rotated copies, of which there are
-`cycles`. A start's lead-in is the number of steps until it's first on its cycle. A row gives the
-longest, and a start that takes that long to reach the cycle that's drawn. A pattern is unreachable
-if none steps to it, and frozen if it never changes.
+A pattern is *unreachable* if no pattern steps to it, and *frozen* if it never changes.
+
+Each row of the table is a *group*, which is a cycle together with the copies of it that are rotated
+around the ring. In the first row there are 2 such cycles, and 4,221 starts reach each of them. The
+row draws a pattern on one of them, and gives the longest lead-in and a start that takes that long to
+reach it. That start is shown as `-` if nothing leads into the cycle.
 
 | Try | To |
 |-|-|
@@ -38,7 +58,8 @@ if none steps to it, and frozen if it never changes.
 
 ## Choosing a rule
 A long period can mislead, since a pattern may only slide around the ring. So go by a cycle's *beat*:
-the fewest steps after which its pattern is back, in place or rotated. Each start is of one kind:
+the fewest steps, at least one, after which its pattern is back, in place or rotated. Each start is of
+one kind:
 
 | Kind | The cycle that it reaches has |
 |-|-|
@@ -61,8 +82,9 @@ First compare the rules on your ring:
 
     Rules listed: 16 of 256
 
-`share` is the lively share. Rules are twins if swapping left with right, lit with dark, or both,
-turns one into the other. They have the same figures here, so they share a row.
+`share` is the share of the starts that are lively. Rules are *twins* if swapping left with right, lit
+with dark, or both, turns one into the other. They have the same figures here, so they share a row,
+under the smallest of them.
 
 | Try | To |
 |-|-|
@@ -72,7 +94,7 @@ turns one into the other. They have the same figures here, so they share a row.
 | `tmp/main compare 20 --all` | list every row, still ranked |
 | `tmp/main compare --help` | see all of a comparison's options |
 
-Then look into one. `--sort beat` or `--lively N` adds the beats to its report:
+Then look into one. Its report shows the beats if you give `--sort beat` or `--lively N`:
 
     $ tmp/main 45 14 --sort beat --top 3
     Rule 45 on a ring of 14 lamps
@@ -115,7 +137,8 @@ rule's summary, or a column to a comparison:
     Rules listed: 6 of 6
 
 Rules 22 and 151 are twins, but where one goes dark, the other ends up all lit. Twins whose dark
-counts differ get two rows, which `--top` counts as two. The count plays no part in the ranking.
+counts differ get two rows, each under its own smallest rule, and `--top` counts both. Mirror images
+always have the same count. The count plays no part in the ranking.
 
 ## Exit codes
 | Code | Means |
@@ -127,32 +150,35 @@ counts differ get two rows, which `--top` counts as two. The count plays no part
 | 102 | memory ran out. It says so, and the report is missing or cut short |
 | 141 | its reader stopped early, as `head` does. It says nothing |
 
-## How it works
-Rotated starts have rotated fates, so it follows just one pattern of each set of rotations, called a
-necklace (src/names.stet), 32 at a time. It marks those that have predecessors in bitmaps
-(src/census.stet). Then it peels in one of two ways, which both store only a small part of the ring.
-
-- **If the rule loses many patterns,** it peels up to 30 layers at once, by marking where the
-  necklaces are after that many steps (src/leap.stet). What's left is the core (src/core.stet).
-- **If it loses few,** the necklaces form long chains, and each is walked and then peeled as one link
-  (src/legs.stet, src/chains.stet). Cycles that no such link is on are found by a search
-  (src/strays.stet).
-
-Either is peeled until only cycles remain (src/peel.stet), and put back in reverse to give each
-necklace its cycle and its lead-in (src/fates.stet).
-
+## Time and memory
 On 30 lamps and four cores with AVX-512, half the rules took under 0.05 s and the slowest about 0.5.
 None of the 256 used more than 140 MiB, which is 1.1 bits per pattern. On 31 and 32 lamps, none took
 over 1.6 s or 330 MiB. Those are for the default report, and `--all` takes up to 440 MiB. Without
 AVX-512 it takes nearly twice as long.
 
-A comparison maps one rule at a time, and just one of each set of twins, which makes 88 for all 256
-(src/comparison.stet). On four cores with AVX-512, that takes roughly 2 to 5 s and 170 MiB on 30 lamps,
-and 5 to 11 s and 400 MiB on 32. The times vary from machine to machine, and from run to run.
+A comparison maps one rule at a time, and just one of each set of twins, which makes 88 for all 256.
+On four cores with AVX-512, that takes roughly 2 to 5 s and 170 MiB on 30 lamps, and 5 to 11 s and
+400 MiB on 32. The times vary from machine to machine, and from run to run.
 
 On any ring, with up to four cores, memory peaks at no more than four bits per pattern plus 8 MiB for
 one rule with ten rows or fewer, 15 MiB for one rule's `--all` or any comparison, or 30 MiB for one
 rule with a larger `--top`. Each further core may add up to about 2 MiB.
+
+## How it works
+Rotated starts have rotated fates, so the program follows just one pattern of each set of rotations, called a
+necklace (src/names.stet), 32 at a time. It marks in bitmaps those that some pattern steps to
+(src/census.stet), and then peels away the ones that aren't on a cycle. It does that in one of two
+ways, which both store only a small part of the ring.
+
+- **If many patterns are unreachable,** it peels up to 30 layers at once, by marking where the
+  necklaces are after that many steps (src/leap.stet). What's left is the core (src/core.stet).
+- **If few are,** the necklaces form long chains, and each is walked and then peeled as one link
+  (src/legs.stet, src/chains.stet). Cycles that no such link is on are found by a search
+  (src/strays.stet).
+
+Either is peeled until only cycles remain (src/peel.stet), and put back in reverse to give each
+necklace its cycle and its lead-in (src/fates.stet). The results are added up (src/survey.stet),
+checked (src/findings.stet) and printed (src/report.stet).
 
 ## What's proved
 These hold for every rule and ring. They're about parts of the program: the code that finds the
