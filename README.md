@@ -164,9 +164,57 @@ On any ring, with up to four cores, memory peaks at no more than four bits per p
 one rule with ten rows or fewer, 15 MiB for one rule's `--all` or any comparison, or 30 MiB for one
 rule with a larger `--top`. Each further core may add up to about 2 MiB.
 
+## What's proved and what's tested
+In short, it's proved that a step follows the rule, that each listed cycle's period and beat are the
+shortest ones, and that a pattern that's called unreachable really is. Every run checks that the starts
+add up to the number of patterns. **Which cycles there are, and how many starts reach each, is only
+tested.** So are which period, beat and lead-in are the longest, the rankings, the printed text and
+the bound on memory.
+
+**These are proved** for every rule and ring. The proofs are about parts of the program, and not the
+code that carries the figures to the screen. None says that a run ends, or ends without an error.
+- A step does to every lamp what the rule says, also where the ring closes. A rotated start goes
+  through the same patterns, rotated, and a drawing shows just the lit lamps as `#`.
+- A listed cycle has its shortest period and beat, and the right number of copies. `--ungrouped` splits
+  a group into each copy once, with the same period and beat and an equal share of the starts. The
+  figures of the cycles that aren't listed, which count in the totals too, are only tested.
+- No pattern steps to one that's called unreachable. Finding and counting them all is only tested.
+- Given its right period and beat, a cycle is called frozen, sliding, brief or lively just as defined
+  above. The four counts add up to all the starts, but which count gets each start is only tested.
+- The dark count is 0 if the all-dark pattern doesn't stay dark. Any other dark count is only tested.
+- If a start is swapped in the way that turns a rule into its twin, it repeats under the twin after
+  just the same steps. It's all dark just when the first start is, or when that's all lit if lit and
+  dark were swapped. That twins' reports then have the same figures is only tested.
+- Gathering rules into rows loses none and adds none, and only twins share a row. Given one rule's dark
+  and all-lit counts, `--dark` picks the right one for each twin, and splits a row only if they differ.
+  Reading `--rules`, finding every twin, and listing each rule once and in order are only tested.
+
+**These are checked on every run,** and the program stops with an error if one fails.
+- The starts add up to the number of patterns, and a group's divide evenly among its copies. After one
+  rule's `--all` is printed, its rows have to add up to the summary.
+- Each row, and each longest period or beat that's stated, agrees with a proved measure of its cycle.
+- Each slowest start that's shown takes just the stated lead-in to reach its cycle. That no start takes
+  longer is only tested, and so is a comparison's longest lead-in.
+- The unreachable pattern that's shown is one, and the cycle that's counted as dark is the right one.
+- Each shortcut over many steps that a period relies on ends where the program expects it to.
+
+**The tests** compare the program with slow, plain versions that share none of its code. They do so for
+every rule on 1 to 8 and 13 to 17 lamps, and for a sample of rules on some other rings of up to 28.
+On 30 lamps they check every rule's unreachable patterns by another method, and its figures against its
+twins' and a comparison's. They also measure memory on rings of 19 to 32 lamps. Run them with
+`stet test --thorough --scripts`, which takes about two minutes.
+
+The two scripts in slow/ go on to every rule on up to 25 lamps, and a few on 30 to 32. Beyond those, no
+test works out each cycle's starts by itself. Tests try only the vector instructions that the machine
+picks, and the times and the memory for further cores were measured by hand. Each slow script takes
+about six minutes and up to 5 GB, and is run like this:
+
+    stet build && stet build slow/every_rule.stet -o tmp/every_rule
+    PROGRAM=tmp/main tmp/every_rule
+
 ## How it works
-Rotated starts have rotated fates, so the program follows just one pattern of each set of rotations, called a
-necklace (src/names.stet), 32 at a time. It marks in bitmaps those that some pattern steps to
+Rotated starts have rotated fates, so the program follows just one pattern of each set of rotations,
+called a necklace (src/names.stet), 32 at a time. It marks in bitmaps those that some pattern steps to
 (src/census.stet), and then peels away the ones that aren't on a cycle. It does that in one of two
 ways, which both store only a small part of the ring.
 
@@ -179,95 +227,3 @@ ways, which both store only a small part of the ring.
 Either is peeled until only cycles remain (src/peel.stet), and put back in reverse to give each
 necklace its cycle and its lead-in (src/fates.stet). The results are added up (src/survey.stet),
 checked (src/findings.stet) and printed (src/report.stet).
-
-## What's proved
-These hold for every rule and ring. They're about parts of the program: the code that finds the
-cycles, counts their starts and carries the figures to the screen is [only tested](#whats-only-tested).
-None says that a run ends, or ends without an error.
-
-Steps and patterns:
-- A step does to every lamp what the rule says, also where the ring closes (src/ring.stet). So do the
-  quicker steps of the busiest loops, which also rotate the pattern by a place (src/drift.stet).
-- A rotated start goes through the same patterns, rotated (src/symmetry.stet).
-- A pattern that's marked as unreachable has no predecessor (src/ancestry.stet). That every such
-  pattern is marked and counted is only tested.
-- A pattern's drawing shows just its lit lamps as `#` (src/ring.stet).
-
-Each cycle that's listed:
-- Its period and its beat are the shortest ones, and its count of rotated copies is right
-  (src/cycle.stet, src/legs.stet). For the cycles that aren't listed, which count in the totals too,
-  that's only tested.
-- Ungrouping it gives each copy once, with the same period and beat, and an equal share of the starts
-  (src/group.stet).
-
-Kinds of start:
-- Given its right period and beat, a cycle is called frozen just if a step leaves it alone, sliding
-  just if a step only rotates it, and lively just if it isn't back, in place or rotated, before the bar
-  (src/liveliness.stet).
-- A rule's frozen, sliding, brief and lively starts add up to all the starts that were counted
-  (src/totals.stet). That each is counted for the right kind is only tested.
-- If the all-dark pattern doesn't stay dark, the dark count is 0 (src/atlas.stet). Any other dark
-  count is only tested.
-
-Twins:
-- Swap a start in the way that turns a rule into its twin. Under the twin, it repeats after just the
-  same steps, in place or rotated. It's all dark just when the first start is all dark, or all lit if
-  lit and dark were swapped (src/proofs/twins.stet). That twins' reports then have the same figures is
-  only tested.
-- Gathering rules into rows loses none and adds none, and only twins share a row (src/twins.stet).
-  Twins also aren't spread over two rows, but that rests on an unproved check finding every twin.
-  Reading `--rules`, and listing each rule once and in order, are only tested.
-- `--dark` takes a row's first rule's dark and all-lit counts, and gives each twin the one that applies
-  to it. It splits the row only if they differ, and that loses no rule, adds none and changes no other
-  figure (src/comparison.stet).
-
-## What's checked on every run
-If one of these fails, the program stops with an error. The first three checks are themselves proved
-to let nothing wrong through, and a row can't be made without passing its own (src/row.stet).
-
-- Each row's period and beat are the shortest ones for the pattern that's drawn, and its count of
-  cycles is right. The longest period and the longest beat each belong to a real cycle, in a summary
-  or a comparison. That no cycle has a longer one is only tested.
-- Each slowest start that's shown takes just the stated lead-in to reach its cycle, which in a row is
-  the one that's drawn. A row counts at least the patterns on its cycle and on that lead-in, and shows
-  `-` only if it counts no start off the cycle. That no start takes longer is only tested, and so is a
-  comparison's longest lead-in, for which no start is shown.
-- The unreachable pattern that's shown has no predecessor.
-- The cycle whose starts are counted as dark is just the all-dark pattern, or for a twin that swaps lit
-  with dark, just the all-lit one.
-- Where it takes a shortcut along a chain of necklaces, the chain really ends there. The proof of the
-  periods relies on this.
-- Each necklace that's looked up among the stored ones is really there.
-- The starts of all the groups add up to exactly the number of patterns, also for each rule that a
-  comparison maps, and a group's starts divide evenly among its copies. This wouldn't notice starts
-  that were counted for the wrong group.
-- The rows of one rule's `--all` have to add up to the summary's starts, cycles, patterns on a cycle
-  and starts of each kind, grouped or not. This check comes after the rows are printed.
-
-## What's only tested
-Which cycles there are, how many starts reach each, which lead-in, period and beat are the longest,
-how many patterns are unreachable, the rankings, the printed text and the bound on memory.
-
-| Where | Rings | Checks |
-|-|-|-|
-| src/*.tests | every rule up to 8 lamps, and a sample up to 12 | whole maps, against a plain version that follows every start. Each way of peeling is also tried by itself, and the printed report and comparison on a sample |
-| test/middling.stet | every rule on 13 to 17 lamps, and 12 rings of 21 to 24 | the summary and the rows, against such a version: every group, and the leading rows in each order and ungrouped, with beats and without. The dark count too |
-| test/large.stet | four rules on 28 lamps | the summary, the dark count and up to 10,000 leading rows, by starts and by beat, against a plain version that follows every necklace |
-| test/full_size.stet | every rule on 30 lamps | the unreachable patterns, by another method. The same figures as the rule's mirror image and its inverse. The same totals from `--all`, if the rule loses few patterns and has at most 200,000 groups |
-| test/comparison.stet | every rule on 30 lamps | a comparison of them all, with `--dark` and without, against each rule's own report |
-| test/run.sh | about 30 runs on 29 to 32 lamps | known figures, and checksums of an earlier version's reports |
-| test/memory.stet | every rule on 29 lamps, and the hungriest on 30 to 32 or with long listings, and comparisons on 28, 30 and 32 | a peak of at most four bits per pattern in resident memory |
-| test/extra_memory.stet | every rule on 19 to 26 lamps, the hungriest with long listings, and comparisons | a peak of at most four bits per pattern plus 8, 15 or 30 MiB, on at most four of the machine's cores |
-| slow/every_rule.stet | every rule on every ring | as test/middling.stet up to 24 lamps, and as test/full_size.stet above. Each as test/comparison.stet too |
-| slow/large_rings.stet | every rule on 25 lamps, 13 rules on 30, and two each on 31 and 32 | as test/large.stet |
-
-For other rings of more than 24 lamps, no test works out each cycle's starts by itself. The scripts
-only try the vector code that the machine picks. Times were measured by hand, and so was the memory
-that further cores add, with up to 64 threads sharing four cores.
-
-Run the scripts in test/ with `stet test --thorough --scripts`, which takes about a minute. Without
-`--thorough` they take several minutes. Those in slow/ take about six each and up to 5 GB, and have
-to be run by hand, as in:
-
-    stet build && stet build slow/every_rule.stet -o tmp/every_rule
-    PROGRAM=tmp/main tmp/every_rule
