@@ -86,6 +86,9 @@ type Job = one_rule(Ring, Listing) | many_rules(Request)
 
 // Decides which options go together. If there are several mistakes, the first here is reported.
 fn Options.job(self) -> Job {
+  // Nobody gets all of one rule's rows after asking for them to be cut short or ranked.
+  claim if succeeds and @all and @command is none { @top is none and @sort is none }
+
   bar = @lively else default_bar
   if @command is some(:compare(lamps)) {
     order = (@sort else :lively).of_rules else fail wrong_sort_of_rules()
